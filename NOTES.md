@@ -1,0 +1,15 @@
+# Notes
+
+## Open questions about the spec
+- **A sphere has no loops, so trimming its seam leaves nothing, and yet it has to open into a disk.** The disk wins: a closed component with no handles is slit along the cheapest two edges that meet. That slit's two tips are the only dead ends that a seam ever has. (One edge wouldn't do, since no vertex would be doubled and the triangles would stay joined.)
+- **Does "orientable" mean that the triangles are already wound alike?** It's taken to mean only that they could be. Mixed winding is accepted and kept, and the caller is told which triangles disagree.
+- **What's a short loop around a border?** It's taken to be the border itself, which needs no cutting. A component's costliest border gets no loop, since it's the sum of the others, so the loops stay independent.
+- **How short is "short"?** The loops come from the two trees, as the spec says, and needn't be the shortest that exist.
+
+## Rules that must always hold
+1. The counts of handles and borders are right.
+2. I get exactly two loops for each handle. Each is a closed path along my edges, and none can shrink away or be made from the others.
+3. Each component opens into one disk with one border.
+4. Cutting loses nothing: gluing the paired seam edges gives me back my mesh.
+5. The seam has no dead ends, apart from a sphere's slit.
+6. A pinched or one-sided mesh is refused, and the place that's named really shows the fault. No sound mesh is refused.
