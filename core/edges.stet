@@ -1,0 +1,30 @@
+// Finds a mesh's edges, and the triangles on either side of each.
+
+import ./mesh { Fault, Mesh, PinchedEdge }
+
+// The edge between the vertices low and high. It's on a border if it has no second triangle.
+pub data Edge { low: Int, high: Int, first: Int, second: Int? }
+
+pub fn Edge.is_border(self) -> Bool { @second is none }
+
+// Lists the edges in the order that the triangles first mention them.
+pub fn find_edges(mesh: Mesh) -> List<Edge> {
+  var edges = List<Edge>(), numbers = Map<(Int, Int), Int>()
+  for triangle, corners in mesh.triangles {
+    for side in 0..3 {
+      low = min(corners[side], corners[(side + 1) % 3])
+      high = max(corners[side], corners[(side + 1) % 3])
+      number = numbers.get_or_insert((low, high), edges.size)
+      if number == edges.size {
+        edges.push(Edge { low, high, first: triangle, second: none })
+      } else if edges[number].second is some(second) {
+        triangles = [edges[number].first, second, triangle]
+        fail Fault.pinched_edge(PinchedEdge { ends: (low, high), triangles })
+      } else {
+        edges[number].second = triangle
+      }
+    }
+  }
+
+  edges
+}

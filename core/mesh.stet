@@ -1,0 +1,45 @@
+// What a caller gives the package, and the reasons that it may be refused.
+
+// Three vertex numbers. Their order is the triangle's winding.
+pub type Triangle = [Int; 3]
+
+// The vertices are numbered from 0. Where they are in space makes no difference to the topology.
+pub data Mesh { vertex_count: Size, triangles: List<Triangle> }
+
+// Why a mesh isn't a surface. A triangle is named by its position in the mesh's list.
+pub type Fault = no_such_vertex(BadCorner) | repeated_vertex(BadCorner) | pinched_edge(PinchedEdge)
+
+pub data BadCorner { triangle: Int, vertex: Int }
+
+// Three triangles that all have the edge between two vertices.
+pub data PinchedEdge { ends: (Int, Int), triangles: [Int; 3] }
+
+Fault is Shown {
+  fn text(self) -> Text {
+    match self {
+      :no_such_vertex(at) => "triangle {at.triangle} uses vertex {at.vertex}, which doesn't exist"
+      :repeated_vertex(at) => "triangle {at.triangle} uses vertex {at.vertex} more than once"
+      :pinched_edge(at) => "the surface is pinched at edge {at.ends.0}-{at.ends.1}, where triangles {at.triangles} meet"
+    }
+  }
+}
+
+// Refuses the first triangle that isn't made of three different vertices of the mesh.
+pub fn check_corners(mesh: Mesh) {
+  for triangle, corners in mesh.triangles {
+    for vertex in corners {
+      if not 0 <= vertex < mesh.vertex_count {
+        fail Fault.no_such_vertex(BadCorner { triangle, vertex })
+      }
+    }
+
+    [a, b, c] = corners
+    if a == b or a == c {
+      fail Fault.repeated_vertex(BadCorner { triangle, vertex: a })
+    }
+
+    if b == c {
+      fail Fault.repeated_vertex(BadCorner { triangle, vertex: b })
+    }
+  }
+}
