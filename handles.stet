@@ -4,7 +4,9 @@
 pub module
 
 import ./core/edges { Edge, find_edges }
+import ./core/graphs { Graph }
 import ./core/mesh as meshes
+import ./core/orientation { Orientation, orient }
 
 pub type Triangle = meshes.Triangle
 pub type Mesh = meshes.Mesh
@@ -13,10 +15,19 @@ pub type BadCorner = meshes.BadCorner
 pub type PinchedEdge = meshes.PinchedEdge
 
 // A mesh that's known to be an orientable surface.
-pub type Surface { pub readonly mesh: Mesh, edges: List<Edge> }
+pub type Surface { pub readonly mesh: Mesh, edges: List<Edge>, orientation: Orientation }
 
 pub fn Surface.new(take mesh: Mesh) -> Surface fails Fault {
   meshes.check_corners(mesh)
   edges = find_edges(mesh)
-  Surface { mesh, edges }
+  neighbors = Graph(mesh.triangles.size, edges.size, i => (edges[i].first, try edges[i].second))
+  orientation = orient(mesh, edges, neighbors)
+  Surface { mesh, edges, orientation }
 }
+
+// Returns the number of the component that a triangle is in.
+pub fn Surface.component_of(self, triangle: Int) -> Int { @orientation.components[triangle] }
+
+// Whether a triangle is wound against the first one in its component. Reversing every such triangle
+// makes the winding consistent.
+pub fn Surface.is_flipped(self, triangle: Int) -> Bool { @orientation.is_flipped[triangle] }

@@ -1,11 +1,21 @@
 // Finds a mesh's edges, and the triangles on either side of each.
 
-import ./mesh { Fault, Mesh, PinchedEdge }
+import ./mesh { Fault, Mesh, PinchedEdge, Triangle }
 
 // The edge between the vertices low and high. It's on a border if it has no second triangle.
 pub data Edge { low: Int, high: Int, first: Int, second: Int? }
 
 pub fn Edge.is_border(self) -> Bool { @second is none }
+
+// Whether a triangle that has this edge runs along it from low to high.
+pub fn Edge.rises_in(self, corners: Triangle) -> Bool {
+  corners[(corner_at(corners, @low) + 1) % 3] == @high
+}
+
+// Returns the position of one of a triangle's vertices.
+pub fn corner_at(corners: Triangle, vertex: Int) -> Int {
+  corners.find(vertex) else panic("an edge's triangles have both of its ends")
+}
 
 // Lists the edges in the order that the triangles first mention them.
 pub fn find_edges(mesh: Mesh) -> List<Edge> {

@@ -7,7 +7,12 @@ pub type Triangle = [Int; 3]
 pub data Mesh { vertex_count: Size, triangles: List<Triangle> }
 
 // Why a mesh isn't a surface. A triangle is named by its position in the mesh's list.
-pub type Fault = no_such_vertex(BadCorner) | repeated_vertex(BadCorner) | pinched_edge(PinchedEdge)
+pub type Fault =
+  | no_such_vertex(BadCorner)
+  | repeated_vertex(BadCorner)
+  | pinched_edge(PinchedEdge)
+  // A Möbius strip: a ring of triangles, each of which shares an edge with the next.
+  | one_sided(List<Int>)
 
 pub data BadCorner { triangle: Int, vertex: Int }
 
@@ -20,6 +25,7 @@ Fault is Shown {
       :no_such_vertex(at) => "triangle {at.triangle} uses vertex {at.vertex}, which doesn't exist"
       :repeated_vertex(at) => "triangle {at.triangle} uses vertex {at.vertex} more than once"
       :pinched_edge(at) => "the surface is pinched at edge {at.ends.0}-{at.ends.1}, where triangles {at.triangles} meet"
+      :one_sided(ring) => "the surface is one-sided, since triangles {ring} form a Möbius strip"
     }
   }
 }

@@ -1,0 +1,67 @@
+// Meshes whose topology is known from how they're made.
+
+import handles { Mesh, Triangle }
+
+// A grid of squares, each split in two. `vertex` numbers the point in a column and a row, and joins
+// the grid's sides by giving their points the same numbers.
+fn grid(columns: Int, rows: Int, vertex_count: Size, vertex: fn(Int, Int) -> Int) -> Mesh {
+  var triangles = List<Triangle>()
+  for y in 0..rows {
+    for x in 0..columns {
+      triangles.push([vertex(x, y), vertex(x + 1, y), vertex(x + 1, y + 1)])
+      triangles.push([vertex(x, y), vertex(x + 1, y + 1), vertex(x, y + 1)])
+    }
+  }
+
+  Mesh { vertex_count, triangles }
+}
+
+pub fn sheet(columns: Int, rows: Int) -> Mesh {
+  grid(columns, rows, (columns + 1) * (rows + 1), (x, y) => y * (columns + 1) + x)
+}
+
+pub fn tube(columns: Int, rows: Int) -> Mesh {
+  grid(columns, rows, columns * (rows + 1), (x, y) => y * columns + x % columns)
+}
+
+pub fn torus(columns: Int, rows: Int) -> Mesh {
+  grid(columns, rows, columns * rows, (x, y) => y % rows * columns + x % columns)
+}
+
+pub fn mobius_strip(columns: Int, rows: Int) -> Mesh {
+  grid(columns, rows, columns * (rows + 1), (x, y) => {
+    if x == columns { (rows - y) * columns } else { y * columns + x }
+  })
+}
+
+pub fn klein_bottle(columns: Int, rows: Int) -> Mesh {
+  grid(columns, rows, columns * rows, (x, y) => {
+    if x == columns { (rows - y) % rows * columns } else { y % rows * columns + x }
+  })
+}
+
+pub fn tetrahedron() -> Mesh {
+  Mesh { vertex_count: 4, triangles: [[0, 1, 2], [0, 3, 1], [1, 3, 2], [2, 3, 0]] }
+}
+
+pub fn projective_plane() -> Mesh {
+  var triangles = List<Triangle>()
+  for i in 0..5 {
+    triangles.push([5, i, (i + 1) % 5])
+    triangles.push([i, (i + 1) % 5, (i + 3) % 5])
+  }
+
+  Mesh { vertex_count: 6, triangles }
+}
+
+// Makes one mesh of several, which don't touch.
+pub fn side_by_side(meshes: [Mesh]) -> Mesh {
+  var all = Mesh { vertex_count: 0, triangles: [] }
+  for mesh in meshes {
+    base = all.vertex_count
+    all.triangles.append(mesh.triangles.map(([a, b, c]) => [base + a, base + b, base + c]))
+    all.vertex_count += mesh.vertex_count
+  }
+
+  all
+}
