@@ -4,6 +4,7 @@
 pub module
 
 import ./core/edges { Edge, find_edges }
+import ./core/fans { check_fans }
 import ./core/graphs { Graph }
 import ./core/mesh as meshes
 import ./core/orientation { Orientation, orient }
@@ -13,6 +14,7 @@ pub type Mesh = meshes.Mesh
 pub type Fault = meshes.Fault
 pub type BadCorner = meshes.BadCorner
 pub type PinchedEdge = meshes.PinchedEdge
+pub type PinchedVertex = meshes.PinchedVertex
 
 // A mesh that's known to be an orientable surface.
 pub type Surface { pub readonly mesh: Mesh, edges: List<Edge>, orientation: Orientation }
@@ -21,6 +23,7 @@ pub fn Surface.new(take mesh: Mesh) -> Surface fails Fault {
   meshes.check_corners(mesh)
   edges = find_edges(mesh)
   neighbors = Graph(mesh.triangles.size, edges.size, i => (edges[i].first, try edges[i].second))
+  check_fans(mesh, edges, neighbors)
   orientation = orient(mesh, edges, neighbors)
   Surface { mesh, edges, orientation }
 }

@@ -7,6 +7,8 @@ pub data Edge { low: Int, high: Int, first: Int, second: Int? }
 
 pub fn Edge.is_border(self) -> Bool { @second is none }
 
+pub fn Edge.touches(self, vertex: Int) -> Bool { vertex == @low or vertex == @high }
+
 // Whether a triangle that has this edge runs along it from low to high.
 pub fn Edge.rises_in(self, corners: Triangle) -> Bool {
   corners[(corner_at(corners, @low) + 1) % 3] == @high

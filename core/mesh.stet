@@ -11,6 +11,7 @@ pub type Fault =
   | no_such_vertex(BadCorner)
   | repeated_vertex(BadCorner)
   | pinched_edge(PinchedEdge)
+  | pinched_vertex(PinchedVertex)
   // A Möbius strip: a ring of triangles, each of which shares an edge with the next.
   | one_sided(List<Int>)
 
@@ -19,13 +20,17 @@ pub data BadCorner { triangle: Int, vertex: Int }
 // Three triangles that all have the edge between two vertices.
 pub data PinchedEdge { ends: (Int, Int), triangles: [Int; 3] }
 
+// Two triangles that have a vertex, though no chain of triangles around that vertex joins them.
+pub data PinchedVertex { vertex: Int, triangles: [Int; 2] }
+
 Fault is Shown {
   fn text(self) -> Text {
     match self {
       :no_such_vertex(at) => "triangle {at.triangle} uses vertex {at.vertex}, which doesn't exist"
       :repeated_vertex(at) => "triangle {at.triangle} uses vertex {at.vertex} more than once"
-      :pinched_edge(at) => "the surface is pinched at edge {at.ends.0}-{at.ends.1}, where triangles {at.triangles} meet"
-      :one_sided(ring) => "the surface is one-sided, since triangles {ring} form a Möbius strip"
+      :pinched_edge(at) => "triangles {at.triangles} pinch at edge {at.ends.0}-{at.ends.1}"
+      :pinched_vertex(at) => "triangles {at.triangles} pinch at vertex {at.vertex}"
+      :one_sided(ring) => "triangles {ring} form a one-sided strip"
     }
   }
 }

@@ -1,4 +1,4 @@
-import handles { BadCorner, Mesh, PinchedEdge, Surface }
+import handles { BadCorner, Mesh, PinchedEdge, PinchedVertex, Surface }
 import ./model
 import ./shapes
 
@@ -23,7 +23,22 @@ test "a triangle that uses a vertex twice is refused" {
 test "three triangles on one edge are refused" {
   mesh = Mesh { vertex_count: 6, triangles: [[1, 2, 0], [2, 1, 3], [0, 2, 5], [4, 2, 1]] }
   expect Surface(mesh) fails :pinched_edge(PinchedEdge { ends: (1, 2), triangles: [0, 1, 3] })
-  expect refusal(mesh) == "the surface is pinched at edge 1-2, where triangles [0, 1, 3] meet"
+  expect refusal(mesh) == "triangles [0, 1, 3] pinch at edge 1-2"
+}
+
+test "two triangles that share only a vertex are refused" {
+  mesh = Mesh { vertex_count: 5, triangles: [[0, 1, 2], [3, 2, 4]] }
+  expect Surface(mesh) fails :pinched_vertex(PinchedVertex { vertex: 2, triangles: [0, 1] })
+  expect refusal(mesh) == "triangles [0, 1] pinch at vertex 2"
+}
+
+test "a closed surface that touches itself at a vertex is refused" {
+  var mesh = shapes.torus(6, 6)
+  for edit corners in mesh.triangles {
+    if corners.find(21) is some(corner) { corners[corner] = 0 }
+  }
+
+  expect Surface(mesh) fails :pinched_vertex(PinchedVertex { vertex: 0, triangles: [0, 28] })
 }
 
 test "a one-sided surface is refused with a Möbius strip that it contains" {
@@ -31,7 +46,7 @@ test "a one-sided surface is refused with a Möbius strip that it contains" {
   mesh = shapes.side_by_side([shapes.torus(3, 3), one_sided])
   _ = Surface(mesh) catch :one_sided(ring) {
     expect model.is_mobius_strip(mesh, ring)
-    expect refusal(mesh) == "the surface is one-sided, since triangles {ring} form a Möbius strip"
+    expect refusal(mesh) == "triangles {ring} form a one-sided strip"
     return
   }
 
