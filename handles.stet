@@ -3,6 +3,7 @@
 
 pub module
 
+import ./core/components as pieces { Border, describe_components, trace_borders }
 import ./core/edges { Edge, find_edges }
 import ./core/fans { check_fans }
 import ./core/graphs { Graph }
@@ -15,9 +16,17 @@ pub type Fault = meshes.Fault
 pub type BadCorner = meshes.BadCorner
 pub type PinchedEdge = meshes.PinchedEdge
 pub type PinchedVertex = meshes.PinchedVertex
+pub type Component = pieces.Component
 
 // A mesh that's known to be an orientable surface.
-pub type Surface { pub readonly mesh: Mesh, edges: List<Edge>, orientation: Orientation }
+pub type Surface {
+  pub readonly mesh: Mesh,
+  // These are in the order of their first triangles. A vertex that no triangle uses is in none.
+  pub readonly components: List<Component>,
+  edges: List<Edge>,
+  orientation: Orientation,
+  borders: List<Border>,
+}
 
 pub fn Surface.new(take mesh: Mesh) -> Surface fails Fault {
   meshes.check_corners(mesh)
@@ -25,8 +34,14 @@ pub fn Surface.new(take mesh: Mesh) -> Surface fails Fault {
   neighbors = Graph(mesh.triangles.size, edges.size, i => (edges[i].first, try edges[i].second))
   check_fans(mesh, edges, neighbors)
   orientation = orient(mesh, edges, neighbors)
-  Surface { mesh, edges, orientation }
+  borders = trace_borders(mesh, edges, orientation)
+  components = describe_components(mesh, edges, orientation, borders)
+  Surface { mesh, components, edges, orientation, borders }
 }
+
+pub fn Surface.handle_count(self) -> Int { @components.sum(component => component.handle_count) }
+
+pub fn Surface.border_count(self) -> Int { @borders.size }
 
 // Returns the number of the component that a triangle is in.
 pub fn Surface.component_of(self, triangle: Int) -> Int { @orientation.components[triangle] }

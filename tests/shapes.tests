@@ -65,3 +65,19 @@ pub fn side_by_side(meshes: [Mesh]) -> Mesh {
 
   all
 }
+
+// Removes two triangles, which mustn't share a vertex or be joined by an edge, and runs a tube
+// between the holes. That adds a handle. The mesh has to be wound consistently.
+pub fn add_tunnel(edit mesh: Mesh, first: Int, second: Int) {
+  near = mesh.triangles[first]
+  [a, b, c] = mesh.triangles[second]
+  far = [c, b, a]
+  walls = [0, 1, 2].map(i => [near[i], near[(i + 1) % 3], far[(i + 1) % 3]])
+  mesh.triangles[first] = walls[0]
+  mesh.triangles[second] = walls[1]
+  mesh.triangles.push(walls[2])
+  for i in 0..3 { mesh.triangles.push([near[i], far[(i + 1) % 3], far[i]]) }
+}
+
+// The smallest sphere: two triangles, back to back.
+pub fn pillow() -> Mesh { Mesh { vertex_count: 3, triangles: [[0, 1, 2], [2, 1, 0]] } }

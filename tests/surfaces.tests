@@ -12,3 +12,35 @@ test "mixed winding is accepted, and the triangles that disagree are known" {
   surface = Surface(mesh)
   expect List.filled_by(22, i => i).filter(i => surface.is_flipped(i)) == [4, 19, 20, 21]
 }
+
+// Returns the handles and borders of each component.
+fn counts(mesh: Mesh) -> List<(Int, Int)> {
+  Surface(mesh).components.map(component => (component.handle_count, component.borders.size))
+}
+
+test "familiar surfaces have their handles and borders" {
+  expect counts(shapes.pillow()) == [(0, 0)]
+  expect counts(shapes.tetrahedron()) == [(0, 0)]
+  expect counts(shapes.sheet(3, 2)) == [(0, 1)]
+  expect counts(shapes.tube(3, 2)) == [(0, 2)]
+  expect counts(shapes.torus(3, 4)) == [(1, 0)]
+}
+
+test "a surface's counts are the totals of its components'" {
+  var pretzel = shapes.torus(8, 8)
+  shapes.add_tunnel(edit pretzel, 0, 72)
+  _ = pretzel.triangles.remove(40)
+  mesh = shapes.side_by_side([shapes.tube(4, 1), pretzel, shapes.torus(3, 3)])
+  expect counts(mesh) == [(0, 2), (2, 1), (1, 0)]
+  expect Surface(mesh).handle_count() == 3 and Surface(mesh).border_count() == 3
+}
+
+test "unused vertices count for nothing" {
+  expect counts(Mesh { vertex_count: each(0, 5), triangles: [] }).is_empty()
+  expect counts(Mesh { ..shapes.torus(3, 3), vertex_count: 11 }) == [(1, 0)]
+}
+
+test "a border runs the way that its component's first triangle is wound" {
+  square = Surface(Mesh { vertex_count: 4, triangles: [[2, 1, 0], each([0, 3, 2], [0, 2, 3])] })
+  expect square.components[0].borders == [[0, 3, 2, 1]]
+}
