@@ -1,6 +1,121 @@
-// Slow, plain definitions to judge the package by. They use nothing of its own but the Mesh type.
+// Slow, plain definitions to judge the package by. They use only its data types.
 
-import handles { Mesh, Triangle }
+import handles { Fault, Mesh, Triangle }
+
+// An edge, as its lower vertex and its higher one.
+pub type Pair = (Int, Int)
+
+pub fn pair(a: Int, b: Int) -> Pair { (min(a, b), max(a, b)) }
+
+// The edges of a triangle, a border or a loop.
+pub fn ring_edges(ring: [Int]) -> List<Pair> {
+  List.filled_by(ring.size, i => pair(ring[i], ring[(i + 1) % ring.size]))
+}
+
+pub fn triangles_by_edge(mesh: Mesh) -> Map<Pair, List<Int>> {
+  var found = Map<Pair, List<Int>>()
+  for number, triangle in mesh.triangles {
+    for edge in ring_edges(triangle) { found.get_or_insert(edge, []).push(number) }
+  }
+
+  found
+}
+
+pub fn border_edges(mesh: Mesh) -> List<Pair> {
+  triangles_by_edge(mesh).filter_map((edge, sides) => if sides.size == 1 { edge } else { none })
+}
+
+// Labels each number below `size` with the lowest one that the links connect it to.
+pub fn labels(size: Size, links: [(Int, Int)]) -> List<Int> {
+  var found = List.filled_by(size, i => i)
+  while links.any(((a, b)) => found[a] != found[b]) {
+    for (a, b) in links {
+      lowest = min(found[a], found[b])
+      found[a] = lowest
+      found[b] = lowest
+    }
+  }
+
+  found
+}
+
+// Labels the triangles by which are connected across the edges that pass a test.
+fn triangle_labels(mesh: Mesh, may_cross: fn(Pair) -> Bool) -> List<Int> {
+  var links = List<(Int, Int)>()
+  for edge, sides in triangles_by_edge(mesh) {
+    if sides.size == 2 and may_cross(edge) { links.push((sides[0], sides[1])) }
+  }
+
+  labels(mesh.triangles.size, links)
+}
+
+// The components, each as a mesh with the whole one's vertex numbers.
+pub fn components(mesh: Mesh) -> List<Mesh> {
+  var found = Map<Int, List<Triangle>>()
+  for number, label in triangle_labels(mesh, _ => true) {
+    found.get_or_insert(label, []).push(mesh.triangles[number])
+  }
+
+  found.map((_, triangles) => Mesh { vertex_count: mesh.vertex_count, triangles })
+}
+
+// The handles and borders of each component.
+pub fn counts(mesh: Mesh) -> List<(Int, Int)> {
+  components(mesh).map(piece => {
+    rim = border_edges(piece)
+    rings = labels(piece.vertex_count, rim)
+    borders = Set.of(rim.map(edge => rings[edge.0])).size
+    vertices = Set.of(piece.triangles.flat_map(([a, b, c]) => [a] + [b, c])).size
+    capped = vertices - triangles_by_edge(piece).size + piece.triangles.size + borders
+    (1 - capped / 2, borders)
+  })
+}
+
+pub fn is_orientable_surface(mesh: Mesh) -> Bool {
+  mesh.triangles.all(t => Set.of(t).size == 3 and t.all(v => 0 <= v < mesh.vertex_count))
+    and triangles_by_edge(mesh).all((_, sides) => sides.size <= 2)
+    and List.filled_by(mesh.vertex_count, v => v).all(v => has_one_fan(mesh, v))
+    and is_two_sided(mesh)
+}
+
+fn has_one_fan(mesh: Mesh, vertex: Int) -> Bool {
+  star = Mesh {
+    vertex_count: mesh.vertex_count,
+    triangles: mesh.triangles.filter(t => t.has(vertex)),
+  }
+
+  triangle_labels(star, ((a, b)) => a == vertex or b == vertex).all(label => label == 0)
+}
+
+// Paints the front (2t) and the back (2t + 1) of each triangle t, and sees whether the paint meets.
+fn is_two_sided(mesh: Mesh) -> Bool {
+  var links = List<(Int, Int)>()
+  for (a, b), sides in triangles_by_edge(mesh) {
+    [s, t] = sides else continue
+    twist = Int(runs(mesh.triangles[s], a, b) == runs(mesh.triangles[t], a, b))
+    links.push((2 * s, 2 * t + twist))
+    links.push((2 * s + 1, 2 * t + 1 - twist))
+  }
+
+  labels(2 * mesh.triangles.size, links).chunks(2).all(paint => paint[0] != paint[1])
+}
+
+// Whether the place that a fault names really shows it.
+pub fn shows(mesh: Mesh, fault: Fault) -> Bool {
+  match fault {
+    :no_such_vertex(at) =>
+      mesh.triangles[at.triangle].has(at.vertex) and not 0 <= at.vertex < mesh.vertex_count
+    :repeated_vertex(at) => mesh.triangles[at.triangle].count(v => v == at.vertex) > 1
+    :pinched_edge(at) => Set.of(at.triangles).size == 3
+      and at.triangles.all(t => ring_edges(mesh.triangles[t]).has(at.ends))
+    :pinched_vertex(at) => {
+      fans = triangle_labels(mesh, ((a, b)) => a == at.vertex or b == at.vertex)
+      [s, t] = at.triangles
+      mesh.triangles[s].has(at.vertex) and mesh.triangles[t].has(at.vertex) and fans[s] != fans[t]
+    }
+    :one_sided(ring) => is_mobius_strip(mesh, ring)
+  }
+}
 
 // Whether a triangle's winding goes straight from a to b.
 pub fn runs(triangle: Triangle, a: Int, b: Int) -> Bool {

@@ -1,6 +1,8 @@
-// Meshes whose topology is known from how they're made.
+// Meshes to test with.
 
 import handles { Mesh, Triangle }
+import random
+import ./model
 
 // A grid of squares, each split in two. `vertex` numbers the point in a column and a row, and joins
 // the grid's sides by giving their points the same numbers.
@@ -81,3 +83,66 @@ pub fn add_tunnel(edit mesh: Mesh, first: Int, second: Int) {
 
 // The smallest sphere: two triangles, back to back.
 pub fn pillow() -> Mesh { Mesh { vertex_count: 3, triangles: [[0, 1, 2], [2, 1, 0]] } }
+
+// A small orientable surface of any shape, with mixed winding and with its numbers shuffled.
+pub fn random_surface(seed: u32) -> Mesh {
+  var rng = random.new(seed), pieces = List<Mesh>()
+  for _ in 0..rng.between(1, 2) { pieces.push(random_piece(edit rng)) }
+  var mesh = side_by_side(pieces)
+  mesh.vertex_count += rng.below(2)
+  var numbers = List.filled_by(mesh.vertex_count, v => v)
+  rng.shuffle(edit numbers)
+  rng.shuffle(edit mesh.triangles)
+  for edit corners in mesh.triangles {
+    for edit vertex in corners { vertex = numbers[vertex] }
+    rng.shuffle(edit corners)
+  }
+
+  mesh
+}
+
+// Makes random changes to a simple shape, and keeps the ones that leave it a surface.
+fn random_piece(edit rng: random.Rng) -> Mesh {
+  starts = [pillow(), tetrahedron(), sheet(3, 3), tube(3, 4), torus(3, 3), torus(6, 5), torus(6, 5)]
+  var mesh = copy starts[rng.below(starts.size)]
+  kinds = rng.between(2, 3)  // With 2, a closed shape stays closed.
+  for _ in 0..rng.below(12) {
+    var changed = copy mesh
+    at = rng.below(mesh.triangles.size)
+    match rng.below(kinds) {
+      0 => subdivide(edit changed, at)
+      1 => add_tunnel(edit changed, at, rng.below(mesh.triangles.size))
+      else => _ = changed.triangles.remove(at)
+    }
+
+    if changed.triangles.size > 0 and model.is_orientable_surface(changed) { mesh = changed }
+  }
+
+  mesh
+}
+
+// Splits a triangle in three, around a new vertex.
+fn subdivide(edit mesh: Mesh, number: Int) {
+  [a, b, c] = mesh.triangles[number]
+  middle = mesh.vertex_count
+  mesh.vertex_count += 1
+  mesh.triangles[number] = [a, b, middle]
+  mesh.triangles.extend([[b, c, middle], [c, a, middle]])
+}
+
+// Every mesh of different triangles on five vertices. A few are Möbius strips.
+pub fn small_meshes() -> List<Mesh> {
+  var all: List<Mesh> = [Mesh { vertex_count: 5, triangles: [] }]
+  for a in 0..5 {
+    for b in 0..a {
+      for c in 0..b {
+        all.append(all.map(mesh => Mesh {
+          vertex_count: 5,
+          triangles: mesh.triangles + [[a, b, c]],
+        }))
+      }
+    }
+  }
+
+  all
+}

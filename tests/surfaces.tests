@@ -1,4 +1,5 @@
 import handles { Mesh, Surface }
+import ./model
 import ./shapes
 
 test "components are numbered in the order of their first triangles" {
@@ -43,4 +44,52 @@ test "unused vertices count for nothing" {
 test "a border runs the way that its component's first triangle is wound" {
   square = Surface(Mesh { vertex_count: 4, triangles: [[2, 1, 0], each([0, 3, 2], [0, 2, 3])] })
   expect square.components[0].borders == [[0, 3, 2, 1]]
+}
+
+// Expects the package to accept or refuse a mesh as the model does, and to describe it truly.
+fn expect_agreement(mesh: Mesh) {
+  surface = Surface(mesh) catch fault {
+    expect not model.is_orientable_surface(mesh) and model.shows(mesh, fault)
+    return
+  }
+
+  expect model.is_orientable_surface(mesh)
+  expect counts(mesh) == model.counts(mesh)
+  for number, piece in model.components(mesh) {
+    traced = surface.components[number].borders.flat_map(border => model.ring_edges(border))
+    expect traced.sorted() == model.border_edges(piece).sorted()
+  }
+
+  for (a, b), sides in model.triangles_by_edge(mesh) {
+    [s, t] = sides else continue
+    clash = model.runs(mesh.triangles[s], a, b) == model.runs(mesh.triangles[t], a, b)
+    expect clash == (surface.is_flipped(s) != surface.is_flipped(t))
+  }
+}
+
+test "every mesh on five vertices is judged as the model judges it" {
+  for mesh in shapes.small_meshes() { expect_agreement(mesh) }
+}
+
+type FewVertices = Int where -1 <= it <= 7
+
+test "any triangles are judged as the model judges them" (corners: List<[FewVertices; 3]>) {
+  expect_agreement(Mesh { vertex_count: 7, triangles: corners.map(([a, b, c]) => [a, b, c]) })
+}
+
+test "a random surface is described as the model describes it" (seed: u32) {
+  expect_agreement(shapes.random_surface(seed))
+}
+
+test "a damaged surface is judged as the model judges it" (seed: u32, first: u8, second: u8) {
+  var mesh = shapes.random_surface(seed)
+  s = Int(first) % mesh.triangles.size
+  t = Int(second) % mesh.triangles.size
+  match seed % 3 {
+    0 => mesh.triangles[s][0] = mesh.triangles[t][0]
+    1 => mesh.triangles.retain(corners => corners[0] != first and corners[1] != second)
+    else => shapes.add_tunnel(edit mesh, s, t)  // Mixed winding makes half of these one-sided.
+  }
+
+  expect_agreement(mesh)
 }
