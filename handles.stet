@@ -7,8 +7,11 @@ import ./core/components as pieces { Border, describe_components, trace_borders 
 import ./core/edges { Edge, find_edges }
 import ./core/fans { check_fans }
 import ./core/graphs { Graph }
+import ./core/loops { handle_loops }
 import ./core/mesh as meshes
 import ./core/orientation { Orientation, orient }
+import ./core/terrain { Terrain }
+import ./core/trees { assign_roles, first_seeds }
 
 pub type Triangle = meshes.Triangle
 pub type Mesh = meshes.Mesh
@@ -17,6 +20,7 @@ pub type BadCorner = meshes.BadCorner
 pub type PinchedEdge = meshes.PinchedEdge
 pub type PinchedVertex = meshes.PinchedVertex
 pub type Component = pieces.Component
+pub type Loop = loops.Loop
 
 // A mesh that's known to be an orientable surface.
 pub type Surface {
@@ -49,3 +53,23 @@ pub fn Surface.component_of(self, triangle: Int) -> Int { @orientation.component
 // Whether a triangle is wound against the first one in its component. Reversing every such triangle
 // makes the winding consistent.
 pub fn Surface.is_flipped(self, triangle: Int) -> Bool { @orientation.is_flipped[triangle] }
+
+pub data Cut { loops: List<Loop> }
+
+// Cuts the surface open, with a cost of 1 for each edge.
+pub fn Surface.cut(self) -> Cut { @cut_with(List.filled(@edges.size, 1.0)) }
+
+fn Surface.cut_with(self, costs: [F64]) -> Cut {
+  graph = Graph(@mesh.vertex_count, @edges.size, i => (@edges[i].low, @edges[i].high))
+  terrain = Terrain {
+    mesh: @mesh,
+    edges: @edges,
+    orientation: @orientation,
+    borders: @borders,
+    costs,
+    graph,
+  }
+
+  roles = assign_roles(terrain, first_seeds(terrain))
+  Cut { loops: handle_loops(terrain, roles) }
+}

@@ -137,3 +137,47 @@ pub fn is_mobius_strip(mesh: Mesh, ring: [Int]) -> Bool {
 
   is_reversed
 }
+
+pub fn is_simple_loop(mesh: Mesh, ring: [Int]) -> Bool {
+  edges = triangles_by_edge(mesh)
+  ring.size >= 3
+    and Set.of(ring).size == ring.size
+    and ring_edges(ring).all(edge => edges.has(edge))
+}
+
+// The sums of some closed walks, where an edge that's used twice cancels out. Each row is filed
+// under its highest edge, as in Gaussian elimination.
+pub type Span { rows: Map<Pair, Set<Pair>> }
+
+// The sums of a mesh's triangles, which include every loop that can shrink away.
+pub fn Span.new(mesh: Mesh) -> Span {
+  var span = Span { rows: Map() }
+  for triangle in mesh.triangles { _ = span.add(triangle) }
+  span
+}
+
+// Adds a closed walk, and returns false if it was already a sum of the others.
+pub fn Span.add(edit self, walk: [Int]) -> Bool {
+  var row = Set<Pair>()
+  for edge in ring_edges(walk) { toggle(edit row, edge) }
+  while row.keys().max() is some(highest) {
+    if not @rows.has(highest) {
+      @rows[highest] = row
+      return true
+    }
+
+    for edge in @rows[highest] { toggle(edit row, edge) }
+  }
+
+  false
+}
+
+fn toggle(edit row: Set<Pair>, edge: Pair) {
+  if not row.swap_remove(edge) { row.add(edge) }
+}
+
+// How many of the loops are independent.
+pub fn rank(mesh: Mesh, rings: [List<Int>]) -> Int {
+  var span = Span(mesh)
+  rings.count(ring => span.add(ring))
+}

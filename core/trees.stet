@@ -1,0 +1,107 @@
+// The tree-cotree decomposition (Eppstein, 2003), with the greedy choice of trees that makes its
+// loops short (Erickson and Whittlesey, 2005).
+//
+// The tree spans the vertices, counting each border as one vertex. The cotree spans the triangles
+// without crossing the tree. That leaves two edges over for each handle.
+
+import graph { UnionFind }
+import ./terrain { Terrain }
+
+pub type Role = border | tree | cotree | leftover
+
+// How the tree gets to a vertex: from which source, at what cost, and by which last edge.
+data Reach { source: Int, distance: F64, edge: Int? }
+
+// Returns the role of each edge. The tree grows outward from the borders and from the seeds, which
+// are vertices. Every closed component needs a seed.
+pub fn assign_roles(terrain: Terrain, seeds: [Int]) -> List<Role> {
+  var roles = terrain.edges.map(edge => if edge.is_border() { Role.border } else { Role.leftover })
+  reaches = grow_shortest_paths(terrain, seeds)
+  for reach in reaches {
+    if reach?.edge is some(edge) { roles[edge] = :tree }
+  }
+
+  // Each other edge completes a route from a source to a source, which may be the same one.
+  var routes = List<Route>()
+  for number, edge in terrain.edges {
+    if roles[number] != :leftover { continue }
+    low = reaches[edge.low] else panic("every component has a source")
+    high = reaches[edge.high] else panic("every component has a source")
+    cost = low.distance + terrain.costs[number] + high.distance
+    routes.push(Route { edge: number, cost, sources: (low.source, high.source) })
+  }
+
+  // Floats that aren't negative are in the same order as their bits.
+  routes.sort_by_int(route => Int(route.cost.bits()))
+
+  // The cheapest routes join the sources into one tree.
+  var sources = UnionFind()
+  for route in routes {
+    if sources.union(route.sources.0, route.sources.1) { roles[route.edge] = :tree }
+  }
+
+  // The cotree takes the costliest, so that cheap ones are left over.
+  var triangles = UnionFind()
+  for route in reverse routes {
+    if roles[route.edge] == :tree { continue }
+    edge = terrain.edges[route.edge]
+    second = edge.second else panic("a border edge isn't a route")
+    if triangles.union(edge.first, second) { roles[route.edge] = :cotree }
+  }
+
+  roles
+}
+
+data Route { edge: Int, cost: F64, sources: (Int, Int) }
+data Visit { distance: F64, vertex: Int }
+
+fn is_nearer(a: Visit, b: Visit) -> Bool { a.distance < b.distance }
+
+// Dijkstra's search, from all the sources at once. A whole border is one source, since it's already
+// open and so costs nothing to cut along. A vertex that no triangle uses isn't reached.
+fn grow_shortest_paths(terrain: Terrain, seeds: [Int]) -> List<Reach?> {
+  var reaches = List<Reach?>.filled(terrain.mesh.vertex_count, none), frontier = Heap<Visit>()
+  sources = terrain.borders.map(border => border.vertices) + seeds.map(seed => List.filled(1, seed))
+  for source, vertices in sources {
+    for vertex in vertices {
+      if reaches[vertex] is not none { continue }
+      reaches[vertex] = Reach { source, distance: 0.0, edge: none }
+      frontier.push(Visit { distance: 0.0, vertex }, is_nearer)
+    }
+  }
+
+  while frontier.pop(is_nearer) is some(visit) {
+    here = reaches[visit.vertex] else panic("a vertex is reached before it's visited")
+    if here.distance < visit.distance { continue }
+    for arc in terrain.graph.arcs_from(visit.vertex) {
+      distance = here.distance + terrain.costs[arc.edge]
+      if reaches[arc.to] is some(known) and known.distance <= distance { continue }
+      reaches[arc.to] = Reach { source: here.source, distance, edge: arc.edge }
+      frontier.push(Visit { distance, vertex: arc.to }, is_nearer)
+    }
+  }
+
+  reaches
+}
+
+// Returns the first vertex of each component that has no border.
+pub fn first_seeds(terrain: Terrain) -> List<Int> {
+  var has_source = List.filled(terrain.orientation.component_count, false), seeds = List<Int>()
+  for border in terrain.borders { has_source[border.component] = true }
+  for triangle, component in terrain.orientation.components {
+    if not replace(edit has_source[component], true) {
+      seeds.push(terrain.mesh.triangles[triangle][0])
+    }
+  }
+
+  seeds
+}
+
+pub fn leftover_edges(roles: [Role]) -> List<Int> {
+  var leftovers = List<Int>()
+  for edge, role in roles {
+    if role == :leftover { leftovers.push(edge) }
+  }
+
+  leftovers
+}
