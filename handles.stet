@@ -4,6 +4,7 @@
 pub module
 
 import ./core/components as pieces { Border, describe_components, trace_borders }
+import ./core/costs as pricing
 import ./core/edges { Edge, find_edges }
 import ./core/fans { check_fans }
 import ./core/graphs { Graph }
@@ -21,6 +22,7 @@ pub type PinchedEdge = meshes.PinchedEdge
 pub type PinchedVertex = meshes.PinchedVertex
 pub type Component = pieces.Component
 pub type Loop = loops.Loop
+pub type BadCost = pricing.BadCost
 
 // A mesh that's known to be an orientable surface.
 pub type Surface {
@@ -58,6 +60,12 @@ pub data Cut { loops: List<Loop> }
 
 // Cuts the surface open, with a cost of 1 for each edge.
 pub fn Surface.cut(self) -> Cut { @cut_with(List.filled(@edges.size, 1.0)) }
+
+// Cuts the surface open, and prefers cheap edges. `cost_of` is called once for each edge, with its
+// lower vertex first. For loops that are short in space, return the distance between the two.
+pub fn Surface.cut_by(self, cost_of: fn(Int, Int) -> F64) -> Cut fails BadCost {
+  @cut_with(pricing.collect_costs(@edges, cost_of))
+}
 
 fn Surface.cut_with(self, costs: [F64]) -> Cut {
   graph = Graph(@mesh.vertex_count, @edges.size, i => (@edges[i].low, @edges[i].high))

@@ -1,4 +1,4 @@
-import handles { Cut, Mesh, Surface }
+import handles { BadCost, Cut, Mesh, Surface }
 import ./model
 import ./shapes
 
@@ -30,6 +30,62 @@ test "a sphere and a disk have no loops" {
 test "a random surface gets two independent loops for each handle" (seed: u32) {
   mesh = shapes.random_surface(seed)
   expect_sound_loops(mesh, Surface(mesh).cut())
+
+  cut = Surface(mesh).cut_by((a, b) => shapes.random_cost(seed, a, b))
+  expect_sound_loops(mesh, cut)
+  for ring in cut.loops {
+    expect ring.cost == model.ring_cost(ring.vertices, (a, b) => shapes.random_cost(seed, a, b))
+  }
+}
+
+test "the loops are at least as cheap as any that all pass through the first vertex" (seed: u32) {
+  mesh = shapes.random_surface(seed)
+  cut = Surface(mesh).cut_by((a, b) => shapes.random_cost(seed, a, b))
+  for number, piece in model.components(mesh) {
+    if not model.border_edges(piece).is_empty() { continue }
+    root = piece.triangles[0][0]
+    bound = model.cheapest_loops_from(piece, root, (a, b) => shapes.random_cost(seed, a, b))
+    expect cut.loops.filter(ring => ring.component == number).sum(ring => ring.cost) <= bound
+  }
+}
+
+test "loops follow the cheap edges" {
+  // Only row 0 and column 0 are cheap.
+  cut = Surface(shapes.torus(7, 7)).cut_by((a, b) => {
+    if (a / 7 == 0 and b / 7 == 0) or (a % 7 == 0 and b % 7 == 0) { 0.5 } else { 100.0 }
+  })
+
+  rings = cut.loops.map(ring => ring.vertices.sorted()).sorted()
+  expect rings == [[0, 1, 2, 3, 4, 5, 6], [0, 7, 14, 21, 28, 35, 42]]
+}
+
+test "the smallest and the largest costs still give sound loops" (seed: u32) {
+  mesh = shapes.random_surface(seed)
+  cost = each(0.0, -0.0, F64.from_bits(1), F64.max_value())
+  expect_sound_loops(mesh, Surface(mesh).cut_by((_, _) => cost))
+}
+
+test "a cost that's negative or not finite is refused" {
+  surface = Surface(shapes.tetrahedron())
+  bad = each(-0.5, F64.infinity(), 0.0 / 0.0)
+  expect surface.cut_by((a, b) => if (a, b) == (1, 3) { bad } else { 1.0 }) fails BadCost {
+    ends: (1, 3),
+    ..,
+  }
+
+  message = "{BadCost { ends: (1, 3), cost: -0.5 }}"
+  expect message == "edge 1-3 costs -0.5, but a cost has to be finite and not negative"
+}
+
+test "each edge's cost is asked for once" {
+  mesh = shapes.tube(4, 2)
+  var asked = List<(Int, Int)>()
+  _ = Surface(mesh).cut_by((a, b) => {
+    asked.push((a, b))
+    1.0
+  })
+
+  expect asked.sorted() == model.triangles_by_edge(mesh).keys().sorted()
 }
 
 test "a loop that meets a border goes the short way around it" {

@@ -181,3 +181,34 @@ pub fn rank(mesh: Mesh, rings: [List<Int>]) -> Int {
   var span = Span(mesh)
   rings.count(ring => span.add(ring))
 }
+
+pub fn ring_cost(ring: [Int], cost_of: fn(Int, Int) -> F64) -> F64 {
+  ring_edges(ring).sum(((a, b)) => cost_of(a, b))
+}
+
+// The least that a full set of independent loops can cost, if each has to start and end at the
+// root. The mesh has to be closed and connected.
+pub fn cheapest_loops_from(mesh: Mesh, root: Int, cost_of: fn(Int, Int) -> F64) -> F64 {
+  edges = triangles_by_edge(mesh).keys()
+  var paths = Map<Int, List<Int>>(), costs = Map<Int, F64>(), is_settled = false
+  paths[root] = [root]
+  costs[root] = 0.0
+  while not is_settled {
+    is_settled = true
+    for (from, to) in edges + edges.map(((a, b)) => (b, a)) {
+      cost = (costs.get(from) else continue) + cost_of(from, to)
+      if costs.get(to) is some(known) and known <= cost { continue }
+      costs[to] = cost
+      paths[to] = paths[from] + [to]
+      is_settled = false
+    }
+  }
+
+  walks = edges.map(((a, b)) => paths[a] + paths[b][1..].reversed())
+  var span = Span(mesh), total = 0.0
+  for walk in walks.sorted_by(ring => ring_cost(ring, cost_of)) {
+    if span.add(walk) { total += ring_cost(walk, cost_of) }
+  }
+
+  total
+}

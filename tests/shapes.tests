@@ -146,3 +146,10 @@ pub fn small_meshes() -> List<Mesh> {
 
   all
 }
+
+// A cost from 0 to 9 for an edge. They're whole numbers, so that sums are exact and ties are
+// common.
+pub fn random_cost(seed: u32, a: Int, b: Int) -> F64 {
+  var rng = random.stream(seed, min(a, b) * 1000 + max(a, b))
+  F64(rng.below(10))
+}
