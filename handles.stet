@@ -8,11 +8,11 @@ import ./core/costs as pricing
 import ./core/edges { Edge, find_edges }
 import ./core/fans { check_fans }
 import ./core/graphs { Graph }
-import ./core/loops { handle_loops }
+import ./core/loops
 import ./core/mesh as meshes
 import ./core/orientation { Orientation, orient }
+import ./core/search { search }
 import ./core/terrain { Terrain }
-import ./core/trees { assign_roles, first_seeds }
 
 pub type Triangle = meshes.Triangle
 pub type Mesh = meshes.Mesh
@@ -78,6 +78,5 @@ fn Surface.cut_with(self, costs: [F64]) -> Cut {
     graph,
   }
 
-  roles = assign_roles(terrain, first_seeds(terrain))
-  Cut { loops: handle_loops(terrain, roles) }
+  Cut { loops: search(terrain).loops }
 }

@@ -2,22 +2,16 @@
 
 import ./graphs { Forest, Graph }
 import ./terrain { Terrain }
-import ./trees { Role, leftover_edges }
+import ./trees { Role }
 
 // A closed path that visits no vertex twice. An edge joins each vertex to the next, and the last to
 // the first. The cost is the sum of those edges' costs.
 pub data Loop { component: Int, vertices: List<Int>, cost: F64 }
 
-// Returns two loops for each handle.
-pub fn handle_loops(terrain: Terrain, roles: [Role]) -> List<Loop> {
-  tracer = Tracer(terrain, roles)
-  leftover_edges(roles).map(edge => tracer.loop_through(terrain, edge))
-}
-
 // Where a vertex is on a border, and what it costs to get there from that border's start.
 data Place { border: Int, position: Int, cost_from_start: F64 }
 
-type Tracer {
+pub type Tracer {
   // Each vertex's node in the tree. All of a border's vertices have the same one.
   nodes: List<Int>,
   tree: Forest,
@@ -25,7 +19,7 @@ type Tracer {
   border_costs: List<F64>,
 }
 
-fn Tracer.new(terrain: Terrain, roles: [Role]) -> Tracer {
+pub fn Tracer.new(terrain: Terrain, roles: [Role]) -> Tracer {
   var nodes = List.filled_by(terrain.mesh.vertex_count, vertex => vertex)
   var places = Map<Int, Place>(), border_costs = List<F64>()
   for number, border in terrain.borders {
@@ -47,7 +41,7 @@ fn Tracer.new(terrain: Terrain, roles: [Role]) -> Tracer {
   Tracer { nodes, tree: Forest(branches), places, border_costs }
 }
 
-fn Tracer.loop_through(self, terrain: Terrain, leftover: Int) -> Loop {
+pub fn Tracer.loop_through(self, terrain: Terrain, leftover: Int) -> Loop {
   closing = terrain.edges[leftover]
   var path = Loop {
     component: terrain.component_of(leftover),

@@ -83,25 +83,3 @@ fn grow_shortest_paths(terrain: Terrain, seeds: [Int]) -> List<Reach?> {
 
   reaches
 }
-
-// Returns the first vertex of each component that has no border.
-pub fn first_seeds(terrain: Terrain) -> List<Int> {
-  var has_source = List.filled(terrain.orientation.component_count, false), seeds = List<Int>()
-  for border in terrain.borders { has_source[border.component] = true }
-  for triangle, component in terrain.orientation.components {
-    if not replace(edit has_source[component], true) {
-      seeds.push(terrain.mesh.triangles[triangle][0])
-    }
-  }
-
-  seeds
-}
-
-pub fn leftover_edges(roles: [Role]) -> List<Int> {
-  var leftovers = List<Int>()
-  for edge, role in roles {
-    if role == :leftover { leftovers.push(edge) }
-  }
-
-  leftovers
-}

@@ -49,14 +49,21 @@ test "the loops are at least as cheap as any that all pass through the first ver
   }
 }
 
-test "loops follow the cheap edges" {
-  // Only row 0 and column 0 are cheap.
+test "loops follow the cheap edges, wherever they are" {
+  (row, column) = (each(0..7), each(0..7))
   cut = Surface(shapes.torus(7, 7)).cut_by((a, b) => {
-    if (a / 7 == 0 and b / 7 == 0) or (a % 7 == 0 and b % 7 == 0) { 0.5 } else { 100.0 }
+    is_cheap = (a / 7 == row and b / 7 == row) or (a % 7 == column and b % 7 == column)
+    if is_cheap { 0.5 } else { 100.0 }
   })
 
-  rings = cut.loops.map(ring => ring.vertices.sorted()).sorted()
-  expect rings == [[0, 1, 2, 3, 4, 5, 6], [0, 7, 14, 21, 28, 35, 42]]
+  expect cut.loops.map(ring => ring.cost) == [3.5, 3.5]
+}
+
+test "small tunnels get small loops, however far apart they are" {
+  var mesh = shapes.sheet(60, 60)
+  for square in [615, 1830, 2500, 3040] { shapes.add_tunnel(edit mesh, 2 * square, 2 * square + 6) }
+  loops = Surface(mesh).cut().loops
+  expect loops.size == 8 and loops.all(ring => ring.vertices.size <= 4)
 }
 
 test "the smallest and the largest costs still give sound loops" (seed: u32) {

@@ -1,0 +1,77 @@
+// Chooses where the tree grows from, which decides how short the loops are.
+//
+// A tree that grows from one vertex drags every loop toward that vertex, so even a tiny tunnel can
+// get loops that cross the whole mesh. But its leftover edges lie on the handles, where the growing
+// fronts met. So a second tree is grown from those, and each component keeps whichever tree gives
+// it the cheaper loops.
+
+import ./loops { Loop, Tracer }
+import ./terrain { Terrain }
+import ./trees { Role, assign_roles }
+
+// Each edge's role, and two loops for each handle.
+pub data Plan { roles: List<Role>, loops: List<Loop> }
+
+pub fn search(terrain: Terrain) -> Plan {
+  first_roles = assign_roles(terrain, seeds_for(terrain, []))
+  leftovers = leftover_edges(first_roles)
+  if leftovers.is_empty() { return Plan { roles: first_roles, loops: [] } }
+
+  var plan = plan_from(terrain, seeds_for(terrain, leftovers))
+  var budgets = List.filled(terrain.orientation.component_count, 0.0)
+  for ring in plan.loops { budgets[ring.component] += ring.cost }
+
+  // The first tree's loops can add up to far more edges than the mesh has, so a component stops
+  // tracing them as soon as they've lost.
+  tracer = Tracer(terrain, first_roles)
+  var first_loops = List<Loop>(), has_lost = List.filled(budgets.size, false)
+  for edge in leftovers {
+    component = terrain.component_of(edge)
+    if has_lost[component] { continue }
+    ring = tracer.loop_through(terrain, edge)
+    has_lost[component] = ring.cost > budgets[component]
+    budgets[component] -= ring.cost
+    first_loops.push(ring)
+  }
+
+  for edge, role in first_roles {
+    if not has_lost[terrain.component_of(edge)] { plan.roles[edge] = role }
+  }
+
+  plan.loops.retain(ring => has_lost[ring.component])
+  first_loops.retain(ring => not has_lost[ring.component])
+  plan.loops.append(first_loops)
+  plan
+}
+
+fn plan_from(terrain: Terrain, seeds: [Int]) -> Plan {
+  roles = assign_roles(terrain, seeds)
+  tracer = Tracer(terrain, roles)
+  loops = leftover_edges(roles).map(edge => tracer.loop_through(terrain, edge))
+  Plan { roles, loops }
+}
+
+// Returns an end of each leftover edge, and the first vertex of each component that has neither one
+// of those nor a border.
+fn seeds_for(terrain: Terrain, leftovers: [Int]) -> List<Int> {
+  var seeds = leftovers.map(edge => terrain.edges[edge].low)
+  var has_source = List.filled(terrain.orientation.component_count, false)
+  for edge in leftovers { has_source[terrain.component_of(edge)] = true }
+  for border in terrain.borders { has_source[border.component] = true }
+  for triangle, component in terrain.orientation.components {
+    if not replace(edit has_source[component], true) {
+      seeds.push(terrain.mesh.triangles[triangle][0])
+    }
+  }
+
+  seeds
+}
+
+fn leftover_edges(roles: [Role]) -> List<Int> {
+  var leftovers = List<Int>()
+  for edge, role in roles {
+    if role == :leftover { leftovers.push(edge) }
+  }
+
+  leftovers
+}
