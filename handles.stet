@@ -8,7 +8,7 @@ import ./core/costs as pricing
 import ./core/edges { Edge, find_edges }
 import ./core/fans { check_fans }
 import ./core/graphs { Graph }
-import ./core/loops
+import ./core/loops as rings
 import ./core/mesh as meshes
 import ./core/orientation { Orientation, orient }
 import ./core/search { search }
@@ -21,7 +21,8 @@ pub type BadCorner = meshes.BadCorner
 pub type PinchedEdge = meshes.PinchedEdge
 pub type PinchedVertex = meshes.PinchedVertex
 pub type Component = pieces.Component
-pub type Loop = loops.Loop
+pub type Loop = rings.Loop
+pub type Feature = rings.Feature
 pub type BadCost = pricing.BadCost
 
 // A mesh that's known to be an orientable surface.
@@ -56,7 +57,11 @@ pub fn Surface.component_of(self, triangle: Int) -> Int { @orientation.component
 // makes the winding consistent.
 pub fn Surface.is_flipped(self, triangle: Int) -> Bool { @orientation.is_flipped[triangle] }
 
-pub data Cut { loops: List<Loop> }
+pub data Cut {
+  // Two for each handle, and one for each border but a component's costliest. They're in the order
+  // of their components, and then cheapest first.
+  loops: List<Loop>,
+}
 
 // Cuts the surface open, with a cost of 1 for each edge.
 pub fn Surface.cut(self) -> Cut { @cut_with(List.filled(@edges.size, 1.0)) }
@@ -78,5 +83,7 @@ fn Surface.cut_with(self, costs: [F64]) -> Cut {
     graph,
   }
 
-  Cut { loops: search(terrain).loops }
+  var loops = search(terrain).loops + rings.border_loops(terrain)
+  loops.sort_by(ring => (ring.component, ring.cost))
+  Cut { loops }
 }

@@ -1,4 +1,4 @@
-// Forms a loop from each leftover edge and the path between its ends in the tree.
+// Forms the loops. A handle's are each a leftover edge and the path between its ends in the tree.
 
 import ./graphs { Forest, Graph }
 import ./terrain { Terrain }
@@ -6,7 +6,33 @@ import ./trees { Role }
 
 // A closed path that visits no vertex twice. An edge joins each vertex to the next, and the last to
 // the first. The cost is the sum of those edges' costs.
-pub data Loop { component: Int, vertices: List<Int>, cost: F64 }
+pub data Loop { component: Int, around: Feature, vertices: List<Int>, cost: F64 }
+
+pub type Feature = handle | border
+
+// Returns a loop along every border but each component's costliest, which is the sum of the others.
+pub fn border_loops(terrain: Terrain) -> List<Loop> {
+  var loops = List<Loop>()
+  var costliest = List<Loop?>.filled(terrain.orientation.component_count, none)
+  for border in terrain.borders {
+    cost = border.edges.sum(edge => terrain.costs[edge])
+    var ring = Loop {
+      component: border.component,
+      around: :border,
+      vertices: border.vertices,
+      cost,
+    }
+
+    if edit costliest[border.component] is some(rival) {
+      if ring.cost > rival.cost { swap(edit ring, edit rival) }
+      loops.push(ring)
+    } else {
+      costliest[border.component] = ring
+    }
+  }
+
+  loops
+}
 
 // Where a vertex is on a border, and what it costs to get there from that border's start.
 data Place { border: Int, position: Int, cost_from_start: F64 }
@@ -45,6 +71,7 @@ pub fn Tracer.loop_through(self, terrain: Terrain, leftover: Int) -> Loop {
   closing = terrain.edges[leftover]
   var path = Loop {
     component: terrain.component_of(leftover),
+    around: :handle,
     vertices: [closing.low],
     cost: terrain.costs[leftover],
   }

@@ -1,20 +1,32 @@
-import handles { BadCost, Cut, Mesh, Surface }
+import handles { BadCost, Cut, Feature, Mesh, Surface }
 import ./model
 import ./shapes
 
 fn expect_sound_loops(mesh: Mesh, cut: Cut) {
   pieces = model.components(mesh)
   expect cut.loops.all(ring => 0 <= ring.component < pieces.size)
-  for number, (handle_count, _) in model.counts(mesh) {
-    rings = cut.loops.filter(ring => ring.component == number).map(ring => ring.vertices)
-    expect rings.size == 2 * handle_count
-    expect rings.all(ring => model.is_simple_loop(pieces[number], ring))
+  expect cut.loops.map(ring => (ring.component, ring.cost)).is_sorted()
+  for number, (handle_count, border_count) in model.counts(mesh) {
+    piece = pieces[number]
+    on_handles = rings_around(cut, number, :handle)
+    on_borders = rings_around(cut, number, :border)
+    expect on_handles.size == 2 * handle_count and on_borders.size == max(border_count - 1, 0)
 
-    // They'd be independent even if the borders were filled in.
+    all = on_handles + on_borders
+    expect all.all(ring => model.is_simple_loop(piece, ring))
+    expect model.rank(piece, all) == all.size
+
+    // The handles' loops would be independent even if the borders were filled in.
     borders = Surface(mesh).components[number].borders
-    expect model.rank(pieces[number], borders + rings)
-      == model.rank(pieces[number], borders) + rings.size
+    expect model.rank(piece, borders + on_handles) == all.size
+    expect on_borders.all(ring => borders.has(ring))
   }
+}
+
+fn rings_around(cut: Cut, component: Int, feature: Feature) -> List<List<Int>> {
+  cut.loops
+    .filter(ring => ring.component == component and ring.around == feature)
+    .map(ring => ring.vertices)
 }
 
 test "a torus gets one loop each way around" {
@@ -25,6 +37,15 @@ test "a torus gets one loop each way around" {
 
 test "a sphere and a disk have no loops" {
   expect Surface(each(shapes.tetrahedron(), shapes.sheet(2, 2))).cut().loops.is_empty()
+}
+
+test "a sheet with holes gets a loop around each hole" {
+  var mesh = shapes.sheet(6, 6)
+  mesh.triangles.remove_range(50, 54)
+  _ = mesh.triangles.remove(14)
+  loops = Surface(mesh).cut().loops
+  expect loops.map(ring => ring.vertices) == [[8, 16, 9], [29, 36, 37, 38, 31, 30]]
+  expect loops.all(ring => ring.around == :border)
 }
 
 test "a random surface gets two independent loops for each handle" (seed: u32) {
