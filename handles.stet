@@ -11,6 +11,7 @@ import ./core/graphs { Graph }
 import ./core/loops as rings
 import ./core/mesh as meshes
 import ./core/orientation { Orientation, orient }
+import ./core/seam { find_seam }
 import ./core/search { search }
 import ./core/terrain { Terrain }
 
@@ -61,7 +62,11 @@ pub data Cut {
   // Two for each handle, and one for each border but a component's costliest. They're in the order
   // of their components, and then cheapest first.
   loops: List<Loop>,
+  // The edges that are cut. Together with the borders, they include every loop.
+  seam: List<SeamEdge>,
 }
+
+pub data SeamEdge { ends: (Int, Int) }
 
 // Cuts the surface open, with a cost of 1 for each edge.
 pub fn Surface.cut(self) -> Cut { @cut_with(List.filled(@edges.size, 1.0)) }
@@ -83,7 +88,16 @@ fn Surface.cut_with(self, costs: [F64]) -> Cut {
     graph,
   }
 
-  var loops = search(terrain).loops + rings.border_loops(terrain)
+  plan = search(terrain)
+  var loops = plan.loops + rings.border_loops(terrain)
   loops.sort_by(ring => (ring.component, ring.cost))
-  Cut { loops }
+
+  var seam = List<SeamEdge>()
+  for number, is_cut in find_seam(terrain, plan.roles) {
+    if is_cut {
+      seam.push(SeamEdge { ends: (@edges[number].low, @edges[number].high) })
+    }
+  }
+
+  Cut { loops, seam }
 }

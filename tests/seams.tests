@@ -1,0 +1,54 @@
+import handles { Cut, Mesh, Surface }
+import ./model
+import ./shapes
+
+// Returns the vertices that have just one edge of the seam or of a border.
+fn dead_ends(mesh: Mesh, cut: Cut) -> List<Int> {
+  open = cut.seam.map(edge => edge.ends) + model.border_edges(mesh)
+  List
+    .filled_by(mesh.vertex_count, v => v)
+    .filter(v => open.count(((a, b)) => a == v or b == v) == 1)
+}
+
+fn expect_sound_seam(mesh: Mesh, cut: Cut) {
+  seam = cut.seam.map(edge => edge.ends)
+  sides = model.triangles_by_edge(mesh)
+  expect Set.of(seam).size == seam.size and seam.all(edge => sides[edge].size == 2)
+
+  open = seam + model.border_edges(mesh)
+  expect cut.loops.all(ring => model.ring_edges(ring.vertices).all(edge => open.has(edge)))
+
+  tips = dead_ends(mesh, cut)
+  for piece in model.components(mesh) {
+    own_edges = model.triangles_by_edge(piece)
+    own_tips = tips.filter(tip => piece.triangles.any(corners => corners.has(tip)))
+    if model.counts(piece) == [(0, 0)] {
+      expect own_tips.size == 2 and seam.count(edge => own_edges.has(edge)) == 2
+    } else {
+      expect own_tips.is_empty()
+    }
+  }
+}
+
+test "the seam and the borders hold every loop, and only a sphere has dead ends" (seed: u32) {
+  mesh = shapes.random_surface(seed)
+  expect_sound_seam(mesh, Surface(mesh).cut())
+  expect_sound_seam(mesh, Surface(mesh).cut_by((a, b) => shapes.random_cost(seed, a, b)))
+}
+
+test "a disk needs no seam" { expect Surface(shapes.sheet(4, 3)).cut().seam.is_empty() }
+
+test "a tube is cut along the cheapest path between its borders" {
+  expect Surface(shapes.tube(5, 3)).cut().seam.size == 3
+
+  cut = Surface(shapes.tube(5, 3))
+    .cut_by((a, b) => if a % 5 == 2 and b % 5 == 2 { 1.0 } else { 2.0 })
+  expect cut.seam.map(edge => edge.ends) == [(2, 7), (7, 12), (12, 17)]
+}
+
+test "a sphere is slit along the cheapest two edges that meet" {
+  // The edges 0-1 and 2-3 are the cheapest, but they don't meet.
+  costs = Map.of_pairs([((0, 1), 2.0), ((2, 3), 1.0), ((1, 3), 3.0)])
+  cut = Surface(shapes.tetrahedron()).cut_by((a, b) => costs.get((a, b)) else 9.0)
+  expect cut.seam.map(edge => edge.ends) == [(1, 3), (2, 3)]
+}
