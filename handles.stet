@@ -10,6 +10,7 @@ import ./core/fans { check_fans }
 import ./core/graphs { Graph }
 import ./core/loops as rings
 import ./core/mesh as meshes
+import ./core/opening as openings { open_along }
 import ./core/orientation { Orientation, orient }
 import ./core/seam { find_seam }
 import ./core/search { search }
@@ -24,6 +25,7 @@ pub type PinchedVertex = meshes.PinchedVertex
 pub type Component = pieces.Component
 pub type Loop = rings.Loop
 pub type Feature = rings.Feature
+pub type SeamEdge = openings.SeamEdge
 pub type BadCost = pricing.BadCost
 
 // A mesh that's known to be an orientable surface.
@@ -64,9 +66,12 @@ pub data Cut {
   loops: List<Loop>,
   // The edges that are cut. Together with the borders, they include every loop.
   seam: List<SeamEdge>,
+  // A disk for each component. Its triangles have the order and the winding of the original's.
+  // Every vertex keeps its number, and the extra copies of those on the seam come at the end.
+  opened: Surface,
+  // The original vertex that each of the opened mesh's came from.
+  origins: List<Int>,
 }
-
-pub data SeamEdge { ends: (Int, Int) }
 
 // Cuts the surface open, with a cost of 1 for each edge.
 pub fn Surface.cut(self) -> Cut { @cut_with(List.filled(@edges.size, 1.0)) }
@@ -92,12 +97,22 @@ fn Surface.cut_with(self, costs: [F64]) -> Cut {
   var loops = plan.loops + rings.border_loops(terrain)
   loops.sort_by(ring => (ring.component, ring.cost))
 
-  var seam = List<SeamEdge>()
-  for number, is_cut in find_seam(terrain, plan.roles) {
-    if is_cut {
-      seam.push(SeamEdge { ends: (@edges[number].low, @edges[number].high) })
-    }
+  opening = open_along(@mesh, @edges, find_seam(terrain, plan.roles))
+  Cut {
+    loops,
+    seam: opening.seam,
+    opened: as_disks(opening.mesh, @components.size),
+    origins: opening.origins,
+  }
+}
+
+// Examining the opened mesh gives the caller each disk's border, and also checks the cut.
+fn as_disks(take mesh: Mesh, count: Size) -> Surface {
+  opened = Surface(mesh) catch fault { panic("cutting spoiled the surface: {fault}") }
+  are_disks = opened.components.all(piece => piece.handle_count == 0 and piece.borders.size == 1)
+  if not are_disks or opened.components.size != count {
+    panic("a component didn't open into one disk")
   }
 
-  Cut { loops, seam }
+  opened
 }

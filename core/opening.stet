@@ -1,0 +1,36 @@
+// Opens a mesh along a seam, and pairs up the two sides of each edge that's cut.
+
+import ./edges { Edge, corner_at }
+import ./fans { split_fans }
+import ./graphs { Graph }
+import ./mesh { Mesh }
+
+// An edge that was cut. `ends` are its vertices in the original mesh, the lower first. `copies` are
+// the two edges that it became in the opened mesh, each with its ends in that same order.
+pub data SeamEdge { ends: (Int, Int), copies: [(Int, Int); 2] }
+
+pub data Opening { mesh: Mesh, origins: List<Int>, seam: List<SeamEdge> }
+
+pub fn open_along(mesh: Mesh, edges: [Edge], is_seam: [Bool]) -> Opening {
+  neighbors = Graph(mesh.triangles.size, edges.size, i => {
+    if is_seam[i] { none } else { (edges[i].first, try edges[i].second) }
+  })
+
+  split = split_fans(mesh, edges, neighbors)
+  var seam = List<SeamEdge>()
+  for number, edge in edges {
+    if not is_seam[number] { continue }
+    second = edge.second else panic("a border edge is never cut")
+    copies = [copy_in(mesh, split.mesh, edge, edge.first), copy_in(mesh, split.mesh, edge, second)]
+    seam.push(SeamEdge { ends: (edge.low, edge.high), copies })
+  }
+
+  Opening { mesh: split.mesh, origins: split.origins, seam }
+}
+
+// Returns what an edge's ends became in one of its triangles.
+fn copy_in(mesh: Mesh, opened: Mesh, edge: Edge, triangle: Int) -> (Int, Int) {
+  before = mesh.triangles[triangle]
+  after = opened.triangles[triangle]
+  (after[corner_at(before, edge.low)], after[corner_at(before, edge.high)])
+}

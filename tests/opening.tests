@@ -1,0 +1,70 @@
+import handles { Cut, Mesh, Surface }
+import ./model
+import ./shapes
+
+// Glues the opened mesh together, going by nothing but the seam's pairs.
+fn glued(cut: Cut) -> Mesh {
+  var links = List<(Int, Int)>()
+  for edge in cut.seam {
+    [(a, b), (c, d)] = edge.copies
+    links.extend([(a, c), (b, d)])
+  }
+
+  merged = model.labels(cut.opened.mesh.vertex_count, links)
+  triangles = cut.opened.mesh.triangles.map(([a, b, c]) => [merged[a], merged[b], merged[c]])
+  Mesh { vertex_count: Set.of(merged).size, triangles }
+}
+
+fn expect_sound_opening(mesh: Mesh, cut: Cut) {
+  opened = cut.opened.mesh
+  expect model.is_orientable_surface(opened)
+  expect model.counts(opened) == List.filled(model.components(mesh).size, (0, 1))
+  expect glued(cut) == mesh
+
+  // The new border is the old ones and both sides of the seam, and nothing else.
+  sides = cut.seam.flat_map(edge => edge.copies.map(((a, b)) => model.pair(a, b)))
+  rim = model.border_edges(opened)
+  expect Set.of(sides).size == sides.size and sides.all(side => rim.has(side))
+  expect rim.size == sides.size + model.border_edges(mesh).size
+
+  expect cut.origins.size == opened.vertex_count
+  for number, corners in opened.triangles {
+    expect corners.map(vertex => cut.origins[vertex]) == mesh.triangles[number]
+  }
+
+  for edge in cut.seam {
+    expect edge.copies.all(((a, b)) => (cut.origins[a], cut.origins[b]) == edge.ends)
+  }
+}
+
+test "a random surface opens into disks, which glue back together" (seed: u32) {
+  mesh = shapes.random_surface(seed)
+  expect_sound_opening(mesh, Surface(mesh).cut())
+  expect_sound_opening(mesh, Surface(mesh).cut_by((a, b) => shapes.random_cost(seed, a, b)))
+  for cost in [0.0, F64.max_value()] {
+    expect_sound_opening(mesh, Surface(mesh).cut_by((_, _) => cost))
+  }
+}
+
+test "so does every surface on five vertices" {
+  for mesh in shapes.small_meshes() {
+    if model.is_orientable_surface(mesh) { expect_sound_opening(mesh, Surface(mesh).cut()) }
+  }
+}
+
+test "the smallest sphere opens into two triangles that share an edge" {
+  cut = Surface(shapes.pillow()).cut()
+  expect cut.opened.mesh == Mesh { vertex_count: 4, triangles: [[0, 1, 2], [2, 1, 3]] }
+  expect cut.origins == [0, 1, 2, 0]
+}
+
+test "a disk is left as it is" {
+  mesh = shapes.sheet(3, 3)
+  expect Surface(mesh).cut().opened.mesh == mesh
+}
+
+test "a torus opens into a square" {
+  cut = Surface(shapes.torus(5, 7)).cut()
+  expect cut.opened.mesh.vertex_count == 6 * 8
+  expect cut.opened.components[0].borders[0].size == 2 * (5 + 7)
+}
