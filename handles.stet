@@ -6,11 +6,11 @@ pub module
 import ./core/components as pieces { Border, describe_components, trace_borders }
 import ./core/costs as pricing
 import ./core/edges { Edge, find_edges }
-import ./core/fans { check_fans }
+import ./core/fans { check_fans, maps_onto }
 import ./core/graphs { Graph }
 import ./core/loops as rings
 import ./core/mesh as meshes
-import ./core/opening as openings { open_along }
+import ./core/opening as openings { is_paired, open_along }
 import ./core/orientation { Orientation, orient }
 import ./core/seam { find_seam }
 import ./core/search { search }
@@ -37,8 +37,11 @@ pub type Surface {
   orientation: Orientation,
   borders: List<Border>,
 }
+  claim meshes.has_sound_corners(@mesh)
 
 pub fn Surface.new(take mesh: Mesh) -> Surface fails Fault {
+  claim if succeeds { result.mesh == old mesh }
+
   meshes.check_corners(mesh)
   edges = find_edges(mesh)
   neighbors = Graph(mesh.triangles.size, edges.size, i => (edges[i].first, try edges[i].second))
@@ -73,16 +76,32 @@ pub data Cut {
   origins: List<Int>,
 }
 
+// Whether a cut is a disk for each of the surface's components, and loses nothing of its mesh.
+pub spec fn Cut.opens(self, surface: Surface) -> Bool {
+  @opened.components.size == surface.components.size
+    and (every piece in @opened.components { piece.handle_count == 0 and piece.borders.size == 1 })
+    and maps_onto(@opened.mesh, @origins, surface.mesh)
+    and every edge in @seam { is_paired(edge, @origins) }
+}
+
 // Cuts the surface open, with a cost of 1 for each edge.
-pub fn Surface.cut(self) -> Cut { @cut_with(List.filled(@edges.size, 1.0)) }
+pub fn Surface.cut(self) -> Cut {
+  claim result.opens(self)
+
+  @cut_with(List.filled(@edges.size, 1.0))
+}
 
 // Cuts the surface open, and prefers cheap edges. `cost_of` is called once for each edge, with its
 // lower vertex first. For loops that are short in space, return the distance between the two.
 pub fn Surface.cut_by(self, cost_of: fn(Int, Int) -> F64) -> Cut fails BadCost {
+  claim if succeeds { result.opens(self) }
+
   @cut_with(pricing.collect_costs(@edges, cost_of))
 }
 
 fn Surface.cut_with(self, costs: [F64]) -> Cut {
+  claim result.opens(self)
+
   graph = Graph(@mesh.vertex_count, @edges.size, i => (@edges[i].low, @edges[i].high))
   terrain = Terrain {
     mesh: @mesh,

@@ -35,8 +35,20 @@ Fault is Shown {
   }
 }
 
+// Whether every triangle is made of three different vertices of the mesh.
+pub spec fn has_sound_corners(mesh: Mesh) -> Bool {
+  every corners in mesh.triangles {
+    (every corner in 0..3 { 0 <= corners[corner] < mesh.vertex_count })
+      and corners[0] != corners[1]
+      and corners[1] != corners[2]
+      and corners[2] != corners[0]
+  }
+}
+
 // Refuses the first triangle that isn't made of three different vertices of the mesh.
 pub fn check_corners(mesh: Mesh) {
+  claim succeeds == has_sound_corners(mesh)
+
   for triangle, corners in mesh.triangles {
     for vertex in corners {
       if not 0 <= vertex < mesh.vertex_count {

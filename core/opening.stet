@@ -1,17 +1,28 @@
 // Opens a mesh along a seam, and pairs up the two sides of each edge that's cut.
 
 import ./edges { Edge, corner_at }
-import ./fans { split_fans }
+import ./fans { maps_onto, split_fans }
 import ./graphs { Graph }
-import ./mesh { Mesh }
+import ./mesh { Mesh, has_sound_corners }
 
 // An edge that was cut. `ends` are its vertices in the original mesh, the lower first. `copies` are
 // the two edges that it became in the opened mesh, each with its ends in that same order.
 pub data SeamEdge { ends: (Int, Int), copies: [(Int, Int); 2] }
 
+// Whether both copies of an edge came from its two ends, so that gluing them joins like with like.
+pub spec fn is_paired(edge: SeamEdge, origins: [Int]) -> Bool {
+  every side in edge.copies {
+    origins.get(side.0) == edge.ends.0 and origins.get(side.1) == edge.ends.1
+  }
+}
+
 pub data Opening { mesh: Mesh, origins: List<Int>, seam: List<SeamEdge> }
 
 pub fn open_along(mesh: Mesh, edges: [Edge], is_seam: [Bool]) -> Opening {
+  proved require has_sound_corners(mesh)
+  claim maps_onto(result.mesh, result.origins, mesh)
+  claim every edge in result.seam { is_paired(edge, result.origins) }
+
   neighbors = Graph(mesh.triangles.size, edges.size, i => {
     if is_seam[i] { none } else { (edges[i].first, try edges[i].second) }
   })
