@@ -41,6 +41,7 @@ pub type Surface {
 
 pub fn Surface.new(take mesh: Mesh) -> Surface fails Fault {
   claim if succeeds { result.mesh == old mesh }
+  claim if fails Fault(fault) { meshes.is_real(fault, old mesh) }
 
   meshes.check_corners(mesh)
   edges = find_edges(mesh)

@@ -45,9 +45,33 @@ pub spec fn has_sound_corners(mesh: Mesh) -> Bool {
   }
 }
 
+// Whether a fault in a corner or an edge is really there. This says nothing of the other kinds.
+pub spec fn is_real(fault: Fault, mesh: Mesh) -> Bool {
+  match fault {
+    :no_such_vertex(at) =>
+      corners_at(mesh, at.triangle, at.vertex) >= 1 and not 0 <= at.vertex < mesh.vertex_count
+    :repeated_vertex(at) => corners_at(mesh, at.triangle, at.vertex) >= 2
+    :pinched_edge(at) => at.ends.0 != at.ends.1
+      and at.triangles[0] < at.triangles[1] < at.triangles[2]
+      and every triangle in at.triangles { has_edge(mesh, triangle, at.ends.0, at.ends.1) }
+    :pinched_vertex(_) | :one_sided(_) => true
+  }
+}
+
+// How many of a triangle's corners are at a vertex.
+pub spec fn corners_at(mesh: Mesh, triangle: Int, vertex: Int) -> Int {
+  [a, b, c] = mesh.triangles.get(triangle) else return 0
+  Int(a == vertex) + Int(b == vertex) + Int(c == vertex)
+}
+
+pub spec fn has_edge(mesh: Mesh, triangle: Int, a: Int, b: Int) -> Bool {
+  corners_at(mesh, triangle, a) >= 1 and corners_at(mesh, triangle, b) >= 1
+}
+
 // Refuses the first triangle that isn't made of three different vertices of the mesh.
 pub fn check_corners(mesh: Mesh) {
   claim succeeds == has_sound_corners(mesh)
+  claim if fails Fault(fault) { is_real(fault, mesh) }
 
   for triangle, corners in mesh.triangles {
     for vertex in corners {
