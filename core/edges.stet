@@ -26,11 +26,6 @@ pub fn find_edges(mesh: Mesh) -> List<Edge> {
 
   var edges = List<Edge>(), numbers = Map<(Int, Int), Int>()
   for triangle, corners in mesh.triangles {
-    invariant is_index(numbers, edges)
-    invariant every edge in edges {
-      is_edge_of(edge, mesh) and (edge.second else edge.first) < triangle
-    }
-
     for side in 0..3 {
       invariant is_index(numbers, edges)
       invariant every edge in edges {
