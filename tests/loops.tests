@@ -124,6 +124,18 @@ test "a loop that meets a border goes the short way around it" {
   expect Surface(mesh).cut().loops.all(ring => 12 <= ring.vertices.size <= 15)
 }
 
+test "a handle's loop never runs along more than half of a border's cost" (seed: u32) {
+  surface = Surface(shapes.random_surface(seed))
+  for ring in surface.cut_by((a, b) => shapes.random_cost(seed, a, b)).loops {
+    if ring.around == :border { continue }
+    for border in surface.components[ring.component].borders {
+      common = model.ring_edges(border).filter(edge => model.ring_edges(ring.vertices).has(edge))
+      whole = model.ring_cost(border, (a, b) => shapes.random_cost(seed, a, b))
+      expect 2.0 * common.sum(((a, b)) => shapes.random_cost(seed, a, b)) <= whole
+    }
+  }
+}
+
 test "the model tells a loop that can shrink from one that can't" {
   torus = shapes.torus(3, 3)
   expect model.rank(torus, [[0, 1, 4, 3]]) == 0
