@@ -13,3 +13,12 @@
 4. Cutting loses nothing: gluing the paired seam edges gives me back my mesh.
 5. The seam has no dead ends, apart from a sphere's slit.
 6. A pinched or one-sided mesh is refused, and the place that's named really shows the fault. No sound mesh is refused.
+
+## Other rules
+- A mesh with several faults is refused for the first kind in this order: a bad corner, a pinched edge, a pinched vertex, one-sidedness.
+- A mesh with no triangles is a surface with no components.
+- Two triangles on the same three vertices, and with no other neighbors, are a sphere.
+- A border edge is free to the seam, which never cuts it, but its cost counts in a loop that runs along it.
+- Costs so large that their sum overflows still give a sound cut, but its loops needn't be short, and their `cost` may be infinite.
+- The same mesh and costs always give the same cut.
+- Asking about a triangle that the mesh doesn't have is the caller's mistake, and panics as a bad index does.

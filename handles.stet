@@ -39,6 +39,7 @@ pub type Surface {
 }
   claim meshes.has_sound_corners(@mesh)
 
+// Examines a mesh, and refuses one that's pinched or one-sided with the place that shows it.
 pub fn Surface.new(take mesh: Mesh) -> Surface fails Fault {
   claim if succeeds { result.mesh == old mesh }
   claim if fails Fault(fault) { meshes.is_real(fault, old mesh) }
