@@ -18,6 +18,7 @@
 - A mesh with several faults is refused for the first kind in this order: a bad corner, a pinched edge, a pinched vertex, one-sidedness.
 - A mesh with no triangles is a surface with no components.
 - Two triangles on the same three vertices, and with no other neighbors, are a sphere.
+- If a component's costliest borders tie, the one with the lowest vertex gets no loop.
 - A border edge is free to the seam, which never cuts it, but its cost counts in a loop that runs along it.
 - Costs so large that their sum overflows still give a sound cut, but its loops needn't be short, and their `cost` may be infinite.
 - The same mesh and costs always give the same cut.

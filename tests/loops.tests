@@ -48,15 +48,38 @@ test "a sheet with holes gets a loop around each hole" {
   expect loops.all(ring => ring.around == :border)
 }
 
+test "the border that gets no loop is the costliest, however few vertices it has" {
+  var mesh = shapes.sheet(3, 3)
+  _ = mesh.triangles.remove(8)
+  cut = Surface(mesh).cut_by((a, b) => if (a, b) == (5, 6) { 100.0 } else { 1.0 })
+  expect cut.loops.map(ring => (ring.vertices.size, ring.cost)) == [(12, 12.0)]
+}
+
+test "of borders that cost the same, the one with the lowest vertex gets no loop" {
+  expect Surface(shapes.tube(3, 2)).cut().loops.map(ring => ring.vertices) == [[6, 8, 7]]
+}
+
+test "each component of a random surface leaves out its own costliest border" (seed: u32) {
+  surface = Surface(shapes.random_surface(seed))
+  cut = surface.cut_by((a, b) => shapes.random_cost(seed, a, b))
+  for number, component in surface.components {
+    var costs = component.borders.map(border => random_ring_cost(seed, border)).sorted()
+    _ = costs.pop()
+    expect rings_around(cut, number, :border).map(ring => random_ring_cost(seed, ring)) == costs
+  }
+}
+
+fn random_ring_cost(seed: u32, ring: [Int]) -> F64 {
+  model.ring_cost(ring, (a, b) => shapes.random_cost(seed, a, b))
+}
+
 test "a random surface gets two independent loops for each handle" (seed: u32) {
   mesh = shapes.random_surface(seed)
   expect_sound_loops(mesh, Surface(mesh).cut())
 
   cut = Surface(mesh).cut_by((a, b) => shapes.random_cost(seed, a, b))
   expect_sound_loops(mesh, cut)
-  for ring in cut.loops {
-    expect ring.cost == model.ring_cost(ring.vertices, (a, b) => shapes.random_cost(seed, a, b))
-  }
+  for ring in cut.loops { expect ring.cost == random_ring_cost(seed, ring.vertices) }
 }
 
 test "the loops are at least as cheap as any that all pass through the first vertex" (seed: u32) {
@@ -130,7 +153,7 @@ test "a handle's loop never runs along more than half of a border's cost" (seed:
     if ring.around == :border { continue }
     for border in surface.components[ring.component].borders {
       common = model.ring_edges(border).filter(edge => model.ring_edges(ring.vertices).has(edge))
-      whole = model.ring_cost(border, (a, b) => shapes.random_cost(seed, a, b))
+      whole = random_ring_cost(seed, border)
       expect 2.0 * common.sum(((a, b)) => shapes.random_cost(seed, a, b)) <= whole
     }
   }
