@@ -71,12 +71,30 @@ pub fn counts(mesh: Mesh) -> List<(Int, Int)> {
   })
 }
 
-pub fn is_orientable_surface(mesh: Mesh) -> Bool {
-  mesh.triangles.all(t => Set.of(t).size == 3 and t.all(v => 0 <= v < mesh.vertex_count))
-    and triangles_by_edge(mesh).all((_, sides) => sides.size <= 2)
-    and List.filled_by(mesh.vertex_count, v => v).all(v => has_one_fan(mesh, v))
-    and is_two_sided(mesh)
+// The kinds of fault, in the order that they're reported.
+pub type FaultKind = bad_corner | pinched_edge | pinched_vertex | one_sided
+
+pub fn kind_of(fault: Fault) -> FaultKind {
+  match fault {
+    :no_such_vertex(_) | :repeated_vertex(_) => :bad_corner
+    :pinched_edge(_) => :pinched_edge
+    :pinched_vertex(_) => :pinched_vertex
+    :one_sided(_) => :one_sided
+  }
 }
+
+pub fn first_fault(mesh: Mesh) -> FaultKind? {
+  vertices = List.filled_by(mesh.vertex_count, v => v)
+  if mesh.triangles.any(t => Set.of(t).size < 3 or not t.all(v => vertices.has(v))) {
+    return :bad_corner
+  }
+
+  if triangles_by_edge(mesh).any((_, sides) => sides.size > 2) { return :pinched_edge }
+  if not vertices.all(v => has_one_fan(mesh, v)) { return :pinched_vertex }
+  if is_two_sided(mesh) { none } else { :one_sided }
+}
+
+pub fn is_orientable_surface(mesh: Mesh) -> Bool { first_fault(mesh) is none }
 
 fn has_one_fan(mesh: Mesh, vertex: Int) -> Bool {
   star = Mesh {

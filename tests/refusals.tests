@@ -1,5 +1,5 @@
 import handles { BadCorner, Mesh, PinchedEdge, PinchedVertex, Surface }
-import ./model
+import ./model { FaultKind }
 import ./shapes
 
 fn refusal(mesh: Mesh) -> Text {
@@ -47,6 +47,26 @@ test "a one-sided surface is refused with a Möbius strip that it contains" {
   _ = Surface(mesh) catch :one_sided(ring) {
     expect model.is_mobius_strip(mesh, ring)
     expect refusal(mesh) == "triangles {ring} form a one-sided strip"
+    return
+  }
+
+  expect false
+}
+
+// A mesh that has just one kind of fault.
+fn spoiled_by(kind: FaultKind) -> Mesh {
+  match kind {
+    :bad_corner => Mesh { vertex_count: 2, triangles: [each([0, 1, 1], [0, 1, 99])] }
+    :pinched_edge => Mesh { vertex_count: 5, triangles: [[0, 1, 2], [0, 1, 3], [0, 1, 4]] }
+    :pinched_vertex => Mesh { vertex_count: 5, triangles: [[0, 1, 2], [2, 3, 4]] }
+    :one_sided => shapes.mobius_strip(5, 1)
+  }
+}
+
+test "a mesh with two kinds of fault is refused for the earlier kind, wherever that is" {
+  kinds = [each(FaultKind.all), each(FaultKind.all)]
+  _ = Surface(shapes.side_by_side(kinds.map(spoiled_by))) catch fault {
+    expect model.kind_of(fault) == kinds.min_by(kind => Int(kind))
     return
   }
 

@@ -49,7 +49,7 @@ test "a border runs the way that its component's first triangle is wound" {
 // Expects the package to accept or refuse a mesh as the model does, and to describe it truly.
 fn expect_agreement(mesh: Mesh) {
   surface = Surface(mesh) catch fault {
-    expect not model.is_orientable_surface(mesh) and model.shows(mesh, fault)
+    expect model.first_fault(mesh) == model.kind_of(fault) and model.shows(mesh, fault)
     return
   }
 
