@@ -2,6 +2,7 @@
 // argument sets how many squares wide they are.
 
 import handles { Mesh, Surface, Triangle }
+import ./audit
 
 // A grid of squares that wraps around both ways. Square s has the triangles 2s and 2s + 1.
 fn torus(columns: Int, rows: Int) -> Mesh {
@@ -81,11 +82,14 @@ fn dust(count: Int) -> Mesh {
 
 data Mismatch { mesh: Text, rule: Text }
 
+// These are in 128ths, so that their sums are exact.
+fn uneven_cost(a: Int, b: Int) -> F64 { 1.0 + F64((a * 31 + b * 17) % 101) / 128.0 }
+
 fn try_mesh(name: Str, mesh: Mesh, handle_count: Int, border_count: Int) {
   start = Clock.monotonic()
   surface = Surface(mesh)
   examined = Clock.monotonic()
-  cut = surface.cut_by((a, b) => 1.0 + F64((a * 31 + b * 17) % 101) / 101.0)
+  cut = surface.cut_by(uneven_cost)
   times =
     "examined in {(examined - start).ms()} ms, cut in {(Clock.monotonic() - examined).ms()} ms"
   length = cut.loops.sum(ring => ring.vertices.size)
@@ -108,6 +112,10 @@ fn try_mesh(name: Str, mesh: Mesh, handle_count: Int, border_count: Int) {
 
   for (rule, holds) in rules {
     if not holds { fail Mismatch { mesh: name, rule } }
+  }
+
+  if audit.broken_rule(surface, cut, uneven_cost) is some(rule) {
+    fail Mismatch { mesh: name, rule }
   }
 }
 
