@@ -116,9 +116,27 @@ test "the smallest and the largest costs still give sound loops" (seed: u32) {
   expect_sound_loops(mesh, Surface(mesh).cut_by((_, _) => cost))
 }
 
+test "so does a mix of them" (seed: u32) {
+  mesh = shapes.random_surface(seed)
+  extremes = [0.0, -0.0, F64.from_bits(1), 1.0, F64.max_value()]
+  cut = Surface(mesh)
+    .cut_by((a, b) => extremes[shapes.random_cost(seed, a, b).to_int_clamped(0, 9) / 2])
+  expect_sound_loops(mesh, cut)
+}
+
+// The package and the model both count handles by Euler's formula, and this doesn't use it.
+test "every closed path can be made from the loops" (seed: u32) {
+  mesh = shapes.random_surface(seed)
+  loops = Surface(mesh).cut().loops.map(ring => ring.vertices)
+  for piece in model.components(mesh) {
+    walks = model.walks_from(piece, piece.triangles[0][0], (_, _) => 1.0)
+    expect model.rank(mesh, loops + walks) == loops.size
+  }
+}
+
 test "a cost that's negative or not finite is refused" {
   surface = Surface(shapes.tetrahedron())
-  bad = each(-0.5, F64.infinity(), 0.0 / 0.0)
+  bad = each(-0.5, -F64.from_bits(1), F64.infinity(), -F64.infinity(), 0.0 / 0.0)
   expect surface.cut_by((a, b) => if (a, b) == (1, 3) { bad } else { 1.0 }) fails BadCost {
     ends: (1, 3),
     ..,

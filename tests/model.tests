@@ -204,9 +204,9 @@ pub fn ring_cost(ring: [Int], cost_of: fn(Int, Int) -> F64) -> F64 {
   ring_edges(ring).sum(((a, b)) => cost_of(a, b))
 }
 
-// The least that a full set of independent loops can cost, if each has to start and end at the
-// root. The mesh has to be closed and connected.
-pub fn cheapest_loops_from(mesh: Mesh, root: Int, cost_of: fn(Int, Int) -> F64) -> F64 {
+// For each edge of a connected mesh, the cheapest walk that leaves the root, runs along that edge
+// and comes back. Every closed path is a sum of these.
+pub fn walks_from(mesh: Mesh, root: Int, cost_of: fn(Int, Int) -> F64) -> List<List<Int>> {
   edges = triangles_by_edge(mesh).keys()
   var paths = Map<Int, List<Int>>(), costs = Map<Int, F64>(), is_settled = false
   paths[root] = [root]
@@ -222,7 +222,13 @@ pub fn cheapest_loops_from(mesh: Mesh, root: Int, cost_of: fn(Int, Int) -> F64) 
     }
   }
 
-  walks = edges.map(((a, b)) => paths[a] + paths[b][1..].reversed())
+  edges.map(((a, b)) => paths[a] + paths[b][1..].reversed())
+}
+
+// The least that a full set of independent loops can cost, if each has to start and end at the
+// root. The mesh has to be closed and connected.
+pub fn cheapest_loops_from(mesh: Mesh, root: Int, cost_of: fn(Int, Int) -> F64) -> F64 {
+  walks = walks_from(mesh, root, cost_of)
   var span = Span(mesh), total = 0.0
   for walk in walks.sorted_by(ring => ring_cost(ring, cost_of)) {
     if span.add(walk) { total += ring_cost(walk, cost_of) }

@@ -68,3 +68,11 @@ test "a torus opens into a square" {
   expect cut.opened.mesh.vertex_count == 6 * 8
   expect cut.opened.components[0].borders[0].size == 2 * (5 + 7)
 }
+
+test "the same mesh and costs give the same cut" (seed: u32) {
+  surface = Surface(shapes.random_surface(seed))
+  first = surface.cut()
+  again = Surface(surface.mesh).cut_by((_, _) => 1.0)
+  expect first.loops == again.loops and first.seam == again.seam
+  expect first.opened.mesh == again.opened.mesh and first.origins == again.origins
+}

@@ -1,10 +1,25 @@
 import handles { Mesh, Surface }
+import sim
+import tasks
 import ./model
 import ./shapes
 
 test "components are numbered in the order of their first triangles" {
   surface = Surface(Mesh { vertex_count: 8, triangles: [[5, 6, 7], [0, 1, 2], [7, 6, 4]] })
   expect [0, 1, 2].map(triangle => surface.component_of(triangle)) == [0, 1, 0]
+}
+
+test "each of many components has a number of its own" {
+  surface = Surface(shapes.side_by_side(List.filled(5, shapes.pillow())))
+  expect List.filled_by(10, i => surface.component_of(i)) == [0, 0, 1, 1, 2, 2, 3, 3, 4, 4]
+}
+
+test "asking about a triangle that isn't there panics" {
+  sim.allow_panics(2)
+  surface = Surface(shapes.pillow())
+  triangle = each(-1, 2)
+  expect tasks.isolated(() => surface.component_of(triangle)) fails tasks.StopReport { .. }
+  expect tasks.isolated(() => surface.is_flipped(triangle)) fails tasks.StopReport { .. }
 }
 
 test "mixed winding is accepted, and the triangles that disagree are known" {
@@ -58,6 +73,9 @@ fn expect_agreement(mesh: Mesh) {
   for number, piece in model.components(mesh) {
     traced = surface.components[number].borders.flat_map(border => model.ring_edges(border))
     expect traced.sorted() == model.border_edges(piece).sorted()
+    for triangle, corners in mesh.triangles {
+      expect (surface.component_of(triangle) == number) == piece.triangles.has(corners)
+    }
   }
 
   for (a, b), sides in model.triangles_by_edge(mesh) {
