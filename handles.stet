@@ -15,6 +15,7 @@ import ./core/orientation { Orientation, orient }
 import ./core/seam { find_seam }
 import ./core/search { search }
 import ./core/terrain { Terrain }
+import ./core/topology
 
 pub type Triangle = meshes.Triangle
 pub type Mesh = meshes.Mesh
@@ -38,6 +39,10 @@ pub type Surface {
   borders: List<Border>,
 }
   claim meshes.has_sound_corners(@mesh)
+  claim topology.has_no_pinched_edge(@mesh)
+  claim topology.is_two_sided(@mesh)
+  // Reversing the triangles that `is_flipped` picks out makes the winding consistent.
+  claim topology.winds_alike(@mesh, @orientation.is_flipped)
 
 // Examines a mesh, and refuses one that's pinched or one-sided with the place that shows it.
 pub fn Surface.new(take mesh: Mesh) -> Surface fails Fault {

@@ -1,6 +1,7 @@
 // Finds a mesh's edges, and the triangles on either side of each.
 
-import ./mesh { Fault, Mesh, PinchedEdge, Triangle, has_edge, has_sound_corners, is_real }
+import ./mesh { Fault, Mesh, PinchedEdge, Triangle, has_sound_corners, is_real }
+import ./topology { has_edge, has_no_pinched_edge }
 
 // The edge between the vertices low and high. It's on a border if it has no second triangle.
 pub data Edge { low: Int, high: Int, first: Int, second: Int? }
@@ -22,12 +23,27 @@ pub fn corner_at(corners: Triangle, vertex: Int) -> Int {
 // Lists the edges in the order that the triangles first mention them.
 pub fn find_edges(mesh: Mesh) -> List<Edge> {
   proved require has_sound_corners(mesh)
-  claim if fails Fault(fault) { is_real(fault, mesh) }
+  claim if succeeds { are_edges_of(result, mesh) and has_no_pinched_edge(mesh) }
+  claim if fails Fault(fault) { fault is :pinched_edge(_) and is_real(fault, mesh) }
 
   var edges = List<Edge>(), numbers = Map<(Int, Int), Int>()
   for triangle, corners in mesh.triangles {
+    invariant is_index(numbers, edges)
+    invariant has_filed(numbers, edges, mesh, triangle)
+
     for side in 0..3 {
       invariant is_index(numbers, edges)
+      invariant has_filed(numbers, edges, mesh, triangle)
+      invariant every done in 0..side {
+        is_filed(
+          numbers,
+          edges,
+          triangle,
+          min(corners[done], corners[(done + 1) % 3]),
+          max(corners[done], corners[(done + 1) % 3]),
+        )
+      }
+
       invariant every edge in edges {
         is_edge_of(edge, mesh) and (edge.second else edge.first) <= triangle
       }
@@ -55,9 +71,27 @@ pub fn find_edges(mesh: Mesh) -> List<Edge> {
   edges
 }
 
+// Whether a list has all of a mesh's edges and no others, each with all of its triangles.
+pub spec fn are_edges_of(edges: [Edge], mesh: Mesh) -> Bool {
+  (every edge in edges { is_edge_of(edge, mesh) })
+    and (every edge in edges {
+      every triangle: Int {
+        if has_edge(mesh, triangle, edge.low, edge.high) {
+          edge.first == triangle or edge.second == triangle
+        }
+      }
+    })
+    and every triangle: Int, low: Int, high: Int {
+      if low < high and has_edge(mesh, triangle, low, high) {
+        any edge in edges { edge.low == low and edge.high == high }
+      }
+    }
+}
+
 // Whether an edge's triangles are different ones, and have both of its ends.
-spec fn is_edge_of(edge: Edge, mesh: Mesh) -> Bool {
-  has_edge(mesh, edge.first, edge.low, edge.high)
+pub spec fn is_edge_of(edge: Edge, mesh: Mesh) -> Bool {
+  edge.low < edge.high
+    and has_edge(mesh, edge.first, edge.low, edge.high)
     and if edge.second is some(second) {
       edge.first < second and has_edge(mesh, second, edge.low, edge.high)
     }
@@ -69,7 +103,28 @@ spec fn is_side(edge: Edge, corners: Triangle, side: Int) -> Bool {
 }
 
 spec fn is_index(numbers: Map<(Int, Int), Int>, edges: [Edge]) -> Bool {
-  every ends, number in numbers {
+  (every ends, number in numbers {
     0 <= number < edges.size and ends == (edges[number].low, edges[number].high)
+  }) and every number, edge in edges { numbers.get((edge.low, edge.high)) == number }
+}
+
+// Whether each of the first `count` triangles is named by all three of its edges.
+spec fn has_filed(numbers: Map<(Int, Int), Int>, edges: [Edge], mesh: Mesh, count: Int) -> Bool {
+  every triangle: Int, low: Int, high: Int {
+    if triangle < count and low < high and has_edge(mesh, triangle, low, high) {
+      is_filed(numbers, edges, triangle, low, high)
+    }
   }
+}
+
+spec fn is_filed(
+  numbers: Map<(Int, Int), Int>,
+  edges: [Edge],
+  triangle: Int,
+  low: Int,
+  high: Int,
+) -> Bool {
+  numbers.get((low, high)) is some(number)
+    and 0 <= number < edges.size
+    and (edges[number].first == triangle or edges[number].second == triangle)
 }

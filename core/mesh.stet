@@ -1,5 +1,7 @@
 // What a caller gives the package, and the reasons that it may be refused.
 
+import ./topology { has_edge }
+
 // Three vertex numbers. Their order is the triangle's winding.
 pub type Triangle = [Int; 3]
 
@@ -62,10 +64,6 @@ pub spec fn is_real(fault: Fault, mesh: Mesh) -> Bool {
 pub spec fn corners_at(mesh: Mesh, triangle: Int, vertex: Int) -> Int {
   [a, b, c] = mesh.triangles.get(triangle) else return 0
   Int(a == vertex) + Int(b == vertex) + Int(c == vertex)
-}
-
-pub spec fn has_edge(mesh: Mesh, triangle: Int, a: Int, b: Int) -> Bool {
-  corners_at(mesh, triangle, a) >= 1 and corners_at(mesh, triangle, b) >= 1
 }
 
 // Refuses the first triangle that isn't made of three different vertices of the mesh.
