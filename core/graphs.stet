@@ -1,38 +1,113 @@
 // Graphs and spanning forests. Their nodes may be vertices or triangles, but their edges always
 // keep the numbers that they have in the mesh.
 
+part proofs/graphs
+
 // One direction of an edge.
 pub data Arc { edge: Int, to: Int }
 
+// The two nodes that an edge joins, or none if the graph leaves that edge out.
+pub type Link = (Int, Int)?
+
 // The arcs that leave node n are arcs[starts[n]..starts[n + 1]].
-pub type Graph { starts: List<Int>, arcs: List<Arc> }
+pub type Graph { starts: List<Int>, arcs: List<Arc>, pub readonly links: ProofOnly<List<Link>> }
+  claim every node in 0..@starts.size - 1 {
+    holds_arcs(@arcs, @starts[node], @starts[node + 1], @links, node, 0)
+  }
+
+pub spec fn joins(links: [Link], edge: Int, a: Int, b: Int) -> Bool {
+  0 <= edge < links.size
+    and links[edge] is some((x, y))
+    and ((x == a and y == b) or (x == b and y == a))
+}
 
 // `ends` returns the two nodes that an edge joins, or none to leave the edge out.
-pub fn Graph.new(node_count: Size, edge_count: Size, ends: fn(Int) -> (Int, Int)?) -> Graph {
+pub fn Graph.new(node_count: Size, edge_count: Size, ends: fn(Int) -> Link) -> Graph {
+  claim result.node_count() == node_count and result.links.size == edge_count
+  claim every edge in 0..edge_count { result.links[edge] == ends(edge) }
+
+  spec var links = List<Link>()
   var starts = List.filled(node_count + 1, 0)
   for edge in 0..edge_count {
-    (a, b) = ends(edge) else continue
+    invariant links.size == edge and every done in 0..edge { links[done] == ends(done) }
+    invariant every node in 0..=node_count { starts[node] == degree(links, node) }
+
+    link = ends(edge)
+    spec links = links + [link]
+    (a, b) = link else continue
     starts[a] += 1
     starts[b] += 1
   }
 
   // Each start begins just past its node's arcs, and moves back as they're filled in.
-  for node in 0..node_count { starts[node + 1] += starts[node] }
-  var arcs = List.filled(starts[node_count], Arc { edge: 0, to: 0 })
-  for edge in reverse 0..edge_count {
-    (a, b) = ends(edge) else continue
-    starts[a] -= 1
-    arcs[starts[a]] = Arc { edge, to: b }
-    starts[b] -= 1
-    arcs[starts[b]] = Arc { edge, to: a }
+  for node in 0..node_count {
+    invariant every done in 0..=node { starts[done] == first_arc(links, done + 1) }
+    invariant every left in node + 1..=node_count { starts[left] == degree(links, left) }
+
+    starts[node + 1] += starts[node]
   }
 
-  Graph { starts, arcs }
+  var arcs = List.filled(starts[node_count], Arc { edge: 0, to: 0 })
+  for edge in reverse 0..edge_count {
+    invariant every node in 0..=node_count {
+      starts[node] == first_arc(links, node) + degree(links[..edge], node)
+    }
+
+    invariant every node in 0..node_count {
+      holds_arcs(arcs, starts[node], first_arc(links, node + 1), links, node, edge)
+    }
+
+    prove every node in 0..=node_count { degree(links[..edge + 1], node) <= degree(links, node) }
+    (a, b) = ends(edge) else continue
+    prove links[edge] == (a, b)
+    prove every node in 0..=node_count {
+      degree(links[..edge + 1], node)
+        == degree(links[..edge], node) + Int(a == node) + Int(b == node)
+    }
+
+    spec (old_starts, old_arcs) = (starts, arcs)
+    starts[a] -= 1
+    spec at_a = starts[a]
+    arcs[starts[a]] = Arc { edge, to: b }
+    starts[b] -= 1
+    spec at_b = starts[b]
+    arcs[starts[b]] = Arc { edge, to: a }
+    prove first_arc(links, a) <= at_a < first_arc(links, a + 1)
+    prove first_arc(links, b) <= at_b < first_arc(links, b + 1)
+    prove every node in 0..node_count {
+      holds_arcs(arcs, starts[node], first_arc(links, node + 1), links, node, edge)
+    } by {
+      runs_are_apart(links, node, a)
+      runs_are_apart(links, node, b)
+      runs_are_apart(links, a, b)
+      adds_arcs(
+        old_arcs,
+        arcs,
+        old_starts[node],
+        starts[node],
+        first_arc(links, node + 1),
+        links,
+        node,
+        edge,
+      )
+    }
+  }
+
+  Graph { starts, arcs, links: proof_only(links) }
 }
 
 pub fn Graph.node_count(self) -> Size { @starts.size - 1 }
 
-pub fn Graph.arcs_from(self, node: Int) -> [Arc] { @arcs[@starts[node]..@starts[node + 1]] }
+pub fn Graph.arcs_from(self, node: Int) -> [Arc] {
+  claim every arc in result { joins(@links, arc.edge, node, arc.to) }
+  claim every edge: Int, to: Int {
+    if joins(@links, edge, node, to) {
+      any arc in result { arc.edge == edge and arc.to == to }
+    }
+  }
+
+  @arcs[@starts[node]..@starts[node + 1]]
+}
 
 // A breadth-first tree for each connected part of a graph, rooted at the part's lowest node.
 pub type Forest {

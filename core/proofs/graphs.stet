@@ -1,0 +1,62 @@
+// Why a Graph has each link as an arc at both of its ends, and has no other arcs.
+
+part of graphs
+
+// Whether arcs[start..end] are the arcs from a node, leaving out the edges before `first_edge`.
+spec fn holds_arcs(
+  arcs: [Arc],
+  start: Int,
+  end: Int,
+  links: [Link],
+  node: Int,
+  first_edge: Int,
+) -> Bool {
+  0 <= start <= end <= arcs.size
+    and (every at in start..end { joins(links, arcs[at].edge, node, arcs[at].to) })
+    and every edge: Int, to: Int {
+      if edge >= first_edge and joins(links, edge, node, to) {
+        any at in start..end { arcs[at].edge == edge and arcs[at].to == to }
+      }
+    }
+}
+
+spec fn degree(links: [Link], node: Int) -> Int {
+  claim result >= 0
+
+  links.sum(link => if link is some((a, b)) { Int(a == node) + Int(b == node) } else { 0 })
+}
+
+// Where a node's arcs start, which is after those of all the lower nodes.
+spec fn first_arc(links: [Link], node: Int) -> Int {
+  claim result >= 0
+
+  if node <= 0 { 0 } else { first_arc(links, node - 1) + degree(links, node - 1) }
+}
+
+proof fn runs_are_apart(links: [Link], a: Int, b: Int) {
+  claim if a < b { first_arc(links, a + 1) <= first_arc(links, b) }
+  claim if b < a { first_arc(links, b + 1) <= first_arc(links, a) }
+}
+
+proof fn adds_arcs(
+  before: [Arc],
+  after: [Arc],
+  old_start: Int,
+  start: Int,
+  end: Int,
+  links: [Link],
+  node: Int,
+  edge: Int,
+) {
+  require holds_arcs(before, old_start, end, links, node, edge + 1)
+  require before.size == after.size, 0 <= start <= old_start
+  require every at in old_start..end { after[at] == before[at] }
+  require every at in start..old_start { joins(links, after[at].edge, node, after[at].to) }
+  require every to: Int {
+    if joins(links, edge, node, to) {
+      any at in start..old_start { after[at].edge == edge and after[at].to == to }
+    }
+  }
+
+  claim holds_arcs(after, start, end, links, node, edge)
+}
