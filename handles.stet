@@ -5,7 +5,7 @@ pub module
 
 import ./core/components as pieces { Border, describe_components, trace_borders }
 import ./core/costs as pricing
-import ./core/edges { Edge, find_edges }
+import ./core/edges { Edge, are_edges_of, find_edges }
 import ./core/fans { check_fans, maps_onto }
 import ./core/graphs { Graph }
 import ./core/loops as rings
@@ -40,6 +40,8 @@ pub type Surface {
 }
   claim meshes.has_sound_corners(@mesh)
   claim topology.has_no_pinched_edge(@mesh)
+  claim topology.has_no_pinched_vertex(@mesh)
+  claim are_edges_of(@edges, @mesh)
   claim topology.is_two_sided(@mesh)
   // Reversing the triangles that `is_flipped` picks out makes the winding consistent.
   claim topology.winds_alike(@mesh, @orientation.is_flipped)

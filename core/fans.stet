@@ -1,9 +1,12 @@
 // A fan is a group of triangles at a vertex that are joined by edges at that vertex. On a surface,
 // each vertex has just one. A second shows a pinch, or else is made by cutting.
 
-import ./edges { Edge, corner_at }
-import ./graphs { Graph }
-import ./mesh { Fault, Mesh, PinchedVertex, Triangle, has_sound_corners }
+part proofs/fans
+
+import ./edges { Edge, are_edges_of, corner_at, is_edge_of }
+import ./graphs { Graph, Link, joins }
+import ./mesh { Fault, Mesh, PinchedVertex, Triangle, has_sound_corners, is_real }
+import ./topology { Chain, are_joined_around, has_corner, has_edge, has_no_pinched_vertex, meet_at }
 
 // A mesh with a vertex for each fan, and the original vertex that each of those came from.
 pub data Split { mesh: Mesh, origins: List<Int> }
@@ -25,48 +28,157 @@ spec fn triangles_map_onto(triangles: [Triangle], origins: [Int], original: Mesh
     }
 }
 
+// Where a vertex is in a triangle that has it.
+pub spec fn position_of(mesh: Mesh, triangle: Int, vertex: Int) -> Int {
+  corners = mesh.triangles.get(triangle) else return 0
+  if corners[0] == vertex { 0 } else if corners[1] == vertex { 1 } else { 2 }
+}
+
+// What one of a triangle's vertices became, in the new triangles.
+pub spec fn copy_of(mesh: Mesh, triangles: [Triangle], triangle: Int, vertex: Int) -> Int {
+  corners = triangles.get(triangle) else return -1
+  corners[position_of(mesh, triangle, vertex)]
+}
+
+// Whether each link is an edge's two triangles, though some edges may have no link.
+pub spec fn cross_edges(links: [Link], edges: [Edge], mesh: Mesh) -> Bool {
+  links.size == edges.size and every number, edge in edges {
+    is_edge_of(edge, mesh)
+      and if links[number] is some((s, t)) { edge.first == s and edge.second == t }
+  }
+}
+
+pub spec fn cross_all_edges(links: [Link], edges: [Edge], mesh: Mesh) -> Bool {
+  cross_edges(links, edges, mesh)
+    and every number, edge in edges { (links[number] is none) == (edge.second is none) }
+}
+
 // Gives each fan a vertex of its own. A vertex's first fan keeps its number, and the others get new
 // numbers at the end. `neighbors` joins the triangles that are to stay together.
 pub fn split_fans(mesh: Mesh, edges: [Edge], neighbors: Graph) -> Split {
-  proved require has_sound_corners(mesh)
+  proved require has_sound_corners(mesh) and cross_edges(neighbors.links, edges, mesh)
   claim maps_onto(result.mesh, result.origins, mesh)
 
-  var triangles = copy mesh.triangles, origins = List.filled_by(mesh.vertex_count, vertex => vertex)
+  // Triangles that are linked still share their edge.
+  claim every number, edge in edges {
+    if neighbors.links[number] is some((s, t)) {
+      copy_of(mesh, result.mesh.triangles, s, edge.low)
+          == copy_of(mesh, result.mesh.triangles, t, edge.low)
+        and copy_of(mesh, result.mesh.triangles, s, edge.high)
+          == copy_of(mesh, result.mesh.triangles, t, edge.high)
+    }
+  }
+
+  // No vertex is added unless one is pinched or cut.
+  claim if result.origins.size == mesh.vertex_count { has_no_pinched_vertex(mesh) }
+
+  var origins = List.filled_by(mesh.vertex_count, vertex => vertex)
   var is_taken = List.filled(mesh.vertex_count, false)
-  var is_done = List.filled(mesh.triangles.size, [false; 3])
-  var waiting = List<Int>()
+  var fans = Fans {
+    triangles: mesh.triangles,
+    is_done: List.filled(mesh.triangles.size, [false; 3]),
+    waiting: [],
+  }
+
   for start, corners in mesh.triangles {
-    invariant triangles_map_onto(triangles, origins, mesh)
+    invariant triangles_map_onto(fans.triangles, origins, mesh)
+    invariant fans.are_whole(mesh, edges, neighbors.links) and fans.waiting.is_empty()
+    invariant fans.have_taken(mesh, is_taken)
+    invariant if origins.size == mesh.vertex_count { fans.are_unpinched(mesh) }
+    invariant every done in 0..start {
+      every corner in 0..3 { fans.is_done[done][corner] }
+    }
 
     for start_corner, vertex in corners {
-      invariant triangles_map_onto(triangles, origins, mesh)
+      invariant triangles_map_onto(fans.triangles, origins, mesh)
+      invariant fans.are_whole(mesh, edges, neighbors.links) and fans.waiting.is_empty()
+      invariant fans.have_taken(mesh, is_taken)
+      invariant if origins.size == mesh.vertex_count { fans.are_unpinched(mesh) }
+      invariant every done in 0..start {
+        every corner in 0..3 { fans.is_done[done][corner] }
+      }
 
-      if is_done[start][start_corner] { continue }
+      invariant every corner in 0..start_corner { fans.is_done[start][corner] }
+
+      if fans.is_done[start][start_corner] { continue }
       fan_vertex = if is_taken[vertex] { origins.size } else { vertex }
       if is_taken[vertex] { origins.push(vertex) }
       is_taken[vertex] = true
-
-      waiting.push(start)
-      while waiting.pop() is some(triangle) {
-        invariant triangles_map_onto(triangles, origins, mesh)
-
-        corner = corner_at(mesh.triangles[triangle], vertex)
-        if is_done[triangle][corner] { continue }
-        is_done[triangle][corner] = true
-        triangles[triangle][corner] = fan_vertex
-        for arc in neighbors.arcs_from(triangle) {
-          if edges[arc.edge].touches(vertex) { waiting.push(arc.to) }
+      fans.renumber(mesh, edges, neighbors, start, vertex, fan_vertex)
+      prove every s: Int, t: Int {
+        if are_joined_around(mesh, vertex, start, s) and are_joined_around(mesh, vertex, start, t) {
+          are_joined_around(mesh, vertex, s, t)
         }
+      } by {
+        topology.joined_through(mesh, vertex, start, s, t)
       }
     }
   }
 
-  Split { mesh: Mesh { vertex_count: origins.size, triangles }, origins }
+  Split { mesh: Mesh { vertex_count: origins.size, triangles: fans.triangles }, origins }
+}
+
+// The triangles, with the fans that have been found so far. `is_done` says which corners are in
+// them.
+type Fans { triangles: List<Triangle>, is_done: List<[Bool; 3]>, waiting: List<Int> }
+
+// Finds the fan that a triangle is in at a vertex, and gives it `fan_vertex` in place of that one.
+fn Fans.renumber(
+  edit self,
+  mesh: Mesh,
+  edges: [Edge],
+  neighbors: Graph,
+  start: Int,
+  vertex: Int,
+  fan_vertex: Int,
+) {
+  proved require has_sound_corners(mesh) and cross_edges(neighbors.links, edges, mesh)
+  proved require @are_whole(mesh, edges, neighbors.links) and @waiting.is_empty()
+  proved require has_corner(mesh, start, vertex)
+  claim @are_whole(mesh, edges, neighbors.links) and @waiting.is_empty()
+  claim @have_grown(old self, mesh, start, vertex, fan_vertex) and @has_found(mesh, start, vertex)
+
+  proof topology.joined_to_itself(mesh, vertex, start)
+  @waiting.push(start)
+  while @waiting.pop() is some(triangle) {
+    invariant @have_grown(old self, mesh, start, vertex, fan_vertex)
+    invariant @are_spreading(mesh, edges, neighbors.links, vertex, fan_vertex)
+    invariant @has_found(mesh, start, vertex) or @waiting == [start]
+    invariant every next in @waiting {
+      has_corner(mesh, next, vertex) and are_joined_around(mesh, vertex, start, next)
+    }
+
+    corner = corner_at(mesh.triangles[triangle], vertex)
+    prove corner == position_of(mesh, triangle, vertex)
+    if @is_done[triangle][corner] { continue }
+    @is_done[triangle][corner] = true
+    @triangles[triangle][corner] = fan_vertex
+    spec earlier = @waiting
+    arcs = neighbors.arcs_from(triangle)
+    for at, arc in arcs {
+      invariant every next in earlier { @waiting.has(next) }
+      invariant every done in 0..at {
+        if edges[arcs[done].edge].touches(vertex) { @waiting.has(arcs[done].to) }
+      }
+
+      invariant every next in @waiting {
+        has_corner(mesh, next, vertex) and are_joined_around(mesh, vertex, start, next)
+      }
+
+      if edges[arc.edge].touches(vertex) {
+        proof crosses_at(mesh, edges, neighbors.links, arc.edge, vertex, triangle, arc.to)
+        proof topology.joined_one_further(mesh, vertex, start, triangle, arc.to)
+        @waiting.push(arc.to)
+      }
+    }
+  }
 }
 
 // Refuses a mesh that has a vertex with more than one fan.
 pub fn check_fans(mesh: Mesh, edges: [Edge], neighbors: Graph) {
-  proved require has_sound_corners(mesh)
+  proved require has_sound_corners(mesh) and are_edges_of(edges, mesh)
+  proved require cross_all_edges(neighbors.links, edges, mesh)
+  claim if succeeds { has_no_pinched_vertex(mesh) }
 
   split = split_fans(mesh, edges, neighbors)
   vertex = split.origins.get(mesh.vertex_count) else return

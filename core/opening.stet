@@ -1,6 +1,6 @@
 // Opens a mesh along a seam, and pairs up the two sides of each edge that's cut.
 
-import ./edges { Edge, corner_at }
+import ./edges { Edge, are_edges_of, corner_at }
 import ./fans { maps_onto, split_fans }
 import ./graphs { Graph }
 import ./mesh { Mesh, has_sound_corners }
@@ -19,7 +19,7 @@ pub spec fn is_paired(edge: SeamEdge, origins: [Int]) -> Bool {
 pub data Opening { mesh: Mesh, origins: List<Int>, seam: List<SeamEdge> }
 
 pub fn open_along(mesh: Mesh, edges: [Edge], is_seam: [Bool]) -> Opening {
-  proved require has_sound_corners(mesh)
+  proved require has_sound_corners(mesh) and are_edges_of(edges, mesh)
   claim maps_onto(result.mesh, result.origins, mesh)
   claim every edge in result.seam { is_paired(edge, result.origins) }
 

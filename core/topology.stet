@@ -1,6 +1,8 @@
 // What it means for a mesh to be a surface. The claims are stated in these terms, which speak only
 // of the triangles that the caller gave, and share no code with the package.
 
+part proofs/topology
+
 import ./mesh { Mesh }
 
 pub spec fn has_corner(mesh: Mesh, triangle: Int, vertex: Int) -> Bool {
@@ -19,6 +21,39 @@ pub spec fn has_no_pinched_edge(mesh: Mesh) -> Bool {
   every r: Int, s: Int, t: Int, a: Int, b: Int {
     if has_edge(mesh, r, a, b) and has_edge(mesh, s, a, b) and has_edge(mesh, t, a, b) {
       r == s or s == t or t == r
+    }
+  }
+}
+
+// Whether two triangles share an edge that has a vertex as one of its ends.
+pub spec fn meet_at(mesh: Mesh, vertex: Int, s: Int, t: Int) -> Bool {
+  any other: Int {
+    has_edge(mesh, s, vertex, other) and has_edge(mesh, t, vertex, other)
+  }
+}
+
+// A list of any length, in which each item is somehow joined to the next.
+pub spec data Chain { items: List<Int> }
+
+pub spec fn Chain.leads(self, from: Int, to: Int) -> Bool {
+  @items.size > 0 and @items[0] == from and @items[@items.size - 1] == to
+}
+
+pub spec fn goes_around(mesh: Mesh, vertex: Int, chain: Chain) -> Bool {
+  every i in 1..chain.items.size { meet_at(mesh, vertex, chain.items[i - 1], chain.items[i]) }
+}
+
+// Whether you can get from one triangle to another by crossing only edges at a vertex.
+pub spec fn are_joined_around(mesh: Mesh, vertex: Int, s: Int, t: Int) -> Bool {
+  opaque
+
+  any chain: Chain { chain.leads(s, t) and goes_around(mesh, vertex, chain) }
+}
+
+pub spec fn has_no_pinched_vertex(mesh: Mesh) -> Bool {
+  every vertex: Int, s: Int, t: Int {
+    if has_corner(mesh, s, vertex) and has_corner(mesh, t, vertex) {
+      are_joined_around(mesh, vertex, s, t)
     }
   }
 }

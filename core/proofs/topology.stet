@@ -1,0 +1,44 @@
+// Facts that follow from the definitions alone.
+
+part of topology
+
+proof fn chain_joins(mesh: Mesh, vertex: Int, s: Int, t: Int, chain: Chain) {
+  require chain.leads(s, t), goes_around(mesh, vertex, chain)
+  claim are_joined_around(mesh, vertex, s, t)
+}
+
+pub proof fn joined_to_itself(mesh: Mesh, vertex: Int, s: Int) {
+  claim are_joined_around(mesh, vertex, s, s)
+
+  chain_joins(mesh, vertex, s, s, Chain { items: [s] })
+}
+
+// A chain can grow by one triangle at its end.
+pub proof fn joined_one_further(mesh: Mesh, vertex: Int, s: Int, t: Int, next: Int) {
+  require meet_at(mesh, vertex, t, next)
+  claim if are_joined_around(mesh, vertex, s, t) { are_joined_around(mesh, vertex, s, next) }
+
+  prove every chain: Chain {
+    if chain.leads(s, t) and goes_around(mesh, vertex, chain) {
+      are_joined_around(mesh, vertex, s, next)
+    }
+  } by {
+    chain_joins(mesh, vertex, s, next, Chain { items: chain.items + [next] })
+  }
+}
+
+pub proof fn joined_through(mesh: Mesh, vertex: Int, middle: Int, s: Int, t: Int) {
+  require are_joined_around(mesh, vertex, middle, s), are_joined_around(mesh, vertex, middle, t)
+  claim are_joined_around(mesh, vertex, s, t)
+
+  prove every a: Chain, b: Chain {
+    if a.leads(middle, s)
+        and goes_around(mesh, vertex, a)
+        and b.leads(middle, t)
+        and goes_around(mesh, vertex, b) {
+      are_joined_around(mesh, vertex, s, t)
+    }
+  } by {
+    chain_joins(mesh, vertex, s, t, Chain { items: a.items.reversed() + b.items[1..] })
+  }
+}
