@@ -53,20 +53,22 @@ pub spec fn cross_all_edges(links: [Link], edges: [Edge], mesh: Mesh) -> Bool {
     and every number, edge in edges { (links[number] is none) == (edge.second is none) }
 }
 
+// Whether an edge's triangles still share it, in the new triangles.
+pub spec fn stays_shut(mesh: Mesh, triangles: [Triangle], edge: Edge) -> Bool {
+  if edge.second is some(second) {
+    copy_of(mesh, triangles, edge.first, edge.low) == copy_of(mesh, triangles, second, edge.low)
+      and copy_of(mesh, triangles, edge.first, edge.high)
+        == copy_of(mesh, triangles, second, edge.high)
+  }
+}
+
 // Gives each fan a vertex of its own. A vertex's first fan keeps its number, and the others get new
 // numbers at the end. `neighbors` joins the triangles that are to stay together.
 pub fn split_fans(mesh: Mesh, edges: [Edge], neighbors: Graph) -> Split {
   proved require has_sound_corners(mesh) and cross_edges(neighbors.links, edges, mesh)
   claim maps_onto(result.mesh, result.origins, mesh)
-
-  // Triangles that are linked still share their edge.
   claim every number, edge in edges {
-    if neighbors.links[number] is some((s, t)) {
-      copy_of(mesh, result.mesh.triangles, s, edge.low)
-          == copy_of(mesh, result.mesh.triangles, t, edge.low)
-        and copy_of(mesh, result.mesh.triangles, s, edge.high)
-          == copy_of(mesh, result.mesh.triangles, t, edge.high)
-    }
+    if neighbors.links[number] is not none { stays_shut(mesh, result.mesh.triangles, edge) }
   }
 
   // No vertex is added unless one is pinched or cut.
@@ -179,6 +181,7 @@ pub fn check_fans(mesh: Mesh, edges: [Edge], neighbors: Graph) {
   proved require has_sound_corners(mesh) and are_edges_of(edges, mesh)
   proved require cross_all_edges(neighbors.links, edges, mesh)
   claim if succeeds { has_no_pinched_vertex(mesh) }
+  claim if fails Fault(fault) { fault is :pinched_vertex(_) and is_real(fault, mesh) }
 
   split = split_fans(mesh, edges, neighbors)
   vertex = split.origins.get(mesh.vertex_count) else return
@@ -186,6 +189,14 @@ pub fn check_fans(mesh: Mesh, edges: [Edge], neighbors: Graph) {
     first_triangle_at(split.mesh, vertex),
     first_triangle_at(split.mesh, mesh.vertex_count),
   ]
+  proof joined_triangles_share_a_copy(
+    mesh,
+    split.mesh.triangles,
+    edges,
+    vertex,
+    triangles[0],
+    triangles[1],
+  )
   fail Fault.pinched_vertex(PinchedVertex { vertex, triangles })
 }
 

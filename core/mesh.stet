@@ -1,6 +1,6 @@
 // What a caller gives the package, and the reasons that it may be refused.
 
-import ./topology { has_edge }
+import ./topology { are_joined_around, has_corner, has_edge }
 
 // Three vertex numbers. Their order is the triangle's winding.
 pub type Triangle = [Int; 3]
@@ -47,7 +47,7 @@ pub spec fn has_sound_corners(mesh: Mesh) -> Bool {
   }
 }
 
-// Whether a fault in a corner or an edge is really there. This says nothing of the other kinds.
+// Whether a fault is really there. This says nothing of a one-sided strip.
 pub spec fn is_real(fault: Fault, mesh: Mesh) -> Bool {
   match fault {
     :no_such_vertex(at) =>
@@ -56,7 +56,10 @@ pub spec fn is_real(fault: Fault, mesh: Mesh) -> Bool {
     :pinched_edge(at) => at.ends.0 != at.ends.1
       and at.triangles[0] < at.triangles[1] < at.triangles[2]
       and every triangle in at.triangles { has_edge(mesh, triangle, at.ends.0, at.ends.1) }
-    :pinched_vertex(_) | :one_sided(_) => true
+    :pinched_vertex(at) => (every triangle in at.triangles {
+      has_corner(mesh, triangle, at.vertex)
+    }) and not are_joined_around(mesh, at.vertex, at.triangles[0], at.triangles[1])
+    :one_sided(_) => true
   }
 }
 

@@ -100,3 +100,36 @@ proof fn crosses_at(
   other = if vertex == edges[edge].low { edges[edge].high } else { edges[edge].low }
   prove has_edge(mesh, s, vertex, other) and has_edge(mesh, t, vertex, other)
 }
+
+// If no edge is opened, a vertex's copy is carried along any chain of triangles around it.
+proof fn joined_triangles_share_a_copy(
+  mesh: Mesh,
+  triangles: [Triangle],
+  edges: [Edge],
+  vertex: Int,
+  s: Int,
+  t: Int,
+) {
+  require are_edges_of(edges, mesh), every edge in edges { stays_shut(mesh, triangles, edge) }
+  claim if are_joined_around(mesh, vertex, s, t) {
+    copy_of(mesh, triangles, s, vertex) == copy_of(mesh, triangles, t, vertex)
+  }
+
+  prove every a: Int, b: Int, other: Int {
+    if has_edge(mesh, a, vertex, other) and has_edge(mesh, b, vertex, other) {
+      copy_of(mesh, triangles, a, vertex) == copy_of(mesh, triangles, b, vertex)
+    }
+  } by {
+    prove has_edge(mesh, a, other, vertex) and has_edge(mesh, b, other, vertex)
+  }
+
+  prove every chain: Chain {
+    if chain.leads(s, t) and topology.goes_around(mesh, vertex, chain) {
+      copy_of(mesh, triangles, s, vertex) == copy_of(mesh, triangles, t, vertex)
+    }
+  } by {
+    prove every i in 0..chain.items.size {
+      copy_of(mesh, triangles, chain.items[i], vertex) == copy_of(mesh, triangles, s, vertex)
+    }
+  }
+}
