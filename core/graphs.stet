@@ -116,36 +116,105 @@ pub type Forest {
   // The arc from each node to its parent. A root has none.
   pub readonly up: List<Arc?>,
   depths: List<Int>,
+  // The links of the graph that it spans.
+  pub readonly links: ProofOnly<List<Link>>,
+  // Where each node is in `order`.
+  pub readonly ranks: ProofOnly<List<Int>>,
 }
+  claim are_branches(@up, @depths, @links)
+  claim @ranks.size == @up.size and every rank, node in @order { @ranks.get(node) == rank }
+  claim every node, rank in @ranks { @order.get(rank) == node }
+  claim every node, step in @up {
+    if step is some(arc) { @ranks.get(arc.to) is some(rank) and rank < @ranks[node] }
+  }
 
 pub fn Forest.new(graph: Graph) -> Forest {
+  claim result.up.size == graph.node_count() and result.links == graph.links
+
   size = graph.node_count()
   var order = List<Int>(), up = List<Arc?>.filled(size, none), depths = List.filled(size, 0)
   var is_seen = List.filled(size, false), done = 0
+  spec var ranks = List.filled(size, 0)
   for root in 0..size {
+    invariant are_branches(up, depths, graph.links) and are_ranked(order, ranks, up, is_seen)
+    invariant every earlier in 0..root { is_seen[earlier] }
+
     if is_seen[root] { continue }
     is_seen[root] = true
+    spec ranks = ranks.with_item_at(root, order.size)
     order.push(root)
     while done < order.size {
+      invariant are_branches(up, depths, graph.links) and are_ranked(order, ranks, up, is_seen)
+      invariant every earlier in 0..=root { is_seen[earlier] }
+
       node = order[done]
       done += 1
       for arc in graph.arcs_from(node) {
+        invariant are_branches(up, depths, graph.links) and are_ranked(order, ranks, up, is_seen)
+        invariant is_seen[node] and every earlier in 0..=root { is_seen[earlier] }
+
         if is_seen[arc.to] { continue }
         is_seen[arc.to] = true
         up[arc.to] = Arc { edge: arc.edge, to: node }
         depths[arc.to] = depths[node] + 1
+        spec ranks = ranks.with_item_at(arc.to, order.size)
         order.push(arc.to)
       }
     }
   }
 
-  Forest { order, up, depths }
+  Forest { order, up, depths, links: graph.links, ranks: proof_only(ranks) }
+}
+
+// Whether an edge joins two nodes, one of which is the other's parent.
+pub spec fn Forest.has_branch(self, edge: Int, a: Int, b: Int) -> Bool {
+  is_parent(@up, edge, a, b) or is_parent(@up, edge, b, a)
+}
+
+pub spec fn is_parent(up: [Arc?], edge: Int, parent: Int, child: Int) -> Bool {
+  0 <= child < up.size and up[child] is some(arc) and arc.edge == edge and arc.to == parent
+}
+
+// Where a path has got to, after some of its arcs.
+pub spec fn node_after(from: Int, path: [Arc], steps: Int) -> Int {
+  if 1 <= steps <= path.size { path[steps - 1].to } else { from }
 }
 
 // Returns the arcs that lead from one node to another in the same tree.
 pub fn Forest.path(self, from: Int, to: Int) -> List<Arc> {
+  claim node_after(from, result, result.size) == to
+  claim every step, arc in result {
+    @has_branch(arc.edge, node_after(from, result, step), arc.to)
+  }
+
+  // It visits no node twice.
+  claim every step, arc in result {
+    every earlier in 0..=step { node_after(from, result, earlier) != arc.to }
+  }
+
   var rising = List<Arc>(), falling = List<Arc>(), a = from, b = to
   while a != b {
+    invariant node_after(from, rising, rising.size) == a
+    invariant every step, arc in rising {
+      @has_branch(arc.edge, node_after(from, rising, step), arc.to)
+    }
+
+    invariant if falling.is_empty() { b == to } else { falling[0].to == to }
+    invariant every step, arc in falling {
+      @has_branch(arc.edge, if step + 1 < falling.size { falling[step + 1].to } else { b }, arc.to)
+    }
+
+    invariant every step in 0..rising.size { @is_below(node_after(from, rising, step), a, b) }
+    invariant every arc in falling { @is_below(arc.to, a, b) }
+    invariant every step, arc in rising {
+      every earlier in 0..=step { node_after(from, rising, earlier) != arc.to }
+    }
+
+    invariant every step, arc in falling {
+      (every earlier in 0..step { falling[earlier].to != arc.to })
+        and every other in 0..rising.size { node_after(from, rising, other) != arc.to }
+    }
+
     if @depths[a] >= @depths[b] {
       arc = @up[a] else panic("a path's ends are in the same tree")
       rising.push(arc)

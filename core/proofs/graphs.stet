@@ -1,4 +1,4 @@
-// Why a Graph has each link as an arc at both of its ends, and has no other arcs.
+// What's true of a graph, a forest and a path while they're being built.
 
 part of graphs
 
@@ -59,4 +59,38 @@ proof fn adds_arcs(
   }
 
   claim holds_arcs(after, start, end, links, node, edge)
+}
+
+// Whether each arc to a parent is one of the links, and climbs by one level.
+spec fn are_branches(up: [Arc?], depths: [Int], links: [Link]) -> Bool {
+  depths.size == up.size and every node, step in up {
+    if step is some(arc) {
+      joins(links, arc.edge, node, arc.to) and depths.get(arc.to) == depths[node] - 1
+    }
+  }
+}
+
+// Whether the order has just the nodes that have been seen, each at its rank and after its parent.
+spec fn are_ranked(order: [Int], ranks: [Int], up: [Arc?], is_seen: [Bool]) -> Bool {
+  ranks.size == up.size == is_seen.size
+    and (every rank, node in order { ranks.get(node) == rank and is_seen[node] })
+    and (every node, rank in ranks {
+      if is_seen[node] { order.get(rank) == node }
+    })
+    and every node, step in up {
+      if step is some(arc) {
+        is_seen[node] and is_seen.get(arc.to) == true and ranks[arc.to] < ranks[node]
+      }
+    }
+}
+
+// Whether neither a nor b is at a node, or can get to it by climbing.
+spec fn Forest.is_below(self, node: Int, a: Int, b: Int) -> Bool {
+  node != a
+    and node != b
+    and 0 <= node < @depths.size
+    and 0 <= a < @depths.size
+    and 0 <= b < @depths.size
+    and @depths[node] >= @depths[a]
+    and @depths[node] >= @depths[b]
 }
