@@ -1,6 +1,6 @@
 // What a caller gives the package, and the reasons that it may be refused.
 
-import ./topology { are_joined_around, has_corner, has_edge }
+import ./topology { are_joined_around, has_corner, has_edge, is_mobius_strip }
 
 // Three vertex numbers. Their order is the triangle's winding.
 pub type Triangle = [Int; 3]
@@ -47,7 +47,7 @@ pub spec fn has_sound_corners(mesh: Mesh) -> Bool {
   }
 }
 
-// Whether a fault is really there. This says nothing of a one-sided strip.
+// Whether the place that a fault names really shows it.
 pub spec fn is_real(fault: Fault, mesh: Mesh) -> Bool {
   match fault {
     :no_such_vertex(at) =>
@@ -59,7 +59,7 @@ pub spec fn is_real(fault: Fault, mesh: Mesh) -> Bool {
     :pinched_vertex(at) => (every triangle in at.triangles {
       has_corner(mesh, triangle, at.vertex)
     }) and not are_joined_around(mesh, at.vertex, at.triangles[0], at.triangles[1])
-    :one_sided(_) => true
+    :one_sided(ring) => is_mobius_strip(mesh, ring)
   }
 }
 

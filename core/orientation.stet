@@ -1,9 +1,12 @@
 // Sorts the triangles into components, and finds a consistent winding for each component.
 
+part proofs/orientation
+
 import ./edges { Edge, are_edges_of, is_edge_of }
-import ./graphs { Forest, Graph }
-import ./mesh { Fault, Mesh, has_sound_corners }
-import ./topology { has_edge, runs, winds_alike }
+import ./fans { cross_edges }
+import ./graphs { Forest, Graph, node_after }
+import ./mesh { Fault, Mesh, has_sound_corners, is_real }
+import ./topology { are_neighbors, clash, has_edge, is_twisted, runs, winds_alike }
 
 // Both lists have an item for each triangle. Components are numbered in the order of their first
 // triangles, and a triangle is flipped if it's wound against the first one in its component.
@@ -12,14 +15,29 @@ pub data Orientation { component_count: Size, components: List<Int>, is_flipped:
 // `neighbors` joins the triangles that share an edge.
 pub fn orient(mesh: Mesh, edges: [Edge], neighbors: Graph) -> Orientation {
   proved require has_sound_corners(mesh) and are_edges_of(edges, mesh)
+  proved require cross_edges(neighbors.links, edges, mesh)
   claim if succeeds { winds_alike(mesh, result.is_flipped) }
+  claim if fails Fault(fault) { fault is :one_sided(_) and is_real(fault, mesh) }
 
   forest = Forest(neighbors)
   var component_count = 0
   var components = List.filled(mesh.triangles.size, 0)
   var is_flipped = List.filled(mesh.triangles.size, false)
-  for triangle in forest.order {
+  for rank, triangle in forest.order {
+    invariant every node, step in forest.up {
+      if step is some(arc) and forest.ranks[node] < rank {
+        agree(mesh, is_flipped, node, arc.to) and agree(mesh, is_flipped, arc.to, node)
+      }
+    }
+
     if forest.up[triangle] is some(arc) {
+      proof topology.one_edge_decides(
+        mesh,
+        triangle,
+        arc.to,
+        edges[arc.edge].low,
+        edges[arc.edge].high,
+      )
       is_flipped[triangle] = is_flipped[arc.to] != windings_clash(mesh, edges[arc.edge])
     } else {
       component_count += 1
@@ -34,7 +52,12 @@ pub fn orient(mesh: Mesh, edges: [Edge], neighbors: Graph) -> Orientation {
 
     second = edge.second else continue
     if (is_flipped[edge.first] != is_flipped[second]) != windings_clash(mesh, edge) {
-      fail Fault.one_sided([edge.first] + forest.path(edge.first, second).map(arc => arc.to))
+      path = forest.path(edge.first, second)
+      ring = [edge.first] + path.map(arc => arc.to)
+      prove every i in 0..ring.size { ring[i] == node_after(edge.first, path, i) }
+      proof topology.one_edge_decides(mesh, second, edge.first, edge.low, edge.high)
+      proof flips_follow_twists(mesh, is_flipped, ring)
+      fail Fault.one_sided(ring)
     }
   }
 
@@ -52,23 +75,4 @@ fn windings_clash(mesh: Mesh, edge: Edge) -> Bool {
 
   second = edge.second else return false
   edge.rises_in(mesh.triangles[edge.first]) == edge.rises_in(mesh.triangles[second])
-}
-
-spec fn agrees_across(mesh: Mesh, is_flipped: [Bool], edge: Edge) -> Bool {
-  if edge.second is some(second) {
-    (runs(mesh, edge.first, edge.low, edge.high) == runs(mesh, second, edge.low, edge.high))
-      == (is_flipped.get(edge.first) != is_flipped.get(second))
-  }
-}
-
-proof fn edges_settle_winding(mesh: Mesh, edges: [Edge], is_flipped: [Bool]) {
-  require has_sound_corners(mesh), are_edges_of(edges, mesh), is_flipped.size == mesh.triangles.size
-  require every edge in edges { agrees_across(mesh, is_flipped, edge) }
-  claim winds_alike(mesh, is_flipped)
-
-  prove every t: Int, a: Int, b: Int {
-    if has_edge(mesh, t, a, b) {
-      has_edge(mesh, t, b, a) and runs(mesh, t, a, b) != runs(mesh, t, b, a)
-    }
-  }
 }

@@ -3,7 +3,7 @@
 
 part proofs/topology
 
-import ./mesh { Mesh }
+import ./mesh { Mesh, has_sound_corners }
 
 pub spec fn has_corner(mesh: Mesh, triangle: Int, vertex: Int) -> Bool {
   0 <= triangle < mesh.triangles.size
@@ -76,4 +76,38 @@ pub spec fn winds_alike(mesh: Mesh, is_flipped: [Bool]) -> Bool {
 
 pub spec fn is_two_sided(mesh: Mesh) -> Bool {
   any is_flipped: List<Bool> { winds_alike(mesh, is_flipped) }
+}
+
+pub spec fn are_neighbors(mesh: Mesh, s: Int, t: Int) -> Bool {
+  opaque
+
+  s != t and any a: Int, b: Int { has_edge(mesh, s, a, b) and has_edge(mesh, t, a, b) }
+}
+
+// Whether two triangles run along an edge in the same direction, and so are wound differently.
+pub spec fn clash(mesh: Mesh, s: Int, t: Int) -> Bool {
+  opaque
+
+  any a: Int, b: Int { runs(mesh, s, a, b) and runs(mesh, t, a, b) }
+}
+
+// Whether the first triangle's winding, carried along a strip, is the reverse of the one at `at`.
+pub spec fn is_twisted(mesh: Mesh, strip: [Int], at: Int) -> Bool {
+  if not 1 <= at < strip.size { return false }
+  is_twisted(mesh, strip, at - 1) != clash(mesh, strip[at - 1], strip[at])
+}
+
+// Whether a winding comes back reversed when it's carried once around a ring of neighbors.
+pub spec fn is_mobius_strip(mesh: Mesh, ring: [Int]) -> Bool {
+  last = ring.last() else return false
+  has_no_repeats(ring)
+    and (every i in 1..ring.size { are_neighbors(mesh, ring[i - 1], ring[i]) })
+    and are_neighbors(mesh, last, ring[0])
+    and is_twisted(mesh, ring, ring.size - 1) != clash(mesh, last, ring[0])
+}
+
+pub spec fn has_no_repeats(items: [Int]) -> Bool {
+  every j in 0..items.size {
+    every i in 0..j { items[i] != items[j] }
+  }
 }

@@ -42,3 +42,13 @@ pub proof fn joined_through(mesh: Mesh, vertex: Int, middle: Int, s: Int, t: Int
     chain_joins(mesh, vertex, s, t, Chain { items: a.items.reversed() + b.items[1..] })
   }
 }
+
+// Any edge that two triangles share tells whether they clash, even if they share all three.
+pub proof fn one_edge_decides(mesh: Mesh, s: Int, t: Int, a: Int, b: Int) {
+  require has_sound_corners(mesh), s != t, has_edge(mesh, s, a, b), has_edge(mesh, t, a, b)
+  claim are_neighbors(mesh, s, t) and are_neighbors(mesh, t, s)
+  claim clash(mesh, s, t) == (runs(mesh, s, a, b) == runs(mesh, t, a, b))
+  claim clash(mesh, t, s) == clash(mesh, s, t)
+
+  prove runs(mesh, s, a, b) != runs(mesh, s, b, a) and runs(mesh, t, a, b) != runs(mesh, t, b, a)
+}
