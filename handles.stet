@@ -38,9 +38,7 @@ pub type Surface {
   orientation: Orientation,
   borders: List<Border>,
 }
-  claim meshes.has_sound_corners(@mesh)
-  claim topology.has_no_pinched_edge(@mesh)
-  claim topology.has_no_pinched_vertex(@mesh)
+  claim topology.is_orientable_surface(@mesh)
   claim are_edges_of(@edges, @mesh)
   claim topology.is_two_sided(@mesh)
   // Reversing the triangles that `is_flipped` picks out makes the winding consistent.
@@ -48,8 +46,11 @@ pub type Surface {
 
 // Examines a mesh, and refuses one that's pinched or one-sided with the place that shows it.
 pub fn Surface.new(take mesh: Mesh) -> Surface fails Fault {
+  claim succeeds == topology.is_orientable_surface(old mesh)
   claim if succeeds { result.mesh == old mesh }
-  claim if fails Fault(fault) { meshes.is_real(fault, old mesh) }
+  claim if fails Fault(fault) {
+    meshes.is_real(fault, old mesh) and meshes.comes_first(fault, old mesh)
+  }
 
   meshes.check_corners(mesh)
   edges = find_edges(mesh)

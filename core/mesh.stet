@@ -1,6 +1,9 @@
 // What a caller gives the package, and the reasons that it may be refused.
 
-import ./topology { are_joined_around, has_corner, has_edge, is_mobius_strip }
+import ./topology {
+  are_joined_around, has_corner, has_edge, has_no_pinched_edge, has_no_pinched_vertex,
+  is_mobius_strip,
+}
 
 // Three vertex numbers. Their order is the triangle's winding.
 pub type Triangle = [Int; 3]
@@ -60,6 +63,17 @@ pub spec fn is_real(fault: Fault, mesh: Mesh) -> Bool {
       has_corner(mesh, triangle, at.vertex)
     }) and not are_joined_around(mesh, at.vertex, at.triangles[0], at.triangles[1])
     :one_sided(ring) => is_mobius_strip(mesh, ring)
+  }
+}
+
+// Whether a mesh has none of the kinds of fault that are reported ahead of this one.
+pub spec fn comes_first(fault: Fault, mesh: Mesh) -> Bool {
+  match fault {
+    :no_such_vertex(_) | :repeated_vertex(_) => true
+    :pinched_edge(_) => has_sound_corners(mesh)
+    :pinched_vertex(_) => has_sound_corners(mesh) and has_no_pinched_edge(mesh)
+    :one_sided(_) =>
+      has_sound_corners(mesh) and has_no_pinched_edge(mesh) and has_no_pinched_vertex(mesh)
   }
 }
 

@@ -6,7 +6,7 @@ import ./edges { Edge, are_edges_of, is_edge_of }
 import ./fans { cross_edges }
 import ./graphs { Forest, Graph, node_after }
 import ./mesh { Fault, Mesh, has_sound_corners, is_real }
-import ./topology { are_neighbors, clash, has_edge, is_twisted, runs, winds_alike }
+import ./topology { agree, has_edge, is_two_sided, runs, winds_alike }
 
 // Both lists have an item for each triangle. Components are numbered in the order of their first
 // triangles, and a triangle is flipped if it's wound against the first one in its component.
@@ -18,6 +18,7 @@ pub fn orient(mesh: Mesh, edges: [Edge], neighbors: Graph) -> Orientation {
   proved require cross_edges(neighbors.links, edges, mesh)
   claim if succeeds { winds_alike(mesh, result.is_flipped) }
   claim if fails Fault(fault) { fault is :one_sided(_) and is_real(fault, mesh) }
+  claim if fails { not is_two_sided(mesh) }
 
   forest = Forest(neighbors)
   var component_count = 0
@@ -56,7 +57,8 @@ pub fn orient(mesh: Mesh, edges: [Edge], neighbors: Graph) -> Orientation {
       ring = [edge.first] + path.map(arc => arc.to)
       prove every i in 0..ring.size { ring[i] == node_after(edge.first, path, i) }
       proof topology.one_edge_decides(mesh, second, edge.first, edge.low, edge.high)
-      proof flips_follow_twists(mesh, is_flipped, ring)
+      proof topology.flips_follow_twists(mesh, is_flipped, ring)
+      proof topology.mobius_strip_has_one_side(mesh, ring)
       fail Fault.one_sided(ring)
     }
   }

@@ -5,6 +5,13 @@ part proofs/topology
 
 import ./mesh { Mesh, has_sound_corners }
 
+pub spec fn is_orientable_surface(mesh: Mesh) -> Bool {
+  has_sound_corners(mesh)
+    and has_no_pinched_edge(mesh)
+    and has_no_pinched_vertex(mesh)
+    and is_two_sided(mesh)
+}
+
 pub spec fn has_corner(mesh: Mesh, triangle: Int, vertex: Int) -> Bool {
   0 <= triangle < mesh.triangles.size
     and (mesh.triangles[triangle][0] == vertex

@@ -1,4 +1,4 @@
-// Why a winding either suits every edge, or shows a Möbius strip.
+// Why a winding that suits each edge in the list suits the whole mesh.
 
 part of orientation
 
@@ -18,20 +18,5 @@ proof fn edges_settle_winding(mesh: Mesh, edges: [Edge], is_flipped: [Bool]) {
     if has_edge(mesh, t, a, b) {
       has_edge(mesh, t, b, a) and runs(mesh, t, a, b) != runs(mesh, t, b, a)
     }
-  }
-}
-
-// Whether two triangles are neighbors, and are wound alike once the flipped ones are reversed.
-spec fn agree(mesh: Mesh, is_flipped: [Bool], s: Int, t: Int) -> Bool {
-  are_neighbors(mesh, s, t)
-    and 0 <= s < is_flipped.size
-    and 0 <= t < is_flipped.size
-    and clash(mesh, s, t) == (is_flipped[s] != is_flipped[t])
-}
-
-proof fn flips_follow_twists(mesh: Mesh, is_flipped: [Bool], strip: [Int]) {
-  require every i in 1..strip.size { agree(mesh, is_flipped, strip[i - 1], strip[i]) }
-  claim every i in 0..strip.size {
-    is_twisted(mesh, strip, i) == (is_flipped.get(strip[i]) != is_flipped.get(strip[0]))
   }
 }

@@ -52,3 +52,41 @@ pub proof fn one_edge_decides(mesh: Mesh, s: Int, t: Int, a: Int, b: Int) {
 
   prove runs(mesh, s, a, b) != runs(mesh, s, b, a) and runs(mesh, t, a, b) != runs(mesh, t, b, a)
 }
+
+// Whether two triangles are neighbors, and are wound alike once the flipped ones are reversed.
+pub spec fn agree(mesh: Mesh, is_flipped: [Bool], s: Int, t: Int) -> Bool {
+  are_neighbors(mesh, s, t)
+    and 0 <= s < is_flipped.size
+    and 0 <= t < is_flipped.size
+    and clash(mesh, s, t) == (is_flipped[s] != is_flipped[t])
+}
+
+pub proof fn flips_follow_twists(mesh: Mesh, is_flipped: [Bool], strip: [Int]) {
+  require every i in 1..strip.size { agree(mesh, is_flipped, strip[i - 1], strip[i]) }
+  claim every i in 0..strip.size {
+    is_twisted(mesh, strip, i) == (is_flipped.get(strip[i]) != is_flipped.get(strip[0]))
+  }
+}
+
+pub proof fn mobius_strip_has_one_side(mesh: Mesh, ring: [Int]) {
+  require has_sound_corners(mesh)
+  claim if is_mobius_strip(mesh, ring) { not is_two_sided(mesh) }
+
+  prove every is_flipped: List<Bool> {
+    if winds_alike(mesh, is_flipped) { not is_mobius_strip(mesh, ring) }
+  } by {
+    prove every s: Int, t: Int, a: Int, b: Int {
+      if s != t and has_edge(mesh, s, a, b) and has_edge(mesh, t, a, b) {
+        agree(mesh, is_flipped, s, t)
+      }
+    } by {
+      one_edge_decides(mesh, s, t, a, b)
+    }
+
+    prove every s: Int, t: Int {
+      if are_neighbors(mesh, s, t) { agree(mesh, is_flipped, s, t) }
+    }
+
+    if is_mobius_strip(mesh, ring) { flips_follow_twists(mesh, is_flipped, ring) }
+  }
+}
