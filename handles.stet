@@ -41,6 +41,7 @@ pub type Surface {
   claim topology.is_orientable_surface(@mesh)
   claim are_edges_of(@edges, @mesh)
   claim topology.is_two_sided(@mesh)
+  claim topology.are_components(@mesh, @orientation.components, @components.size)
   // Reversing the triangles that `is_flipped` picks out makes the winding consistent.
   claim topology.winds_alike(@mesh, @orientation.is_flipped)
 

@@ -120,7 +120,13 @@ pub type Forest {
   pub readonly links: ProofOnly<List<Link>>,
   // Where each node is in `order`.
   pub readonly ranks: ProofOnly<List<Int>>,
+  // The root of each node's tree.
+  pub readonly roots: ProofOnly<List<Int>>,
 }
+  claim @roots.size == @up.size and are_rooted(@order, @up, @roots)
+  claim every edge: Int, a: Int, b: Int {
+    if 0 <= a < @up.size and joins(@links, edge, a, b) { @roots.get(b) == @roots[a] }
+  }
   claim are_branches(@up, @depths, @links)
   claim @ranks.size == @up.size and every rank, node in @order { @ranks.get(node) == rank }
   claim every node, rank in @ranks { @order.get(rank) == node }
@@ -134,36 +140,62 @@ pub fn Forest.new(graph: Graph) -> Forest {
   size = graph.node_count()
   var order = List<Int>(), up = List<Arc?>.filled(size, none), depths = List.filled(size, 0)
   var is_seen = List.filled(size, false), done = 0
-  spec var ranks = List.filled(size, 0)
+  spec var ranks = List.filled(size, 0), roots = List.filled(size, 0)
   for root in 0..size {
     invariant are_branches(up, depths, graph.links) and are_ranked(order, ranks, up, is_seen)
     invariant every earlier in 0..root { is_seen[earlier] }
+    invariant roots.size == size and are_rooted(order, up, roots) and done == order.size
+    invariant have_spread(order[..done], roots, is_seen, graph.links)
 
     if is_seen[root] { continue }
     is_seen[root] = true
     spec ranks = ranks.with_item_at(root, order.size)
+    spec roots = roots.with_item_at(root, root)
     order.push(root)
     while done < order.size {
       invariant are_branches(up, depths, graph.links) and are_ranked(order, ranks, up, is_seen)
       invariant every earlier in 0..=root { is_seen[earlier] }
+      invariant roots.size == size and are_rooted(order, up, roots) and 0 <= done <= order.size
+      invariant have_spread(order[..done], roots, is_seen, graph.links)
+      invariant every rank in done..order.size { roots[order[rank]] == root }
 
       node = order[done]
       done += 1
-      for arc in graph.arcs_from(node) {
+      arcs = graph.arcs_from(node)
+      for at, arc in arcs {
+        invariant roots.size == size
+          and are_rooted(order, up, roots)
+          and 1 <= done <= order.size
+          and order[done - 1] == node
+        invariant have_spread(order[..done - 1], roots, is_seen, graph.links)
+        invariant every rank in done - 1..order.size { roots[order[rank]] == root }
+        invariant every earlier in 0..at {
+          is_seen.get(arcs[earlier].to) == true and roots[arcs[earlier].to] == root
+        }
+
         invariant are_branches(up, depths, graph.links) and are_ranked(order, ranks, up, is_seen)
         invariant is_seen[node] and every earlier in 0..=root { is_seen[earlier] }
 
+        prove joins(graph.links, arc.edge, arc.to, node)
         if is_seen[arc.to] { continue }
         is_seen[arc.to] = true
         up[arc.to] = Arc { edge: arc.edge, to: node }
         depths[arc.to] = depths[node] + 1
         spec ranks = ranks.with_item_at(arc.to, order.size)
+        spec roots = roots.with_item_at(arc.to, root)
         order.push(arc.to)
       }
     }
   }
 
-  Forest { order, up, depths, links: graph.links, ranks: proof_only(ranks) }
+  Forest {
+    order,
+    up,
+    depths,
+    links: graph.links,
+    ranks: proof_only(ranks),
+    roots: proof_only(roots),
+  }
 }
 
 // Whether an edge joins two nodes, one of which is the other's parent.

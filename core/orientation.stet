@@ -3,10 +3,13 @@
 part proofs/orientation
 
 import ./edges { Edge, are_edges_of, is_edge_of }
-import ./fans { cross_edges }
-import ./graphs { Forest, Graph, node_after }
+import ./fans { cross_all_edges }
+import ./graphs { Forest, Graph, joins, node_after }
 import ./mesh { Fault, Mesh, has_sound_corners, is_real }
-import ./topology { agree, has_edge, is_two_sided, runs, winds_alike }
+import ./topology {
+  agree, are_components, are_connected, has_edge, has_no_pinched_vertex, is_two_sided, runs,
+  winds_alike,
+}
 
 // Both lists have an item for each triangle. Components are numbered in the order of their first
 // triangles, and a triangle is flipped if it's wound against the first one in its component.
@@ -15,7 +18,12 @@ pub data Orientation { component_count: Size, components: List<Int>, is_flipped:
 // `neighbors` joins the triangles that share an edge.
 pub fn orient(mesh: Mesh, edges: [Edge], neighbors: Graph) -> Orientation {
   proved require has_sound_corners(mesh) and are_edges_of(edges, mesh)
-  proved require cross_edges(neighbors.links, edges, mesh)
+  proved require neighbors.node_count() == mesh.triangles.size
+  proved require cross_all_edges(neighbors.links, edges, mesh) and has_no_pinched_vertex(mesh)
+  claim if succeeds {
+    are_components(mesh, result.components, result.component_count)
+  }
+
   claim if succeeds { winds_alike(mesh, result.is_flipped) }
   claim if fails Fault(fault) { fault is :one_sided(_) and is_real(fault, mesh) }
   claim if fails { not is_two_sided(mesh) }
@@ -24,7 +32,10 @@ pub fn orient(mesh: Mesh, edges: [Edge], neighbors: Graph) -> Orientation {
   var component_count = 0
   var components = List.filled(mesh.triangles.size, 0)
   var is_flipped = List.filled(mesh.triangles.size, false)
+  spec var firsts = List<Int>()
   for rank, triangle in forest.order {
+    invariant firsts.size == component_count
+      and are_numbered(mesh, forest, rank, components, firsts)
     invariant every node, step in forest.up {
       if step is some(arc) and forest.ranks[node] < rank {
         agree(mesh, is_flipped, node, arc.to) and agree(mesh, is_flipped, arc.to, node)
@@ -40,12 +51,17 @@ pub fn orient(mesh: Mesh, edges: [Edge], neighbors: Graph) -> Orientation {
         edges[arc.edge].high,
       )
       is_flipped[triangle] = is_flipped[arc.to] != windings_clash(mesh, edges[arc.edge])
+      proof topology.connected_one_further(mesh, forest.roots[triangle], arc.to, triangle)
     } else {
       component_count += 1
+      spec firsts = firsts + [triangle]
+      proof topology.connected_to_itself(mesh, triangle)
     }
 
     components[triangle] = component_count - 1
   }
+
+  proof trees_are_components(mesh, edges, forest, components, firsts)
 
   // The forest's own edges agree by now. Any other that doesn't closes a Möbius strip.
   for at, edge in edges {

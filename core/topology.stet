@@ -91,6 +91,36 @@ pub spec fn are_neighbors(mesh: Mesh, s: Int, t: Int) -> Bool {
   s != t and any a: Int, b: Int { has_edge(mesh, s, a, b) and has_edge(mesh, t, a, b) }
 }
 
+pub spec fn is_strip(mesh: Mesh, triangles: [Int]) -> Bool {
+  every i in 1..triangles.size { are_neighbors(mesh, triangles[i - 1], triangles[i]) }
+}
+
+pub spec fn are_connected(mesh: Mesh, s: Int, t: Int) -> Bool {
+  opaque
+
+  any chain: Chain { chain.leads(s, t) and is_strip(mesh, chain.items) }
+}
+
+// Whether the labels, one for each triangle, number the mesh's components from 0 to `count`.
+pub spec fn are_components(mesh: Mesh, labels: [Int], count: Int) -> Bool {
+  labels.size == mesh.triangles.size
+    and (every label in labels { 0 <= label < count })
+    and (every s: Int, t: Int, vertex: Int {
+      if has_corner(mesh, s, vertex) and has_corner(mesh, t, vertex) { labels[s] == labels[t] }
+    })
+    and every label in 0..count {
+      any first in 0..labels.size {
+        labels[first] == label and reaches_all_like_it(mesh, labels, first)
+      }
+    }
+}
+
+pub spec fn reaches_all_like_it(mesh: Mesh, labels: [Int], first: Int) -> Bool {
+  every t, label in labels {
+    if labels.get(first) == label { are_connected(mesh, first, t) }
+  }
+}
+
 // Whether two triangles run along an edge in the same direction, and so are wound differently.
 pub spec fn clash(mesh: Mesh, s: Int, t: Int) -> Bool {
   opaque
@@ -108,7 +138,7 @@ pub spec fn is_twisted(mesh: Mesh, strip: [Int], at: Int) -> Bool {
 pub spec fn is_mobius_strip(mesh: Mesh, ring: [Int]) -> Bool {
   last = ring.last() else return false
   has_no_repeats(ring)
-    and (every i in 1..ring.size { are_neighbors(mesh, ring[i - 1], ring[i]) })
+    and is_strip(mesh, ring)
     and are_neighbors(mesh, last, ring[0])
     and is_twisted(mesh, ring, ring.size - 1) != clash(mesh, last, ring[0])
 }

@@ -84,6 +84,29 @@ spec fn are_ranked(order: [Int], ranks: [Int], up: [Arc?], is_seen: [Bool]) -> B
     }
 }
 
+// Whether each node in the order either is a root, or is in the same tree as the one before it.
+spec fn are_rooted(order: [Int], up: [Arc?], roots: [Int]) -> Bool {
+  roots.size == up.size and every rank, node in order {
+    0 <= node < up.size
+      and if up[node] is none {
+        roots[node] == node
+      } else {
+        rank > 0 and roots.get(order[rank - 1]) == roots[node]
+      }
+  }
+}
+
+// Whether everything that's linked to one of these nodes has been seen, and is in the same tree.
+spec fn have_spread(nodes: [Int], roots: [Int], is_seen: [Bool], links: [Link]) -> Bool {
+  every node in nodes {
+    every edge: Int, to: Int {
+      if joins(links, edge, node, to) {
+        is_seen.get(to) == true and roots.get(to) == roots.get(node)
+      }
+    }
+  }
+}
+
 // Whether neither a nor b is at a node, or can get to it by climbing.
 spec fn Forest.is_below(self, node: Int, a: Int, b: Int) -> Bool {
   node != a

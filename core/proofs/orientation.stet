@@ -1,4 +1,5 @@
-// Why a winding that suits each edge in the list suits the whole mesh.
+// Why a winding that suits each edge in the list suits the whole mesh, and why the trees are its
+// components.
 
 part of orientation
 
@@ -19,4 +20,57 @@ proof fn edges_settle_winding(mesh: Mesh, edges: [Edge], is_flipped: [Bool]) {
       has_edge(mesh, t, b, a) and runs(mesh, t, a, b) != runs(mesh, t, b, a)
     }
   }
+}
+
+// Whether each of the first `count` triangles in the order has the number of its tree's root, and
+// is connected to it. `firsts` are the roots so far.
+spec fn are_numbered(
+  mesh: Mesh,
+  forest: Forest,
+  count: Int,
+  components: [Int],
+  firsts: [Int],
+) -> Bool {
+  components.size == forest.up.size
+    and 0 <= count <= forest.order.size
+    and (every number, first in firsts {
+      0 <= first < components.size and forest.ranks[first] < count and components[first] == number
+    })
+    and (every triangle, number in components {
+      if forest.ranks[triangle] < count {
+        firsts.get(number) == forest.roots[triangle]
+          and are_connected(mesh, forest.roots[triangle], triangle)
+      }
+    })
+    and if count > 0 { components[forest.order[count - 1]] == firsts.size - 1 }
+}
+
+proof fn trees_are_components(
+  mesh: Mesh,
+  edges: [Edge],
+  forest: Forest,
+  components: [Int],
+  firsts: [Int],
+) {
+  require are_edges_of(edges, mesh),
+    cross_all_edges(forest.links, edges, mesh),
+    has_no_pinched_vertex(mesh)
+  require components.size == mesh.triangles.size
+  require are_numbered(mesh, forest, forest.order.size, components, firsts)
+  claim are_components(mesh, components, firsts.size)
+
+  prove every number, edge in edges {
+    if edge.second is some(second) { components[edge.first] == components[second] }
+  } by {
+    prove if edge.second is some(other) { joins(forest.links, number, edge.first, other) }
+  }
+
+  prove every s: Int, t: Int, a: Int, b: Int {
+    if has_edge(mesh, s, a, b) and has_edge(mesh, t, a, b) { components[s] == components[t] }
+  } by {
+    prove has_edge(mesh, s, b, a) and has_edge(mesh, t, b, a)
+  }
+
+  topology.labels_spread_around(mesh, components)
+  prove every first in firsts { topology.reaches_all_like_it(mesh, components, first) }
 }

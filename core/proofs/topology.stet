@@ -90,3 +90,45 @@ pub proof fn mobius_strip_has_one_side(mesh: Mesh, ring: [Int]) {
     if is_mobius_strip(mesh, ring) { flips_follow_twists(mesh, is_flipped, ring) }
   }
 }
+
+proof fn strip_connects(mesh: Mesh, s: Int, t: Int, chain: Chain) {
+  require chain.leads(s, t), is_strip(mesh, chain.items)
+  claim are_connected(mesh, s, t)
+}
+
+pub proof fn connected_to_itself(mesh: Mesh, s: Int) {
+  claim are_connected(mesh, s, s)
+
+  strip_connects(mesh, s, s, Chain { items: [s] })
+}
+
+pub proof fn connected_one_further(mesh: Mesh, s: Int, t: Int, next: Int) {
+  require are_connected(mesh, s, t), are_neighbors(mesh, t, next)
+  claim are_connected(mesh, s, next)
+
+  prove every chain: Chain {
+    if chain.leads(s, t) and is_strip(mesh, chain.items) { are_connected(mesh, s, next) }
+  } by {
+    strip_connects(mesh, s, next, Chain { items: chain.items + [next] })
+  }
+}
+
+// Where no vertex is pinched, a label that's shared across edges is shared across vertices too.
+pub proof fn labels_spread_around(mesh: Mesh, labels: [Int]) {
+  require has_no_pinched_vertex(mesh)
+  require every s: Int, t: Int, a: Int, b: Int {
+    if has_edge(mesh, s, a, b) and has_edge(mesh, t, a, b) { labels.get(s) == labels.get(t) }
+  }
+
+  claim every s: Int, t: Int, vertex: Int {
+    if has_corner(mesh, s, vertex) and has_corner(mesh, t, vertex) {
+      labels.get(s) == labels.get(t)
+    }
+  }
+
+  prove every s: Int, t: Int, vertex: Int, chain: Chain {
+    if chain.leads(s, t) and goes_around(mesh, vertex, chain) { labels.get(s) == labels.get(t) }
+  } by {
+    prove every i in 0..chain.items.size { labels.get(chain.items[i]) == labels.get(s) }
+  }
+}
