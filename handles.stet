@@ -42,6 +42,8 @@ pub type Surface {
   claim are_edges_of(@edges, @mesh)
   claim topology.is_two_sided(@mesh)
   claim topology.are_components(@mesh, @orientation.components, @components.size)
+  claim pieces.are_borders_of(@borders, @mesh, @orientation.components)
+  claim every number, piece in @components { piece.borders == pieces.rings_in(@borders, number) }
   // Reversing the triangles that `is_flipped` picks out makes the winding consistent.
   claim topology.winds_alike(@mesh, @orientation.is_flipped)
 

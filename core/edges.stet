@@ -10,6 +10,10 @@ pub fn Edge.is_border(self) -> Bool { @second is none }
 
 pub fn Edge.touches(self, vertex: Int) -> Bool { vertex == @low or vertex == @high }
 
+pub spec fn Edge.has_ends(self, a: Int, b: Int) -> Bool {
+  (@low == a and @high == b) or (@low == b and @high == a)
+}
+
 // Whether a triangle that has this edge runs along it from low to high.
 pub fn Edge.rises_in(self, corners: Triangle) -> Bool {
   corners[(corner_at(corners, @low) + 1) % 3] == @high
@@ -71,9 +75,14 @@ pub fn find_edges(mesh: Mesh) -> List<Edge> {
   edges
 }
 
-// Whether a list has all of a mesh's edges and no others, each with all of its triangles.
+// Whether a list has each of a mesh's edges once, with all of its triangles.
 pub spec fn are_edges_of(edges: [Edge], mesh: Mesh) -> Bool {
   (every edge in edges { is_edge_of(edge, mesh) })
+    and (every j in 0..edges.size {
+      every i in 0..j {
+        edges[i].low != edges[j].low or edges[i].high != edges[j].high
+      }
+    })
     and (every edge in edges {
       every triangle: Int {
         if has_edge(mesh, triangle, edge.low, edge.high) {

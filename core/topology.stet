@@ -148,3 +148,47 @@ pub spec fn has_no_repeats(items: [Int]) -> Bool {
     every i in 0..j { items[i] != items[j] }
   }
 }
+
+pub spec fn is_edge(mesh: Mesh, a: Int, b: Int) -> Bool {
+  any triangle: Int { has_edge(mesh, triangle, a, b) }
+}
+
+// Whether exactly one triangle has an edge.
+pub spec fn is_border_edge(mesh: Mesh, a: Int, b: Int) -> Bool {
+  is_edge(mesh, a, b) and every s: Int, t: Int {
+    if has_edge(mesh, s, a, b) and has_edge(mesh, t, a, b) { s == t }
+  }
+}
+
+// The vertex that follows the one at a position in a ring.
+pub spec fn following(ring: [Int], at: Int) -> Int {
+  require 0 <= at < ring.size
+
+  ring[if at + 1 < ring.size { at + 1 } else { 0 }]
+}
+
+// Whether a ring goes straight from a to b, or from b to a.
+pub spec fn runs_along(ring: [Int], a: Int, b: Int) -> Bool {
+  any at in 0..ring.size {
+    (ring[at] == a and following(ring, at) == b) or (ring[at] == b and following(ring, at) == a)
+  }
+}
+
+// Whether a ring of vertices is a closed path along the mesh's edges, which never meets itself.
+pub spec fn is_closed_path(mesh: Mesh, ring: [Int]) -> Bool {
+  ring.size >= 3
+    and has_no_repeats(ring)
+    and every at in 0..ring.size { is_edge(mesh, ring[at], following(ring, at)) }
+}
+
+pub spec fn is_border(mesh: Mesh, ring: [Int]) -> Bool {
+  is_closed_path(mesh, ring)
+    and every at in 0..ring.size { is_border_edge(mesh, ring[at], following(ring, at)) }
+}
+
+// Whether a vertex is a corner of a triangle that has a label.
+pub spec fn lies_in(mesh: Mesh, labels: [Int], label: Int, vertex: Int) -> Bool {
+  any triangle in 0..labels.size {
+    has_corner(mesh, triangle, vertex) and labels[triangle] == label
+  }
+}
