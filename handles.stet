@@ -40,7 +40,7 @@ pub type Surface {
 }
   claim topology.is_orientable_surface(@mesh)
   claim are_edges_of(@edges, @mesh)
-  claim topology.is_two_sided(@mesh)
+  claim @components.size == @orientation.component_count
   claim topology.are_components(@mesh, @orientation.components, @components.size)
   claim pieces.are_borders_of(@borders, @mesh, @orientation.components)
   claim every number, piece in @components { piece.borders == pieces.rings_in(@borders, number) }
@@ -97,9 +97,15 @@ pub spec fn Cut.opens(self, surface: Surface) -> Bool {
     and every edge in @seam { is_paired(edge, @origins) }
 }
 
+// Whether each of a cut's loops is a closed path along the surface's edges, in the component that
+// it names, and visits no vertex twice. One that's around a border is that border.
+pub spec fn Cut.has_loops_of(self, surface: Surface) -> Bool {
+  every ring in @loops { ring.lies_on(surface.mesh, surface.orientation.components) }
+}
+
 // Cuts the surface open, with a cost of 1 for each edge.
 pub fn Surface.cut(self) -> Cut {
-  claim result.opens(self)
+  claim result.opens(self) and result.has_loops_of(self)
 
   @cut_with(List.filled(@edges.size, 1.0))
 }
@@ -107,13 +113,13 @@ pub fn Surface.cut(self) -> Cut {
 // Cuts the surface open, and prefers cheap edges. `cost_of` is called once for each edge, with its
 // lower vertex first. For loops that are short in space, return the distance between the two.
 pub fn Surface.cut_by(self, cost_of: fn(Int, Int) -> F64) -> Cut fails BadCost {
-  claim if succeeds { result.opens(self) }
+  claim if succeeds { result.opens(self) and result.has_loops_of(self) }
 
   @cut_with(pricing.collect_costs(@edges, cost_of))
 }
 
 fn Surface.cut_with(self, costs: [F64]) -> Cut {
-  claim result.opens(self)
+  claim result.opens(self) and result.has_loops_of(self)
 
   graph = Graph(@mesh.vertex_count, @edges.size, i => (@edges[i].low, @edges[i].high))
   terrain = Terrain {

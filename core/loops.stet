@@ -1,7 +1,14 @@
 // Forms the loops. A handle's are each a leftover edge and the path between its ends in the tree.
 
-import ./graphs { Forest, Graph }
+part proofs/loops
+
+import ./components { Border }
+import ./graphs { Arc, Forest, Graph, joins, node_after }
+import ./mesh { Mesh }
 import ./terrain { Terrain }
+import ./topology {
+  following, has_edge, has_no_repeats, is_border, is_border_edge, is_closed_path, is_edge, lies_in,
+}
 import ./trees { Role }
 
 // A closed path that visits no vertex twice. An edge joins each vertex to the next, and the last to
@@ -10,11 +17,33 @@ pub data Loop { component: Int, around: Feature, vertices: List<Int>, cost: F64 
 
 pub type Feature = handle | border
 
+// Whether a loop is a closed path in its own component, and is a border if it says so. `labels` has
+// each triangle's component.
+pub spec fn Loop.lies_on(self, mesh: Mesh, labels: [Int]) -> Bool {
+  opaque
+
+  is_closed_path(mesh, @vertices)
+    and lies_in(mesh, labels, @component, @vertices[0])
+    and if @around == :border { is_border(mesh, @vertices) }
+}
+
+pub spec fn are_sound(loops: [Loop], terrain: Terrain) -> Bool {
+  every ring in loops { ring.lies_on(terrain.mesh, terrain.orientation.components) }
+}
+
 // Returns a loop along every border but each component's costliest, which is the sum of the others.
 pub fn border_loops(terrain: Terrain) -> List<Loop> {
+  proved require terrain.is_sound()
+  claim are_sound(result, terrain)
+
   var loops = List<Loop>()
   var costliest = List<Loop?>.filled(terrain.orientation.component_count, none)
   for border in terrain.borders {
+    invariant are_sound(loops, terrain)
+    invariant every held in costliest {
+      if held is some(ring) { ring.lies_on(terrain.mesh, terrain.orientation.components) }
+    }
+
     cost = border.edges.sum(edge => terrain.costs[edge])
     var ring = Loop {
       component: border.component,
@@ -43,14 +72,34 @@ pub type Tracer {
   tree: Forest,
   places: Map<Int, Place>,
   border_costs: List<F64>,
+  pub readonly roles: ProofOnly<List<Role>>,
 }
 
 pub fn Tracer.new(terrain: Terrain, roles: [Role]) -> Tracer {
+  proved require terrain.is_sound() and roles.size == terrain.edges.size
+  claim result.fits(terrain) and result.roles == roles
+
   var nodes = List.filled_by(terrain.mesh.vertex_count, vertex => vertex)
   var places = Map<Int, Place>(), border_costs = List<F64>()
   for number, border in terrain.borders {
+    invariant are_placed(nodes, places, terrain.borders)
+    invariant every done in 0..number {
+      every vertex in terrain.borders[done].vertices {
+        nodes.get(vertex) == terrain.borders[done].vertices[0]
+      }
+    }
+
     var cost = 0.0
     for position, vertex in border.vertices {
+      invariant are_placed(nodes, places, terrain.borders)
+      invariant every done in 0..number {
+        every other in terrain.borders[done].vertices {
+          nodes.get(other) == terrain.borders[done].vertices[0]
+        }
+      }
+
+      invariant every done in 0..position { nodes.get(border.vertices[done]) == border.vertices[0] }
+
       nodes[vertex] = border.vertices[0]
       places[vertex] = Place { border: number, position, cost_from_start: cost }
       cost += terrain.costs[border.edges[position]]
@@ -60,14 +109,19 @@ pub fn Tracer.new(terrain: Terrain, roles: [Role]) -> Tracer {
   }
 
   edges = terrain.edges
+  prove every edge in edges { 0 <= edge.low < nodes.size and 0 <= edge.high < nodes.size }
   branches = Graph(nodes.size, edges.size, i => {
     if roles[i] == :tree { (nodes[edges[i].low], nodes[edges[i].high]) } else { none }
   })
 
-  Tracer { nodes, tree: Forest(branches), places, border_costs }
+  Tracer { nodes, tree: Forest(branches), places, border_costs, roles: proof_only(roles) }
 }
 
 pub fn Tracer.loop_through(self, terrain: Terrain, leftover: Int) -> Loop {
+  proved require terrain.is_sound() and @fits(terrain) and is_leftover(terrain, @roles, leftover)
+  claim result.lies_on(terrain.mesh, terrain.orientation.components)
+  claim is_traced(result, terrain, @roles, leftover)
+
   closing = terrain.edges[leftover]
   var path = Loop {
     component: terrain.component_of(leftover),
@@ -76,7 +130,16 @@ pub fn Tracer.loop_through(self, terrain: Terrain, leftover: Int) -> Loop {
     cost: terrain.costs[leftover],
   }
 
-  for arc in @tree.path(@nodes[closing.low], @nodes[closing.high]) {
+  start = @nodes[closing.low]
+  arcs = @tree.path(start, @nodes[closing.high])
+  for step, arc in arcs {
+    invariant path.around == :handle and path.component == terrain.component_of(leftover)
+    invariant is_trail(terrain, @roles, path.vertices) and path.vertices[0] == closing.low
+    invariant @has_just_entered(path.vertices, node_after(start, arcs, step))
+    invariant every vertex in path.vertices {
+      any earlier in 0..=step { @nodes.get(vertex) == node_after(start, arcs, earlier) }
+    }
+
     edge = terrain.edges[arc.edge]
     (near, far) = if @nodes[edge.high] == arc.to {
       (edge.low, edge.high)
@@ -84,18 +147,32 @@ pub fn Tracer.loop_through(self, terrain: Terrain, leftover: Int) -> Loop {
       (edge.high, edge.low)
     }
 
+    prove joins(@tree.links, arc.edge, node_after(start, arcs, step), arc.to)
+    prove @nodes.get(near) == node_after(start, arcs, step) and @nodes.get(far) == arc.to
+    prove can_step(terrain, @roles, near, far)
     @follow_border(terrain, edit path, near)
+    prove every vertex in path.vertices { @nodes.get(vertex) != arc.to }
     path.vertices.push(far)
     path.cost += terrain.costs[arc.edge]
   }
 
   @follow_border(terrain, edit path, closing.high)
+  proof traced_loop_is_closed(terrain, @roles, leftover, path)
   path
 }
 
 // A path may arrive at one vertex of a border and leave from another. This extends it to the one
 // that it leaves from, by the cheaper way around.
 fn Tracer.follow_border(self, terrain: Terrain, edit path: Loop, exit: Int) {
+  proved require terrain.is_sound() and @fits(terrain) and is_trail(terrain, @roles, path.vertices)
+  proved require 0 <= exit < @nodes.size and @has_just_entered(path.vertices, @nodes[exit])
+  claim path.around == old path.around and path.component == old path.component
+  claim is_trail(terrain, @roles, path.vertices) and path.vertices.last() == exit
+  claim (old path.vertices).is_prefix_of(path.vertices)
+  claim every at in old path.vertices.size..path.vertices.size {
+    @nodes.get(path.vertices[at]) == @nodes[exit]
+  }
+
   entry = path.vertices[path.vertices.size - 1]
   if entry == exit { return }
   from = @places[entry]
@@ -107,8 +184,29 @@ fn Tracer.follow_border(self, terrain: Terrain, edit path: Loop, exit: Int) {
   is_direct = direct_cost <= @border_costs[from.border] - direct_cost
   is_forward = is_direct == (from.position < to.position)
   var position = from.position
+  spec (size, first) = (border.vertices.size, path.vertices.size - 1)
+  prove from.border == to.border
   while position != to.position {
+    invariant path.around == old path.around and path.component == old path.component
+    invariant 0 <= position < size and (old path.vertices).is_prefix_of(path.vertices)
+    invariant is_trail(terrain, @roles, path.vertices)
+    invariant path.vertices.size - 1 - first
+      == steps_between(from.position, position, size, is_forward)
+    invariant path.vertices.size - 1 - first
+      <= steps_between(from.position, to.position, size, is_forward)
+    invariant every at in first..path.vertices.size {
+      path.vertices[at] == border.vertices[moved(from.position, at - first, size, is_forward)]
+    }
+
+    invariant every at in first..path.vertices.size {
+      @nodes.get(path.vertices[at]) == @nodes[exit]
+    }
+
     next = (position + if is_forward { 1 } else { -1 }).floor_mod(border.vertices.size)
+    prove next == moved(position, 1, size, is_forward)
+    prove next == moved(from.position, path.vertices.size - first, size, is_forward)
+    proof border_step(terrain, @roles, border.vertices, position, is_forward)
+    prove not path.vertices.has(border.vertices[next])
     path.vertices.push(border.vertices[next])
     path.cost += terrain.costs[border.edges[if is_forward { position } else { next }]]
     position = next

@@ -5,7 +5,7 @@
 // fronts met. So a second tree is grown from those, and each component keeps whichever tree gives
 // it the cheaper loops.
 
-import ./loops { Loop, Tracer }
+import ./loops { Loop, Tracer, are_sound }
 import ./terrain { Terrain }
 import ./trees { Role, assign_roles }
 
@@ -13,6 +13,9 @@ import ./trees { Role, assign_roles }
 pub data Plan { roles: List<Role>, loops: List<Loop> }
 
 pub fn search(terrain: Terrain) -> Plan {
+  proved require terrain.is_sound()
+  claim are_sound(result.loops, terrain)
+
   first_roles = assign_roles(terrain, seeds_for(terrain, []))
   leftovers = leftover_edges(first_roles)
   if leftovers.is_empty() { return Plan { roles: first_roles, loops: [] } }
@@ -26,6 +29,8 @@ pub fn search(terrain: Terrain) -> Plan {
   tracer = Tracer(terrain, first_roles)
   var first_loops = List<Loop>(), has_lost = List.filled(budgets.size, false)
   for edge in leftovers {
+    invariant are_sound(first_loops, terrain)
+
     component = terrain.component_of(edge)
     if has_lost[component] { continue }
     ring = tracer.loop_through(terrain, edge)
@@ -45,6 +50,9 @@ pub fn search(terrain: Terrain) -> Plan {
 }
 
 fn plan_from(terrain: Terrain, seeds: [Int]) -> Plan {
+  proved require terrain.is_sound()
+  claim are_sound(result.loops, terrain)
+
   roles = assign_roles(terrain, seeds)
   tracer = Tracer(terrain, roles)
   loops = leftover_edges(roles).map(edge => tracer.loop_through(terrain, edge))
@@ -68,6 +76,8 @@ fn seeds_for(terrain: Terrain, leftovers: [Int]) -> List<Int> {
 }
 
 fn leftover_edges(roles: [Role]) -> List<Int> {
+  claim every edge in result { roles.get(edge) == :leftover }
+
   var leftovers = List<Int>()
   for edge, role in roles {
     if role == :leftover { leftovers.push(edge) }

@@ -1,10 +1,11 @@
 // A surface with a cost on each edge, which is what the search for loops and a seam works on.
 
-import ./components { Border }
-import ./edges { Edge }
+import ./components { Border, are_borders_of }
+import ./edges { Edge, are_edges_of }
 import ./graphs { Graph }
-import ./mesh { Mesh }
+import ./mesh { Mesh, has_sound_corners }
 import ./orientation { Orientation }
+import ./topology { are_components }
 
 pub data Terrain {
   mesh: read Mesh,
@@ -18,3 +19,11 @@ pub data Terrain {
 }
 
 pub fn Terrain.component_of(self, edge: Int) -> Int { @orientation.components[@edges[edge].first] }
+
+// Whether the edges, the components and the borders are the mesh's.
+pub spec fn Terrain.is_sound(self) -> Bool {
+  has_sound_corners(@mesh)
+    and are_edges_of(@edges, @mesh)
+    and are_components(@mesh, @orientation.components, @orientation.component_count)
+    and are_borders_of(@borders, @mesh, @orientation.components)
+}

@@ -103,6 +103,8 @@ pub spec fn are_connected(mesh: Mesh, s: Int, t: Int) -> Bool {
 
 // Whether the labels, one for each triangle, number the mesh's components from 0 to `count`.
 pub spec fn are_components(mesh: Mesh, labels: [Int], count: Int) -> Bool {
+  opaque
+
   labels.size == mesh.triangles.size
     and (every label in labels { 0 <= label < count })
     and (every s: Int, t: Int, vertex: Int {

@@ -15,6 +15,11 @@ data Reach { source: Int, distance: F64, edge: Int? }
 // Returns the role of each edge. The tree grows outward from the borders and from the seeds, which
 // are vertices. Every closed component needs a seed.
 pub fn assign_roles(terrain: Terrain, seeds: [Int]) -> List<Role> {
+  claim result.size == terrain.edges.size
+  claim every number, edge in terrain.edges {
+    if edge.is_border() { result[number] != :leftover }
+  }
+
   var roles = terrain.edges.map(edge => if edge.is_border() { Role.border } else { Role.leftover })
   reaches = grow_shortest_paths(terrain, seeds)
   for reach in reaches {

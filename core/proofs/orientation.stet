@@ -59,6 +59,12 @@ proof fn trees_are_components(
   require are_numbered(mesh, forest, forest.order.size, components, firsts)
   claim are_components(mesh, components, firsts.size)
 
+  prove every t in 0..components.size { firsts.get(components[t]) == forest.roots[t] } by {
+    prove forest.ranks[t] < forest.order.size
+  }
+
+  prove every t, number in components { components.get(forest.roots[t]) == number }
+
   prove every number, edge in edges {
     if edge.second is some(second) { components[edge.first] == components[second] }
   } by {
