@@ -97,10 +97,11 @@ pub spec fn Cut.opens(self, surface: Surface) -> Bool {
     and every edge in @seam { is_paired(edge, @origins) }
 }
 
-// Whether each of a cut's loops is a closed path along the surface's edges, in the component that
-// it names, and visits no vertex twice. One that's around a border is that border.
+// Whether a cut has two loops for each handle, and one for each of a component's borders but one.
+// Each is a closed path along the edges of the component that it names, and visits no vertex twice.
 pub spec fn Cut.has_loops_of(self, surface: Surface) -> Bool {
-  every ring in @loops { ring.lies_on(surface.mesh, surface.orientation.components) }
+  rings.have_right_counts(@loops, surface.components)
+    and every ring in @loops { ring.lies_on(surface.mesh, surface.orientation.components) }
 }
 
 // Cuts the surface open, with a cost of 1 for each edge.
@@ -134,6 +135,7 @@ fn Surface.cut_with(self, costs: [F64]) -> Cut {
   plan = search(terrain)
   var loops = plan.loops + rings.border_loops(terrain)
   loops.sort_by(ring => (ring.component, ring.cost))
+  rings.check_counts(loops, @components)
 
   opening = open_along(@mesh, @edges, find_seam(terrain, plan.roles))
   Cut {

@@ -2,7 +2,7 @@
 
 part proofs/loops
 
-import ./components { Border }
+import ./components { Border, Component }
 import ./graphs { Arc, Forest, Graph, joins, node_after }
 import ./mesh { Mesh }
 import ./terrain { Terrain }
@@ -61,6 +61,44 @@ pub fn border_loops(terrain: Terrain) -> List<Loop> {
   }
 
   loops
+}
+
+pub spec fn count_around(loops: [Loop], component: Int, feature: Feature) -> Int {
+  loops.count(ring => ring.component == component and ring.around == feature)
+}
+
+// Whether each component has two loops for each handle, and one for each border but one.
+pub spec fn have_right_counts(loops: [Loop], components: [Component]) -> Bool {
+  every number, piece in components {
+    count_around(loops, number, :handle) == 2 * piece.handle_count
+      and count_around(loops, number, :border) == max(piece.borders.size - 1, 0)
+  }
+}
+
+// The handles were counted by Euler's formula and the loops came from the trees, so each is a check
+// on the other.
+pub fn check_counts(loops: [Loop], components: [Component]) {
+  claim have_right_counts(loops, components)
+
+  var on_handles = List.filled(components.size, 0), on_borders = List.filled(components.size, 0)
+  for at, ring in loops {
+    invariant every number in 0..components.size {
+      on_handles[number] == count_around(loops[..at], number, :handle)
+        and on_borders[number] == count_around(loops[..at], number, :border)
+    }
+
+    match ring.around {
+      :handle => on_handles[ring.component] += 1
+      :border => on_borders[ring.component] += 1
+    }
+  }
+
+  for number, piece in components {
+    if on_handles[number] != 2 * piece.handle_count { panic("a handle has two loops") }
+    if on_borders[number] != max(piece.borders.size - 1, 0) {
+      panic("all borders but one have a loop")
+    }
+  }
 }
 
 // Where a vertex is on a border, and what it costs to get there from that border's start.
