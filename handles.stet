@@ -10,7 +10,7 @@ import ./core/fans { check_fans, maps_onto }
 import ./core/graphs { Graph }
 import ./core/loops as rings
 import ./core/mesh as meshes
-import ./core/opening as openings { is_paired, open_along }
+import ./core/opening as openings { glues_back, is_open, is_paired, lists_each_cut, open_along }
 import ./core/orientation { Orientation, orient }
 import ./core/seam { find_seam }
 import ./core/search { search }
@@ -89,12 +89,15 @@ pub data Cut {
   origins: List<Int>,
 }
 
-// Whether a cut is a disk for each of the surface's components, and loses nothing of its mesh.
+// Whether a cut is a disk for each of the surface's components, and gluing the seam's pairs gives
+// back its mesh.
 pub spec fn Cut.opens(self, surface: Surface) -> Bool {
   @opened.components.size == surface.components.size
     and (every piece in @opened.components { piece.handle_count == 0 and piece.borders.size == 1 })
     and maps_onto(@opened.mesh, @origins, surface.mesh)
-    and every edge in @seam { is_paired(edge, @origins) }
+    and (every edge in @seam { is_paired(edge, @origins) and is_open(edge, @opened.mesh) })
+    and lists_each_cut(@seam, @opened.mesh, @origins, surface.mesh)
+    and glues_back(@seam, @origins)
 }
 
 // Whether a cut has two loops for each handle, and one for each of a component's borders but one.

@@ -6,7 +6,9 @@ part proofs/fans
 import ./edges { Edge, are_edges_of, corner_at, is_edge_of }
 import ./graphs { Graph, Link, joins }
 import ./mesh { Fault, Mesh, PinchedVertex, Triangle, has_sound_corners, is_real }
-import ./topology { Chain, are_joined_around, has_corner, has_edge, has_no_pinched_vertex, meet_at }
+import ./topology {
+  Chain, are_joined_around, has_corner, has_edge, has_no_pinched_vertex, is_used, meet_at,
+}
 
 // A mesh with a vertex for each fan, and the original vertex that each of those came from.
 pub data Split { mesh: Mesh, origins: List<Int> }
@@ -71,6 +73,11 @@ pub fn split_fans(mesh: Mesh, edges: [Edge], neighbors: Graph) -> Split {
     if neighbors.links[number] is not none { stays_shut(mesh, result.mesh.triangles, edge) }
   }
 
+  // A new vertex is in use, and so is the one that it came from.
+  claim every added in mesh.vertex_count..result.origins.size {
+    is_used(result.mesh, added) and is_used(result.mesh, result.origins[added])
+  }
+
   // No vertex is added unless one is pinched or cut.
   claim if result.origins.size == mesh.vertex_count { has_no_pinched_vertex(mesh) }
 
@@ -85,7 +92,7 @@ pub fn split_fans(mesh: Mesh, edges: [Edge], neighbors: Graph) -> Split {
   for start, corners in mesh.triangles {
     invariant triangles_map_onto(fans.triangles, origins, mesh)
     invariant fans.are_whole(mesh, edges, neighbors.links) and fans.waiting.is_empty()
-    invariant fans.have_taken(mesh, is_taken)
+    invariant fans.have_taken(mesh, is_taken) and fans.use_numbers(mesh, origins, is_taken)
     invariant if origins.size == mesh.vertex_count { fans.are_unpinched(mesh) }
     invariant every done in 0..start {
       every corner in 0..3 { fans.is_done[done][corner] }
@@ -94,7 +101,7 @@ pub fn split_fans(mesh: Mesh, edges: [Edge], neighbors: Graph) -> Split {
     for start_corner, vertex in corners {
       invariant triangles_map_onto(fans.triangles, origins, mesh)
       invariant fans.are_whole(mesh, edges, neighbors.links) and fans.waiting.is_empty()
-      invariant fans.have_taken(mesh, is_taken)
+      invariant fans.have_taken(mesh, is_taken) and fans.use_numbers(mesh, origins, is_taken)
       invariant if origins.size == mesh.vertex_count { fans.are_unpinched(mesh) }
       invariant every done in 0..start {
         every corner in 0..3 { fans.is_done[done][corner] }

@@ -19,6 +19,10 @@ pub spec fn has_corner(mesh: Mesh, triangle: Int, vertex: Int) -> Bool {
       or mesh.triangles[triangle][2] == vertex)
 }
 
+pub spec fn is_used(mesh: Mesh, vertex: Int) -> Bool {
+  any triangle: Int { has_corner(mesh, triangle, vertex) }
+}
+
 pub spec fn has_edge(mesh: Mesh, triangle: Int, a: Int, b: Int) -> Bool {
   a != b and has_corner(mesh, triangle, a) and has_corner(mesh, triangle, b)
 }

@@ -77,6 +77,17 @@ spec fn Fans.have_taken(self, mesh: Mesh, is_taken: [Bool]) -> Bool {
   }
 }
 
+// Whether each number that's been given out is in some triangle.
+spec fn Fans.use_numbers(self, mesh: Mesh, origins: [Int], is_taken: [Bool]) -> Bool {
+  every number, origin in origins {
+    if number >= mesh.vertex_count or is_taken.get(number) == true {
+      is_taken.get(origin) == true and any t: Int {
+        @has_found(mesh, t, origin) and copy_of(mesh, @triangles, t, origin) == number
+      }
+    }
+  }
+}
+
 spec fn Fans.are_unpinched(self, mesh: Mesh) -> Bool {
   every vertex: Int, s: Int, t: Int {
     if @has_found(mesh, s, vertex) and @has_found(mesh, t, vertex) {

@@ -59,24 +59,31 @@ proof fn trees_are_components(
   require are_numbered(mesh, forest, forest.order.size, components, firsts)
   claim are_components(mesh, components, firsts.size)
 
-  prove every t in 0..components.size { firsts.get(components[t]) == forest.roots[t] } by {
-    prove forest.ranks[t] < forest.order.size
-  }
-
   prove every t, number in components { components.get(forest.roots[t]) == number }
-
-  prove every number, edge in edges {
-    if edge.second is some(second) { components[edge.first] == components[second] }
+  prove every number: Int, s: Int, t: Int {
+    if 0 <= number < edges.size and edges[number].first == s and edges[number].second == t {
+      components[s] == components[t]
+    }
   } by {
-    prove if edge.second is some(other) { joins(forest.links, number, edge.first, other) }
+    prove is_edge_of(edges[number], mesh)
+    prove joins(forest.links, number, s, t)
+    prove forest.roots[s] == forest.roots[t]
   }
 
-  prove every s: Int, t: Int, a: Int, b: Int {
-    if has_edge(mesh, s, a, b) and has_edge(mesh, t, a, b) { components[s] == components[t] }
-  } by {
-    prove has_edge(mesh, s, b, a) and has_edge(mesh, t, b, a)
-  }
-
+  labels_spread_across(mesh, edges, components)
   topology.labels_spread_around(mesh, components)
   prove every first in firsts { topology.reaches_all_like_it(mesh, components, first) }
+}
+
+proof fn labels_spread_across(mesh: Mesh, edges: [Edge], labels: [Int]) {
+  require are_edges_of(edges, mesh)
+  require every edge in edges {
+    if edge.second is some(second) { labels.get(edge.first) == labels.get(second) }
+  }
+
+  claim every s: Int, t: Int, a: Int, b: Int {
+    if has_edge(mesh, s, a, b) and has_edge(mesh, t, a, b) { labels.get(s) == labels.get(t) }
+  }
+
+  prove every t: Int, a: Int, b: Int { has_edge(mesh, t, a, b) == has_edge(mesh, t, b, a) }
 }
