@@ -9,7 +9,7 @@ import ./terrain { Terrain }
 import ./topology {
   following, has_edge, has_no_repeats, is_border, is_border_edge, is_closed_path, is_edge, lies_in,
 }
-import ./trees { Role }
+import ./trees { Role, is_leftover }
 
 // A closed path that visits no vertex twice. An edge joins each vertex to the next, and the last to
 // the first. The cost is the sum of those edges' costs.

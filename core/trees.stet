@@ -4,10 +4,38 @@
 // The tree spans the vertices, counting each border as one vertex. The cotree spans the triangles
 // without crossing the tree. That leaves two edges over for each handle.
 
+part proofs/trees
+
 import graph { UnionFind }
+import ./edges { Edge }
 import ./terrain { Terrain }
 
 pub type Role = border | tree | cotree | leftover
+
+// Whether an edge is left over: it's in neither tree, and the cotree already joins its two sides.
+// So any region of triangles that the cotree never leaves has both of them, or neither.
+pub spec fn is_leftover(terrain: Terrain, roles: [Role], number: Int) -> Bool {
+  edge = terrain.edges.get(number) else return false
+  component = terrain.orientation.components.get(edge.first) else return false
+  second = edge.second else return false
+  roles.size == terrain.edges.size and roles[number] == :leftover and every region: List<Bool> {
+    if holds_cotree(region, terrain, roles, component) {
+      region.get(edge.first) == region.get(second)
+    }
+  }
+}
+
+// Whether none of a component's cotree edges leads out of a region, which has a Bool for each
+// triangle.
+pub spec fn holds_cotree(region: [Bool], terrain: Terrain, roles: [Role], component: Int) -> Bool {
+  every number, edge in terrain.edges {
+    if roles.get(number) == :cotree
+        and terrain.orientation.components.get(edge.first) == component
+        and edge.second is some(second) {
+      region.get(edge.first) == region.get(second)
+    }
+  }
+}
 
 // How the tree gets to a vertex: from which source, at what cost, and by which last edge.
 data Reach { source: Int, distance: F64, edge: Int? }
@@ -15,9 +43,10 @@ data Reach { source: Int, distance: F64, edge: Int? }
 // Returns the role of each edge. The tree grows outward from the borders and from the seeds, which
 // are vertices. Every closed component needs a seed.
 pub fn assign_roles(terrain: Terrain, seeds: [Int]) -> List<Role> {
+  proved require terrain.is_sound()
   claim result.size == terrain.edges.size
-  claim every number, edge in terrain.edges {
-    if edge.is_border() { result[number] != :leftover }
+  claim every number, role in result {
+    if role == :leftover { is_leftover(terrain, result, number) }
   }
 
   var roles = terrain.edges.map(edge => if edge.is_border() { Role.border } else { Role.leftover })
@@ -29,6 +58,12 @@ pub fn assign_roles(terrain: Terrain, seeds: [Int]) -> List<Role> {
   // Each other edge completes a route from a source to a source, which may be the same one.
   var routes = List<Route>()
   for number, edge in terrain.edges {
+    invariant every done in 0..number {
+      if roles[done] == :leftover {
+        any route in routes { route.edge == done }
+      }
+    }
+
     if roles[number] != :leftover { continue }
     low = reaches[edge.low] else panic("every component has a source")
     high = reaches[edge.high] else panic("every component has a source")
@@ -45,16 +80,46 @@ pub fn assign_roles(terrain: Terrain, seeds: [Int]) -> List<Role> {
     if sources.union(route.sources.0, route.sources.1) { roles[route.edge] = :tree }
   }
 
-  // The cotree takes the costliest, so that cheap ones are left over.
+  grow_cotree(terrain, routes, edit roles)
+  roles
+}
+
+// The cotree takes the costliest routes, so that cheap ones are left over.
+fn grow_cotree(terrain: Terrain, routes: [Route], edit roles: [Role]) {
+  proved require terrain.is_sound() and roles.size == terrain.edges.size
+  proved require every number, role in roles {
+    if role == :leftover {
+      any route in routes { route.edge == number }
+    }
+  }
+
+  claim every number, role in roles {
+    if role == :leftover { is_leftover(terrain, roles, number) }
+  }
+
+  proof sides_share_a_component(terrain)
   var triangles = UnionFind()
-  for route in reverse routes {
+  for at, route in reverse routes {
+    invariant every number, role in roles {
+      if role == :leftover { (old roles)[number] == :leftover }
+    }
+
+    invariant follows_cotree(triangles, terrain, roles)
+    invariant every done in at..routes.size {
+      if roles.get(routes[done].edge) == :leftover {
+        has_both_sides(triangles, terrain.edges[routes[done].edge])
+      }
+    }
+
     if roles[route.edge] == :tree { continue }
     edge = terrain.edges[route.edge]
     second = edge.second else panic("a border edge isn't a route")
-    if triangles.union(edge.first, second) { roles[route.edge] = :cotree }
+    spec (sets_before, roles_before) = (triangles, roles)
+    if triangles.union(edge.first, second) {
+      roles[route.edge] = :cotree
+      proof cotree_grows(sets_before, triangles, terrain, roles_before, roles, route.edge)
+    }
   }
-
-  roles
 }
 
 data Route { edge: Int, cost: F64, sources: (Int, Int) }

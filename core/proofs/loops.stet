@@ -2,12 +2,6 @@
 
 part of loops
 
-pub spec fn is_leftover(terrain: Terrain, roles: [Role], edge: Int) -> Bool {
-  roles.size == terrain.edges.size
-    and roles.get(edge) == :leftover
-    and terrain.edges[edge].second is not none
-}
-
 // Whether two vertices are joined by an edge of the tree or of a border.
 pub spec fn can_step(terrain: Terrain, roles: [Role], a: Int, b: Int) -> Bool {
   opaque

@@ -60,17 +60,11 @@ proof fn trees_are_components(
   claim are_components(mesh, components, firsts.size)
 
   prove every t, number in components { components.get(forest.roots[t]) == number }
-  prove every number: Int, s: Int, t: Int {
-    if 0 <= number < edges.size and edges[number].first == s and edges[number].second == t {
-      components[s] == components[t]
-    }
-  } by {
-    prove is_edge_of(edges[number], mesh)
-    prove joins(forest.links, number, s, t)
-    prove forest.roots[s] == forest.roots[t]
+  prove every number, edge in edges {
+    if edge.second is some(second) { joins(forest.links, number, edge.first, second) }
   }
 
-  labels_spread_across(mesh, edges, components)
+  labels_spread_across(mesh, edges, forest.roots)
   topology.labels_spread_around(mesh, components)
   prove every first in firsts { topology.reaches_all_like_it(mesh, components, first) }
 }

@@ -1,0 +1,65 @@
+// Why the cotree joins the two sides of each leftover edge.
+
+part of trees
+
+spec fn are_together(sets: UnionFind, s: Int, t: Int) -> Bool {
+  sets.smallest_in_set(s) == sets.smallest_in_set(t)
+}
+
+spec fn has_both_sides(sets: UnionFind, edge: Edge) -> Bool {
+  edge.second is some(second) and are_together(sets, edge.first, second)
+}
+
+// Whether triangles are only in the same set if the cotree joins them.
+spec fn follows_cotree(sets: UnionFind, terrain: Terrain, roles: [Role]) -> Bool {
+  labels = terrain.orientation.components
+  (every s: Int, t: Int {
+    if are_together(sets, s, t) { labels.get(s) == labels.get(t) }
+  })
+    and every region: List<Bool>, component: Int, s: Int, t: Int {
+      if holds_cotree(region, terrain, roles, component)
+          and labels.get(s) == component
+          and are_together(sets, s, t) {
+        region.get(s) == region.get(t)
+      }
+    }
+}
+
+proof fn sides_share_a_component(terrain: Terrain) {
+  require terrain.is_sound()
+  claim every edge in terrain.edges {
+    labels = terrain.orientation.components
+    0 <= edge.first < labels.size
+      and if edge.second is some(second) { labels.get(second) == labels[edge.first] }
+  }
+}
+
+proof fn cotree_grows(
+  before: UnionFind,
+  after: UnionFind,
+  terrain: Terrain,
+  old_roles: [Role],
+  roles: [Role],
+  number: Int,
+) {
+  require terrain.is_sound(), follows_cotree(before, terrain, old_roles)
+  require 0 <= number < old_roles.size == terrain.edges.size,
+    roles == old_roles.with_item_at(number, :cotree)
+  require terrain.edges[number].second is some(second) and every s: Int, t: Int {
+    first = terrain.edges[number].first
+    if are_together(after, s, t) {
+      are_together(before, s, t)
+        or (are_together(before, s, first) and are_together(before, t, second))
+        or (are_together(before, t, first) and are_together(before, s, second))
+    }
+  }
+
+  claim follows_cotree(after, terrain, roles)
+
+  sides_share_a_component(terrain)
+  prove every region: List<Bool>, component: Int {
+    if holds_cotree(region, terrain, roles, component) {
+      holds_cotree(region, terrain, old_roles, component)
+    }
+  }
+}
