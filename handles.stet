@@ -8,6 +8,7 @@ import ./core/costs as pricing
 import ./core/edges { Edge, are_edges_of, find_edges }
 import ./core/fans { check_fans, maps_onto }
 import ./core/graphs { Graph }
+import ./core/independence { are_independent, traced_loops_are_independent }
 import ./core/loops as rings
 import ./core/mesh as meshes
 import ./core/opening as openings { glues_back, is_open, is_paired, lists_each_cut, open_along }
@@ -102,8 +103,10 @@ pub spec fn Cut.opens(self, surface: Surface) -> Bool {
 
 // Whether a cut has two loops for each handle, and one for each of a component's borders but one.
 // Each is a closed path along the edges of the component that it names, and visits no vertex twice.
+// None of a handle's can shrink away, or be made from the others.
 pub spec fn Cut.has_loops_of(self, surface: Surface) -> Bool {
   rings.have_right_counts(@loops, surface.components)
+    and are_independent(@loops, surface.mesh)
     and every ring in @loops { ring.lies_on(surface.mesh, surface.orientation.components) }
 }
 
@@ -136,9 +139,11 @@ fn Surface.cut_with(self, costs: [F64]) -> Cut {
   }
 
   plan = search(terrain)
+  spec roles = plan.roles
   var loops = plan.loops + rings.border_loops(terrain)
   loops.sort_by(ring => (ring.component, ring.cost))
   rings.check_counts(loops, @components)
+  proof traced_loops_are_independent(loops, terrain, roles)
 
   opening = open_along(@mesh, @edges, find_seam(terrain, plan.roles))
   Cut {

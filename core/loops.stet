@@ -34,7 +34,7 @@ pub spec fn are_sound(loops: [Loop], terrain: Terrain) -> Bool {
 // Returns a loop along every border but each component's costliest, which is the sum of the others.
 pub fn border_loops(terrain: Terrain) -> List<Loop> {
   proved require terrain.is_sound()
-  claim are_sound(result, terrain)
+  claim are_sound(result, terrain) and every ring in result { ring.around == :border }
 
   var loops = List<Loop>()
   var costliest = List<Loop?>.filled(terrain.orientation.component_count, none)

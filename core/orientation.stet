@@ -4,7 +4,7 @@ part proofs/orientation
 
 import ./edges { Edge, are_edges_of, is_edge_of }
 import ./fans { cross_all_edges }
-import ./graphs { Forest, Graph, joins, node_after }
+import ./graphs { Forest, Graph, Link, joins, node_after }
 import ./mesh { Fault, Mesh, has_sound_corners, is_real }
 import ./topology {
   agree, are_components, are_connected, has_edge, has_no_pinched_vertex, is_two_sided, runs,

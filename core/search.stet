@@ -5,8 +5,10 @@
 // fronts met. So a second tree is grown from those, and each component keeps whichever tree gives
 // it the cheaper loops.
 
-import ./loops { Loop, Tracer, are_sound }
+import ./independence { come_from, has_leftover, other_components_may_change }
+import ./loops { Loop, Tracer, are_sound, is_traced }
 import ./terrain { Terrain }
+import ./topology
 import ./trees { Role, assign_roles }
 
 // Each edge's role, and two loops for each handle.
@@ -14,7 +16,8 @@ pub data Plan { roles: List<Role>, loops: List<Loop> }
 
 pub fn search(terrain: Terrain) -> Plan {
   proved require terrain.is_sound()
-  claim are_sound(result.loops, terrain)
+  claim are_sound(result.loops, terrain) and come_from(result.loops, terrain, result.roles)
+  claim result.roles.size == terrain.edges.size
 
   first_roles = assign_roles(terrain, seeds_for(terrain, []))
   leftovers = leftover_edges(first_roles)
@@ -28,8 +31,11 @@ pub fn search(terrain: Terrain) -> Plan {
   // tracing them as soon as they've lost.
   tracer = Tracer(terrain, first_roles)
   var first_loops = List<Loop>(), has_lost = List.filled(budgets.size, false)
-  for edge in leftovers {
-    invariant are_sound(first_loops, terrain)
+  for at, edge in leftovers {
+    invariant are_sound(first_loops, terrain) and come_from(first_loops, terrain, first_roles)
+    invariant every traced in first_loops {
+      any done in 0..at { is_traced(traced, terrain, first_roles, leftovers[done]) }
+    }
 
     component = terrain.component_of(edge)
     if has_lost[component] { continue }
@@ -39,19 +45,41 @@ pub fn search(terrain: Terrain) -> Plan {
     first_loops.push(ring)
   }
 
+  spec second_roles = plan.roles
   for edge, role in first_roles {
+    invariant every number, kept in plan.roles {
+      component = terrain.orientation.components.get(terrain.edges[number].first) else -1
+      kept
+        == if number < edge and has_lost.get(component) == false {
+          first_roles[number]
+        } else {
+          second_roles[number]
+        }
+    }
+
     if not has_lost[terrain.component_of(edge)] { plan.roles[edge] = role }
   }
 
   plan.loops.retain(ring => has_lost[ring.component])
   first_loops.retain(ring => not has_lost[ring.component])
+  prove every ring in plan.loops {
+    if ring.around == :handle { has_leftover(ring, terrain, plan.roles) }
+  } by {
+    other_components_may_change(ring, terrain, second_roles, plan.roles)
+  }
+
+  prove every ring in first_loops { has_leftover(ring, terrain, plan.roles) } by {
+    other_components_may_change(ring, terrain, first_roles, plan.roles)
+  }
+
   plan.loops.append(first_loops)
   plan
 }
 
 fn plan_from(terrain: Terrain, seeds: [Int]) -> Plan {
   proved require terrain.is_sound()
-  claim are_sound(result.loops, terrain)
+  claim are_sound(result.loops, terrain) and come_from(result.loops, terrain, result.roles)
+  claim result.roles.size == terrain.edges.size
 
   roles = assign_roles(terrain, seeds)
   tracer = Tracer(terrain, roles)
@@ -77,6 +105,7 @@ fn seeds_for(terrain: Terrain, leftovers: [Int]) -> List<Int> {
 
 fn leftover_edges(roles: [Role]) -> List<Int> {
   claim every edge in result { roles.get(edge) == :leftover }
+  claim topology.has_no_repeats(result)
 
   var leftovers = List<Int>()
   for edge, role in roles {

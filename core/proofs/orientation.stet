@@ -56,28 +56,41 @@ proof fn trees_are_components(
     cross_all_edges(forest.links, edges, mesh),
     has_no_pinched_vertex(mesh)
   require components.size == mesh.triangles.size
+
+  // The forest's claims are about edges that an Int can number.
+  require edges.size <= Int.max_value()
   require are_numbered(mesh, forest, forest.order.size, components, firsts)
   claim are_components(mesh, components, firsts.size)
 
   prove every t, number in components { components.get(forest.roots[t]) == number }
-  prove every number, edge in edges {
-    if edge.second is some(second) { joins(forest.links, number, edge.first, second) }
+  prove every s: Int, t: Int, a: Int, b: Int {
+    if has_edge(mesh, s, a, b) and has_edge(mesh, t, a, b) {
+      components.get(s) == components.get(t)
+    }
+  } by {
+    neighbors_are_linked(mesh, edges, forest.links, s, t, a, b)
+    prove forest.roots[s] == forest.roots[t]
   }
 
-  labels_spread_across(mesh, edges, forest.roots)
   topology.labels_spread_around(mesh, components)
   prove every first in firsts { topology.reaches_all_like_it(mesh, components, first) }
 }
 
-proof fn labels_spread_across(mesh: Mesh, edges: [Edge], labels: [Int]) {
-  require are_edges_of(edges, mesh)
-  require every edge in edges {
-    if edge.second is some(second) { labels.get(edge.first) == labels.get(second) }
-  }
+proof fn neighbors_are_linked(
+  mesh: Mesh,
+  edges: [Edge],
+  links: [Link],
+  s: Int,
+  t: Int,
+  a: Int,
+  b: Int,
+) {
+  require are_edges_of(edges, mesh), cross_all_edges(links, edges, mesh)
+  require has_edge(mesh, s, a, b), has_edge(mesh, t, a, b)
+  claim s == t or any edge in 0..links.size { joins(links, edge, s, t) }
 
-  claim every s: Int, t: Int, a: Int, b: Int {
-    if has_edge(mesh, s, a, b) and has_edge(mesh, t, a, b) { labels.get(s) == labels.get(t) }
+  prove has_edge(mesh, s, b, a) and has_edge(mesh, t, b, a)
+  prove every number, edge in edges {
+    if s != t and edge.has_ends(a, b) { joins(links, number, s, t) }
   }
-
-  prove every t: Int, a: Int, b: Int { has_edge(mesh, t, a, b) == has_edge(mesh, t, b, a) }
 }
