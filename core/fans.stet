@@ -90,19 +90,13 @@ pub fn split_fans(mesh: Mesh, edges: [Edge], neighbors: Graph) -> Split {
   }
 
   for start, corners in mesh.triangles {
-    invariant triangles_map_onto(fans.triangles, origins, mesh)
-    invariant fans.are_whole(mesh, edges, neighbors.links) and fans.waiting.is_empty()
-    invariant fans.have_taken(mesh, is_taken) and fans.use_numbers(mesh, origins, is_taken)
-    invariant if origins.size == mesh.vertex_count { fans.are_unpinched(mesh) }
+    invariant fans.are_sound(mesh, edges, neighbors.links, origins, is_taken)
     invariant every done in 0..start {
       every corner in 0..3 { fans.is_done[done][corner] }
     }
 
     for start_corner, vertex in corners {
-      invariant triangles_map_onto(fans.triangles, origins, mesh)
-      invariant fans.are_whole(mesh, edges, neighbors.links) and fans.waiting.is_empty()
-      invariant fans.have_taken(mesh, is_taken) and fans.use_numbers(mesh, origins, is_taken)
-      invariant if origins.size == mesh.vertex_count { fans.are_unpinched(mesh) }
+      invariant fans.are_sound(mesh, edges, neighbors.links, origins, is_taken)
       invariant every done in 0..start {
         every corner in 0..3 { fans.is_done[done][corner] }
       }

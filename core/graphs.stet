@@ -142,10 +142,8 @@ pub fn Forest.new(graph: Graph) -> Forest {
   var is_seen = List.filled(size, false), done = 0
   spec var ranks = List.filled(size, 0), roots = List.filled(size, 0)
   for root in 0..size {
-    invariant are_branches(up, depths, graph.links) and are_ranked(order, ranks, up, is_seen)
-    invariant every earlier in 0..root { is_seen[earlier] }
-    invariant roots.size == size and are_rooted(order, up, roots) and done == order.size
-    invariant have_spread(order[..done], roots, is_seen, graph.links)
+    invariant is_growing(order, up, depths, is_seen, ranks, roots, graph.links, done)
+    invariant done == order.size and every earlier in 0..root { is_seen[earlier] }
 
     if is_seen[root] { continue }
     is_seen[root] = true
@@ -153,28 +151,20 @@ pub fn Forest.new(graph: Graph) -> Forest {
     spec roots = roots.with_item_at(root, root)
     order.push(root)
     while done < order.size {
-      invariant are_branches(up, depths, graph.links) and are_ranked(order, ranks, up, is_seen)
+      invariant is_growing(order, up, depths, is_seen, ranks, roots, graph.links, done)
       invariant every earlier in 0..=root { is_seen[earlier] }
-      invariant roots.size == size and are_rooted(order, up, roots) and 0 <= done <= order.size
-      invariant have_spread(order[..done], roots, is_seen, graph.links)
       invariant every rank in done..order.size { roots[order[rank]] == root }
 
       node = order[done]
       done += 1
       arcs = graph.arcs_from(node)
       for at, arc in arcs {
-        invariant roots.size == size
-          and are_rooted(order, up, roots)
-          and 1 <= done <= order.size
-          and order[done - 1] == node
-        invariant have_spread(order[..done - 1], roots, is_seen, graph.links)
+        invariant is_growing(order, up, depths, is_seen, ranks, roots, graph.links, done - 1)
+        invariant order.get(done - 1) == node and every earlier in 0..=root { is_seen[earlier] }
         invariant every rank in done - 1..order.size { roots[order[rank]] == root }
         invariant every earlier in 0..at {
           is_seen.get(arcs[earlier].to) == true and roots[arcs[earlier].to] == root
         }
-
-        invariant are_branches(up, depths, graph.links) and are_ranked(order, ranks, up, is_seen)
-        invariant is_seen[node] and every earlier in 0..=root { is_seen[earlier] }
 
         prove joins(graph.links, arc.edge, arc.to, node)
         if is_seen[arc.to] { continue }

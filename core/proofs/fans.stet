@@ -96,6 +96,23 @@ spec fn Fans.are_unpinched(self, mesh: Mesh) -> Bool {
   }
 }
 
+// What's true between one fan and the next.
+spec fn Fans.are_sound(
+  self,
+  mesh: Mesh,
+  edges: [Edge],
+  links: [Link],
+  origins: [Int],
+  is_taken: [Bool],
+) -> Bool {
+  triangles_map_onto(@triangles, origins, mesh)
+    and @waiting.is_empty()
+    and @are_whole(mesh, edges, links)
+    and @have_taken(mesh, is_taken)
+    and @use_numbers(mesh, origins, is_taken)
+    and if origins.size == mesh.vertex_count { @are_unpinched(mesh) }
+}
+
 proof fn crosses_at(
   mesh: Mesh,
   edges: [Edge],

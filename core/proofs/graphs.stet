@@ -107,6 +107,24 @@ spec fn have_spread(nodes: [Int], roots: [Int], is_seen: [Bool], links: [Link]) 
   }
 }
 
+// Whether a forest is right so far, when the first `done` nodes of its order have been looked at.
+spec fn is_growing(
+  order: [Int],
+  up: [Arc?],
+  depths: [Int],
+  is_seen: [Bool],
+  ranks: [Int],
+  roots: [Int],
+  links: [Link],
+  done: Int,
+) -> Bool {
+  are_branches(up, depths, links)
+    and are_ranked(order, ranks, up, is_seen)
+    and are_rooted(order, up, roots)
+    and 0 <= done <= order.size
+    and have_spread(order[..done], roots, is_seen, links)
+}
+
 // Whether neither a nor b is at a node, or can get to it by climbing.
 spec fn Forest.is_below(self, node: Int, a: Int, b: Int) -> Bool {
   node != a
