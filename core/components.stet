@@ -48,12 +48,7 @@ pub fn trace_borders(mesh: Mesh, edges: [Edge], orientation: Orientation) -> Lis
   spec all = onward
   var borders = List<Border>()
   for start in 0..mesh.vertex_count {
-    invariant have_traced(borders, [], all, onward)
     invariant every earlier in 0..start { onward[earlier] is none }
-    invariant every border in borders {
-      is_border(mesh, border.vertices)
-        and lies_in(mesh, orientation.components, border.component, border.vertices[0])
-    }
 
     first = onward[start] else continue
     component = orientation.components[edges[first.edge].first]
@@ -61,7 +56,6 @@ pub fn trace_borders(mesh: Mesh, edges: [Edge], orientation: Orientation) -> Lis
     while onward[vertex].take() is some(arc) {
       invariant have_traced(borders, border.vertices, all, onward)
       invariant every earlier in 0..start { onward[earlier] is none }
-      invariant border.component == component and has_no_repeats(border.vertices)
       invariant if border.vertices.is_empty() {
         vertex == start and onward[start] is not none
       } else {

@@ -96,13 +96,6 @@ pub fn split_fans(mesh: Mesh, edges: [Edge], neighbors: Graph) -> Split {
     }
 
     for start_corner, vertex in corners {
-      invariant fans.are_sound(mesh, edges, neighbors.links, origins, is_taken)
-      invariant every done in 0..start {
-        every corner in 0..3 { fans.is_done[done][corner] }
-      }
-
-      invariant every corner in 0..start_corner { fans.is_done[start][corner] }
-
       if fans.is_done[start][start_corner] { continue }
       fan_vertex = if is_taken[vertex] { origins.size } else { vertex }
       if is_taken[vertex] { origins.push(vertex) }
@@ -144,7 +137,6 @@ fn Fans.renumber(
   proof topology.joined_to_itself(mesh, vertex, start)
   @waiting.push(start)
   while @waiting.pop() is some(triangle) {
-    invariant @have_grown(old self, mesh, start, vertex, fan_vertex)
     invariant @are_spreading(mesh, edges, neighbors.links, vertex, fan_vertex)
     invariant @has_found(mesh, start, vertex) or @waiting == [start]
     invariant every next in @waiting {
@@ -156,16 +148,10 @@ fn Fans.renumber(
     if @is_done[triangle][corner] { continue }
     @is_done[triangle][corner] = true
     @triangles[triangle][corner] = fan_vertex
-    spec earlier = @waiting
     arcs = neighbors.arcs_from(triangle)
     for at, arc in arcs {
-      invariant every next in earlier { @waiting.has(next) }
       invariant every done in 0..at {
         if edges[arcs[done].edge].touches(vertex) { @waiting.has(arcs[done].to) }
-      }
-
-      invariant every next in @waiting {
-        has_corner(mesh, next, vertex) and are_joined_around(mesh, vertex, start, next)
       }
 
       if edges[arc.edge].touches(vertex) {

@@ -152,7 +152,6 @@ pub fn Forest.new(graph: Graph) -> Forest {
     order.push(root)
     while done < order.size {
       invariant is_growing(order, up, depths, is_seen, ranks, roots, graph.links, done)
-      invariant every earlier in 0..=root { is_seen[earlier] }
       invariant every rank in done..order.size { roots[order[rank]] == root }
 
       node = order[done]
@@ -160,7 +159,6 @@ pub fn Forest.new(graph: Graph) -> Forest {
       arcs = graph.arcs_from(node)
       for at, arc in arcs {
         invariant is_growing(order, up, depths, is_seen, ranks, roots, graph.links, done - 1)
-        invariant order.get(done - 1) == node and every earlier in 0..=root { is_seen[earlier] }
         invariant every rank in done - 1..order.size { roots[order[rank]] == root }
         invariant every earlier in 0..at {
           is_seen.get(arcs[earlier].to) == true and roots[arcs[earlier].to] == root

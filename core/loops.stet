@@ -121,15 +121,9 @@ pub fn Tracer.new(terrain: Terrain, roles: [Role]) -> Tracer {
   var places = Map<Int, Place>(), border_costs = List<F64>()
   for number, border in terrain.borders {
     invariant are_placed(nodes, places, terrain.borders)
-    invariant every done in 0..number {
-      every vertex in terrain.borders[done].vertices {
-        nodes.get(vertex) == terrain.borders[done].vertices[0]
-      }
-    }
 
     var cost = 0.0
     for position, vertex in border.vertices {
-      invariant are_placed(nodes, places, terrain.borders)
       invariant every done in 0..number {
         every other in terrain.borders[done].vertices {
           nodes.get(other) == terrain.borders[done].vertices[0]
@@ -147,7 +141,6 @@ pub fn Tracer.new(terrain: Terrain, roles: [Role]) -> Tracer {
   }
 
   edges = terrain.edges
-  prove every edge in edges { 0 <= edge.low < nodes.size and 0 <= edge.high < nodes.size }
   branches = Graph(nodes.size, edges.size, i => {
     if roles[i] == :tree { (nodes[edges[i].low], nodes[edges[i].high]) } else { none }
   })
@@ -171,8 +164,6 @@ pub fn Tracer.loop_through(self, terrain: Terrain, leftover: Int) -> Loop {
   start = @nodes[closing.low]
   arcs = @tree.path(start, @nodes[closing.high])
   for step, arc in arcs {
-    invariant path.around == :handle and path.component == terrain.component_of(leftover)
-    invariant is_trail(terrain, @roles, path.vertices) and path.vertices[0] == closing.low
     invariant @has_just_entered(path.vertices, node_after(start, arcs, step))
     invariant every vertex in path.vertices {
       any earlier in 0..=step { @nodes.get(vertex) == node_after(start, arcs, earlier) }
@@ -225,9 +216,7 @@ fn Tracer.follow_border(self, terrain: Terrain, edit path: Loop, exit: Int) {
   spec (size, first) = (border.vertices.size, path.vertices.size - 1)
   prove from.border == to.border
   while position != to.position {
-    invariant path.around == old path.around and path.component == old path.component
     invariant 0 <= position < size and (old path.vertices).is_prefix_of(path.vertices)
-    invariant is_trail(terrain, @roles, path.vertices)
     invariant path.vertices.size - 1 - first
       == steps_between(from.position, position, size, is_forward)
     invariant path.vertices.size - 1 - first

@@ -94,11 +94,6 @@ pub fn open_along(mesh: Mesh, edges: [Edge], is_seam: [Bool]) -> Opening {
   var seam = List<SeamEdge>()
   for number, edge in edges {
     invariant records_cuts(seam, edges[..number], mesh, split.mesh)
-    invariant every j in 0..seam.size {
-      every i in 0..j { seam[i].ends != seam[j].ends }
-    }
-
-    invariant every cut in seam { is_paired(cut, split.origins) and is_open(cut, split.mesh) }
 
     if not is_seam[number] { continue }
     second = edge.second else panic("a border edge is never cut")

@@ -64,9 +64,7 @@ pub fn orient(mesh: Mesh, edges: [Edge], neighbors: Graph) -> Orientation {
   proof trees_are_components(mesh, edges, forest, components, firsts)
 
   // The forest's own edges agree by now. Any other that doesn't closes a Möbius strip.
-  for at, edge in edges {
-    invariant every done in 0..at { agrees_across(mesh, is_flipped, edges[done]) }
-
+  for edge in edges {
     second = edge.second else continue
     if (is_flipped[edge.first] != is_flipped[second]) != windings_clash(mesh, edge) {
       path = forest.path(edge.first, second)

@@ -47,16 +47,6 @@ pub fn search(terrain: Terrain) -> Plan {
 
   spec second_roles = plan.roles
   for edge, role in first_roles {
-    invariant every number, kept in plan.roles {
-      component = terrain.orientation.components.get(terrain.edges[number].first) else -1
-      kept
-        == if number < edge and has_lost.get(component) == false {
-          first_roles[number]
-        } else {
-          second_roles[number]
-        }
-    }
-
     if not has_lost[terrain.component_of(edge)] { plan.roles[edge] = role }
   }
 

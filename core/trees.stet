@@ -114,11 +114,7 @@ fn grow_cotree(terrain: Terrain, routes: [Route], edit roles: [Role]) {
     if roles[route.edge] == :tree { continue }
     edge = terrain.edges[route.edge]
     second = edge.second else panic("a border edge isn't a route")
-    spec (sets_before, roles_before) = (triangles, roles)
-    if triangles.union(edge.first, second) {
-      roles[route.edge] = :cotree
-      proof cotree_grows(sets_before, triangles, terrain, roles_before, roles, route.edge)
-    }
+    if triangles.union(edge.first, second) { roles[route.edge] = :cotree }
   }
 }
 

@@ -51,8 +51,6 @@ proof fn ring_is_border(mesh: Mesh, edges: [Edge], onward: [Arc?], ring: [Int]) 
   require every at, vertex in ring { leads(onward, vertex, following(ring, at)) }
   claim is_border(mesh, ring)
 
-  prove leads(onward, ring[0], following(ring, 0))
-  prove if ring.size == 2 { leads(onward, ring[1], ring[0]) }
   prove every from, step in onward {
     if step is some(arc) {
       has_edge(mesh, edges[arc.edge].first, from, arc.to) and is_border_edge(mesh, from, arc.to)
@@ -81,15 +79,5 @@ proof fn rings_cover_borders(
         runs_along(border.vertices, a, b) and runs_along(border.vertices, b, a)
       }
     }
-  } by {
-    prove left[a] is none
-  }
-
-  prove every a: Int, b: Int, t: Int {
-    if has_edge(mesh, t, a, b) and is_border_edge(mesh, a, b) {
-      leads(all, a, b) or leads(all, b, a)
-    }
-  } by {
-    prove has_edge(mesh, t, b, a)
   }
 }

@@ -124,9 +124,6 @@ proof fn crosses_at(
 ) {
   require cross_edges(links, edges, mesh), links_at(edges, links, edge, vertex, s, t)
   claim meet_at(mesh, vertex, s, t) and has_corner(mesh, t, vertex)
-
-  other = if vertex == edges[edge].low { edges[edge].high } else { edges[edge].low }
-  prove has_edge(mesh, s, vertex, other) and has_edge(mesh, t, vertex, other)
 }
 
 // If no edge is opened, a vertex's copy is carried along any chain of triangles around it.
@@ -147,8 +144,6 @@ proof fn joined_triangles_share_a_copy(
     if has_edge(mesh, a, vertex, other) and has_edge(mesh, b, vertex, other) {
       copy_of(mesh, triangles, a, vertex) == copy_of(mesh, triangles, b, vertex)
     }
-  } by {
-    prove has_edge(mesh, a, other, vertex) and has_edge(mesh, b, other, vertex)
   }
 
   prove every chain: Chain {

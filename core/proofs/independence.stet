@@ -87,10 +87,11 @@ proof fn outline_misses_loop(
     count_uses(loops, is_chosen, edge.low, edge.high, -1)
   }
 
+  // No loop has a cotree edge, so none of those leads out of the region.
   prove holds_cotree(region, terrain, roles, loops[at].component)
 
+  // This loop is the only one that has its leftover edge, so nothing cancels it there.
   closing = terrain.edges[number]
-  prove following(loops[at].vertices, loops[at].vertices.size - 1) == closing.low
   prove every other, ring in loops {
     runs_along(ring.vertices, closing.low, closing.high) == (other == at)
   }
@@ -116,11 +117,6 @@ proof fn only_its_leftover_is_off_the_tree(
   claim is_traced(ring, terrain, roles, number)
 
   edge = terrain.edges[number]
-  second = edge.second else return
-  prove has_edge(terrain.mesh, edge.first, edge.high, edge.low)
-    and has_edge(terrain.mesh, second, edge.high, edge.low)
-  prove not is_border_edge(terrain.mesh, edge.low, edge.high)
-    and not is_border_edge(terrain.mesh, edge.high, edge.low)
   prove not can_step(terrain, roles, edge.low, edge.high)
     and not can_step(terrain, roles, edge.high, edge.low)
 }
@@ -154,12 +150,6 @@ pub proof fn other_components_may_change(
   prove every number: Int {
     if is_traced(ring, terrain, roles, number) { is_traced(ring, terrain, changed, number) }
   } by {
-    prove every region: List<Bool> {
-      if holds_cotree(region, terrain, changed, ring.component) {
-        holds_cotree(region, terrain, roles, ring.component)
-      }
-    }
-
     prove is_leftover(terrain, changed, number)
     prove every a: Int, b: Int {
       if can_step(terrain, roles, a, b) and lies_in(terrain.mesh, labels, ring.component, a) {

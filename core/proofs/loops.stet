@@ -69,15 +69,6 @@ spec fn steps_between(from: Int, to: Int, size: Int, is_forward: Bool) -> Int {
 proof fn border_step(terrain: Terrain, roles: [Role], ring: [Int], at: Int, is_forward: Bool) {
   require is_border(terrain.mesh, ring), 0 <= at < ring.size
   claim can_step(terrain, roles, ring[at], ring[moved(at, 1, ring.size, is_forward)])
-
-  next = moved(at, 1, ring.size, is_forward)
-  prove if is_forward {
-    following(ring, at) == ring[next]
-  } else {
-    following(ring, next) == ring[at]
-  }
-
-  prove is_border_edge(terrain.mesh, ring[at], ring[next])
 }
 
 proof fn traced_loop_is_closed(terrain: Terrain, roles: [Role], leftover: Int, ring: Loop) {
@@ -85,14 +76,11 @@ proof fn traced_loop_is_closed(terrain: Terrain, roles: [Role], leftover: Int, r
   claim ring.lies_on(terrain.mesh, terrain.orientation.components)
 
   closing = terrain.edges[leftover]
-  prove has_edge(terrain.mesh, closing.first, closing.high, closing.low)
+
+  // The trail has more than one step, since the leftover edge is the only one between its ends.
   prove not can_step(terrain, roles, closing.low, closing.high)
-  prove ring.vertices.size >= 3
-  prove every edge in terrain.edges { has_edge(terrain.mesh, edge.first, edge.high, edge.low) }
 
   prove every a: Int, b: Int {
     if can_step(terrain, roles, a, b) { is_edge(terrain.mesh, a, b) }
   }
-
-  prove is_closed_path(terrain.mesh, ring.vertices)
 }

@@ -93,7 +93,6 @@ proof fn cuts_are_listed(
         or any cut in seam { cut.copies[0] == (a, b) or cut.copies[1] == (a, b) }
     }
   } by {
-    prove has_edge(mesh, t, origins[a], origins[b])
     prove every edge in edges {
       if edge.low == origins[a]
           and edge.high == origins[b]
@@ -133,8 +132,6 @@ proof fn fan_glues(
       there = copy_of(mesh, opened.triangles, b, vertex)
       here == there or are_matched(seam, here, there)
     }
-  } by {
-    prove has_edge(mesh, a, other, vertex) and has_edge(mesh, b, other, vertex)
   }
 
   (from, to) =

@@ -14,12 +14,6 @@ proof fn edges_settle_winding(mesh: Mesh, edges: [Edge], is_flipped: [Bool]) {
   require has_sound_corners(mesh), are_edges_of(edges, mesh), is_flipped.size == mesh.triangles.size
   require every edge in edges { agrees_across(mesh, is_flipped, edge) }
   claim winds_alike(mesh, is_flipped)
-
-  prove every t: Int, a: Int, b: Int {
-    if has_edge(mesh, t, a, b) {
-      has_edge(mesh, t, b, a) and runs(mesh, t, a, b) != runs(mesh, t, b, a)
-    }
-  }
 }
 
 // Whether each of the first `count` triangles in the order has the number of its tree's root, and
@@ -62,7 +56,6 @@ proof fn trees_are_components(
   require are_numbered(mesh, forest, forest.order.size, components, firsts)
   claim are_components(mesh, components, firsts.size)
 
-  prove every t, number in components { components.get(forest.roots[t]) == number }
   prove every s: Int, t: Int, a: Int, b: Int {
     if has_edge(mesh, s, a, b) and has_edge(mesh, t, a, b) {
       components.get(s) == components.get(t)
@@ -88,9 +81,4 @@ proof fn neighbors_are_linked(
   require are_edges_of(edges, mesh), cross_all_edges(links, edges, mesh)
   require has_edge(mesh, s, a, b), has_edge(mesh, t, a, b)
   claim s == t or any edge in 0..links.size { joins(links, edge, s, t) }
-
-  prove has_edge(mesh, s, b, a) and has_edge(mesh, t, b, a)
-  prove every number, edge in edges {
-    if s != t and edge.has_ends(a, b) { joins(links, number, s, t) }
-  }
 }

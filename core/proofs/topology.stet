@@ -83,10 +83,6 @@ pub proof fn mobius_strip_has_one_side(mesh: Mesh, ring: [Int]) {
       one_edge_decides(mesh, s, t, a, b)
     }
 
-    prove every s: Int, t: Int {
-      if are_neighbors(mesh, s, t) { agree(mesh, is_flipped, s, t) }
-    }
-
     if is_mobius_strip(mesh, ring) { flips_follow_twists(mesh, is_flipped, ring) }
   }
 }

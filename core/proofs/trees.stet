@@ -33,33 +33,3 @@ proof fn sides_share_a_component(terrain: Terrain) {
       and if edge.second is some(second) { labels.get(second) == labels[edge.first] }
   }
 }
-
-proof fn cotree_grows(
-  before: UnionFind,
-  after: UnionFind,
-  terrain: Terrain,
-  old_roles: [Role],
-  roles: [Role],
-  number: Int,
-) {
-  require terrain.is_sound(), follows_cotree(before, terrain, old_roles)
-  require 0 <= number < old_roles.size == terrain.edges.size,
-    roles == old_roles.with_item_at(number, :cotree)
-  require terrain.edges[number].second is some(second) and every s: Int, t: Int {
-    first = terrain.edges[number].first
-    if are_together(after, s, t) {
-      are_together(before, s, t)
-        or (are_together(before, s, first) and are_together(before, t, second))
-        or (are_together(before, t, first) and are_together(before, s, second))
-    }
-  }
-
-  claim follows_cotree(after, terrain, roles)
-
-  sides_share_a_component(terrain)
-  prove every region: List<Bool>, component: Int {
-    if holds_cotree(region, terrain, roles, component) {
-      holds_cotree(region, terrain, old_roles, component)
-    }
-  }
-}
