@@ -58,18 +58,30 @@ The loops are short, but needn't be the shortest. On a closed component they cos
 Examining and cutting two million triangles took about 5 seconds and 1 GB. The time grows as n log n, plus the length of the loops.
 
 ## What's proved, and what isn't
-**Proved,** for calls that return:
-- Replacing each opened vertex by its origin gives back exactly your triangles, and your vertices keep their numbers.
-- Both copies of each seam edge come from that edge's two ends.
-- In a mesh that's accepted, each triangle has three different vertices that exist. If a mesh is refused for a missing or repeated vertex, or for a pinched edge, the place that's named really shows the fault.
+The claims are in handles.stet, and core/topology.stet, core/independence.stet and core/opening.stet define their terms. They're about calls that return or fail. It isn't proved that a call ends, or that it doesn't panic. `cut_by` is proved for the cost functions in this project, by a proof that holds for any list of costs.
 
-**Checked on every call:** the opened mesh has as many components as yours, and each has one border and no handles. If that ever failed, the call would panic.
+**Proved:**
+- A mesh is accepted exactly when each triangle has three different vertices that exist, no edge or vertex is pinched, and the triangles can all be wound alike. The winding that's found does that.
+- The place that a refusal names really shows the fault, and the mesh has no fault of a kind that's earlier in the table above.
+- The components are the mesh's connected pieces.
+- Each loop around a handle is a closed path along its component's edges, and visits no vertex twice. Each loop around a border is one of its component's borders.
+- No handle's loop can shrink away or be made from the other loops, even with the borders filled in. That is, no set of loops that includes it adds up to the outline of some triangles, where an edge that's used twice cancels out.
+- Replacing each opened vertex by its origin gives back exactly your triangles, and your vertices keep their numbers.
+- Gluing the seam's pairs, with no help from `origins`, puts together all the copies of each vertex and nothing else.
+- The seam lists each edge that was cut, once. Both copies come from that edge's ends, and are on the opened mesh's border.
+
+**Checked on every call,** which would panic if one failed. The proofs above rely on these checks.
+- At most one border edge leaves a vertex, and each border ends where it began. From that it's proved that the borders are separate rings that have every border edge, so their number is right.
+- A component has two loops for each handle that was counted, and one for each border but one.
+- A seam edge's two copies are different edges.
+- The opened mesh is a surface with as many components as yours, and each has one border and no handles.
 
 **Only tested,** against a plain model, on random surfaces and on small meshes:
-- The counts of handles and borders, which the check above relies on too.
-- The number of loops, and that they're simple, independent and as short as is said above.
-- The seam has no dead ends, and gluing its pairs, with no help from `origins`, restores your mesh.
-- Every pinched or one-sided mesh is refused, and no sound one is. The places that are named for a pinched vertex and a one-sided surface show the fault.
-- A bad cost is refused, and no mesh makes `Surface` or a cut panic.
+- The count of handles, which two of those checks rely on, and that every closed path can be made from the loops.
+- The loops' costs, their order, and that they're as short as is said above. The borders that get a loop are different ones, and the costliest is left out.
+- The seam and the borders include every loop, and the seam has no dead ends but a sphere's.
+- The order of the components, the direction of the borders, and that a component's first triangle isn't flipped.
+- `component_of`, `is_flipped` and the two totals, which just read out what was found.
+- A bad cost is refused, and no mesh makes `Surface` or a cut panic, unless it runs out of memory. Unused vertices take memory too.
 
-test/large.stet also cuts large meshes of several awkward kinds. NOTES.md has the questions that the spec left open.
+test/large.stet also cuts large meshes of several awkward kinds, and checks their counts, loops, seams and gluing. NOTES.md has the questions that the spec left open.
