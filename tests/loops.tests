@@ -110,6 +110,17 @@ test "small tunnels get small loops, however far apart they are" {
   expect loops.size == 8 and loops.all(ring => ring.vertices.size <= 4)
 }
 
+test "so do many that are close together" {
+  var mesh = shapes.torus(40, 40)
+  for block in 0..64 {
+    square = block / 8 * 200 + block % 8 * 5
+    shapes.add_tunnel(edit mesh, 2 * square, 2 * (square + 43))
+  }
+
+  // Only the torus's own two loops have to be long.
+  expect Surface(mesh).cut().loops.count(ring => ring.vertices.size > 6) == 2
+}
+
 test "the smallest and the largest costs still give sound loops" (seed: u32) {
   mesh = shapes.random_surface(seed)
   cost = each(0.0, -0.0, F64.from_bits(1), F64.max_value())
