@@ -85,7 +85,8 @@ data Mismatch { mesh: Text, rule: Text }
 // These are in 128ths, so that their sums are exact.
 fn uneven_cost(a: Int, b: Int) -> F64 { 1.0 + F64((a * 31 + b * 17) % 101) / 128.0 }
 
-fn try_mesh(name: Str, mesh: Mesh, handle_count: Int, border_count: Int) {
+// `known_length` is the number of edges in a full set of loops that's plain from the mesh's shape.
+fn try_mesh(name: Str, mesh: Mesh, handle_count: Int, border_count: Int, known_length: Int) {
   start = Clock.monotonic()
   surface = Surface(mesh)
   examined = Clock.monotonic()
@@ -103,6 +104,7 @@ fn try_mesh(name: Str, mesh: Mesh, handle_count: Int, border_count: Int) {
     ("handles", surface.handle_count() == handle_count),
     ("borders", surface.border_count() == border_count),
     ("loops", cut.loops.size == 2 * handle_count + max(border_count - 1, 0)),
+    ("short loops", length <= 2 * known_length),
     (
       "disks",
       cut.opened.border_count() == surface.components.size and cut.opened.handle_count() == 0,
@@ -123,11 +125,11 @@ fn main() {
   width = if Env.args() is [arg] { arg.to_int() else panic("the width is a number") } else { 300 }
   squares = width * width
   scattered = scattered_squares(width).size
-  try_mesh("torus", torus(width, width), 1, 0)
-  try_mesh("thin torus", torus(3, squares / 3), 1, 0)
-  try_mesh("tunnels", with_tunnels(width), scattered + 1, 0)
-  try_mesh("lattice", lattice(width), scattered + 1, 0)
-  try_mesh("holes", with_holes(width), 1, scattered)
-  try_mesh("spindle", spindle(squares), 0, 0)
-  try_mesh("dust", dust(squares), 0, 0)
+  try_mesh("torus", torus(width, width), 1, 0, 2 * width)
+  try_mesh("thin torus", torus(3, squares / 3), 1, 0, 3 + squares / 3)
+  try_mesh("tunnels", with_tunnels(width), scattered + 1, 0, 6 * scattered + 2 * width)
+  try_mesh("lattice", lattice(width), scattered + 1, 0, 15 * scattered + 4 * width)
+  try_mesh("holes", with_holes(width), 1, scattered, 3 * scattered + 2 * width)
+  try_mesh("spindle", spindle(squares), 0, 0, 0)
+  try_mesh("dust", dust(squares), 0, 0, 0)
 }

@@ -121,6 +121,20 @@ test "so do many that are close together" {
   expect Surface(mesh).cut().loops.count(ring => ring.vertices.size > 6) == 2
 }
 
+// The edges in each handle's loop, fewest first. The costs vary, as the lengths of a scan's edges
+// do.
+fn loop_sizes(mesh: Mesh, seed: u32) -> List<Int> {
+  cut = Surface(mesh).cut_by((a, b) => 16.0 + shapes.random_cost(seed, a, b))
+  cut.loops.filter(ring => ring.around == :handle).map(ring => ring.vertices.size).sorted()
+}
+
+test "tunnels scattered over a torus get loops of 4 edges at most, on average" (seed: u32) {
+  squares = List.filled_by(36, block => block / 6 * 150 + block % 6 * 5)
+  sizes = loop_sizes(shapes.with_random_tunnels(shapes.torus(30, 30), squares, seed), seed)
+  on_tunnels = sizes[..sizes.size - 2]
+  expect on_tunnels.sum() <= 4 * on_tunnels.size
+}
+
 test "the smallest and the largest costs still give sound loops" (seed: u32) {
   mesh = shapes.random_surface(seed)
   cost = each(0.0, -0.0, F64.from_bits(1), F64.max_value())

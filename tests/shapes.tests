@@ -90,6 +90,12 @@ pub fn random_surface(seed: u32) -> Mesh {
   for _ in 0..rng.between(1, 2) { pieces.push(random_piece(edit rng)) }
   var mesh = side_by_side(pieces)
   mesh.vertex_count += rng.below(2)
+  shuffle(edit mesh, edit rng)
+  mesh
+}
+
+// Changes a mesh's numbering, order and winding, but not its shape.
+fn shuffle(edit mesh: Mesh, edit rng: random.Rng) {
   var numbers = List.filled_by(mesh.vertex_count, v => v)
   rng.shuffle(edit numbers)
   rng.shuffle(edit mesh.triangles)
@@ -97,7 +103,17 @@ pub fn random_surface(seed: u32) -> Mesh {
     for edit vertex in corners { vertex = numbers[vertex] }
     rng.shuffle(edit corners)
   }
+}
 
+// Gives a grid a tunnel at about half of the squares, which have to be at least 5 apart. Each ends
+// 3 squares to the right, and has two loops of 3 edges. The mesh is then shuffled.
+pub fn with_random_tunnels(take mesh: Mesh, squares: [Int], seed: u32) -> Mesh {
+  var rng = random.new(seed)
+  for square in squares {
+    if rng.below(2) == 0 { add_tunnel(edit mesh, 2 * square, 2 * (square + 3)) }
+  }
+
+  shuffle(edit mesh, edit rng)
   mesh
 }
 
