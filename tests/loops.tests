@@ -128,11 +128,17 @@ fn loop_sizes(mesh: Mesh, seed: u32) -> List<Int> {
   cut.loops.filter(ring => ring.around == :handle).map(ring => ring.vertices.size).sorted()
 }
 
-test "tunnels scattered over a torus get loops of 4 edges at most, on average" (seed: u32) {
+// The search may miss a tunnel's tight loop now and then, so this judges many meshes together.
+test "tunnels scattered over a torus get loops of under 3.5 edges, on average" {
   squares = List.filled_by(36, block => block / 6 * 150 + block % 6 * 5)
-  sizes = loop_sizes(shapes.with_random_tunnels(shapes.torus(30, 30), squares, seed), seed)
-  on_tunnels = sizes[..sizes.size - 2]
-  expect on_tunnels.sum() <= 4 * on_tunnels.size
+  var on_tunnels = List<Int>()
+  for seed in 0..50 {
+    mesh = shapes.with_random_tunnels(shapes.torus(30, 30), squares, u32(seed))
+    sizes = loop_sizes(mesh, u32(seed))
+    on_tunnels.extend(sizes[..sizes.size - 2])
+  }
+
+  expect 2 * on_tunnels.sum() < 7 * on_tunnels.size
 }
 
 test "the smallest and the largest costs still give sound loops" (seed: u32) {
