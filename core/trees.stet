@@ -8,6 +8,8 @@ part proofs/trees
 
 import graph { UnionFind }
 import ./edges { Edge }
+import ./graphs { Forest, Graph }
+import ./ruler { Ruler }
 import ./terrain { Terrain }
 
 pub type Role = border | tree | cotree | leftover
@@ -49,39 +51,72 @@ pub fn assign_roles(terrain: Terrain, seeds: [Int]) -> List<Role> {
     if role == :leftover { is_leftover(terrain, result, number) }
   }
 
+  var roles = grow_tree(terrain, seeds)
+  grow_cotree(terrain, price_loops(terrain, roles), edit roles)
+  roles
+}
+
+// Returns the role of each edge before there's a cotree.
+fn grow_tree(terrain: Terrain, seeds: [Int]) -> List<Role> {
+  claim result.size == terrain.edges.size
+
   var roles = terrain.edges.map(edge => if edge.is_border() { Role.border } else { Role.leftover })
   reaches = grow_shortest_paths(terrain, seeds)
   for reach in reaches {
     if reach?.edge is some(edge) { roles[edge] = :tree }
   }
 
-  // Each other edge completes a route from a source to a source, which may be the same one.
-  var routes = List<Route>()
+  var bridges = List<Bridge>()
   for number, edge in terrain.edges {
+    low = reaches[edge.low] else panic("every component has a source")
+    high = reaches[edge.high] else panic("every component has a source")
+    if low.source == high.source { continue }
+    cost = low.distance + terrain.costs[number] + high.distance
+    bridges.push(Bridge { edge: number, cost, sources: (low.source, high.source) })
+  }
+
+  // The cheapest bridges join the sources into one tree. Floats that aren't negative are in the
+  // same order as their bits.
+  bridges.sort_by_int(bridge => Int(bridge.cost.bits()))
+  var sources = UnionFind()
+  for bridge in bridges {
+    if sources.union(bridge.sources.0, bridge.sources.1) { roles[bridge.edge] = :tree }
+  }
+
+  roles
+}
+
+// Returns the loop that each leftover edge would close, cheapest first. It may pass many sources
+// and run along borders, so the distances to the nearest sources wouldn't tell its cost.
+fn price_loops(terrain: Terrain, roles: [Role]) -> List<Route> {
+  claim every number, role in roles {
+    if role == :leftover {
+      any route in result { route.edge == number }
+    }
+  }
+
+  // The forest leaves out one edge of each border, so a loop may be priced the long way around it.
+  edges = terrain.edges
+  branches = Graph(terrain.mesh.vertex_count, edges.size, i => {
+    if roles[i] == :leftover { none } else { (edges[i].low, edges[i].high) }
+  })
+
+  ruler = Ruler(Forest(branches), terrain.costs)
+  var routes = List<Route>()
+  for number, role in roles {
     invariant every done in 0..number {
       if roles[done] == :leftover {
         any route in routes { route.edge == done }
       }
     }
 
-    if roles[number] != :leftover { continue }
-    low = reaches[edge.low] else panic("every component has a source")
-    high = reaches[edge.high] else panic("every component has a source")
-    cost = low.distance + terrain.costs[number] + high.distance
-    routes.push(Route { edge: number, cost, sources: (low.source, high.source) })
+    if role != :leftover { continue }
+    cost = ruler.between(edges[number].low, edges[number].high) + terrain.costs[number]
+    routes.push(Route { edge: number, cost })
   }
 
-  // Floats that aren't negative are in the same order as their bits.
   routes.sort_by_int(route => Int(route.cost.bits()))
-
-  // The cheapest routes join the sources into one tree.
-  var sources = UnionFind()
-  for route in routes {
-    if sources.union(route.sources.0, route.sources.1) { roles[route.edge] = :tree }
-  }
-
-  grow_cotree(terrain, routes, edit roles)
-  roles
+  routes
 }
 
 // The cotree takes the costliest routes, so that cheap ones are left over.
@@ -111,14 +146,18 @@ fn grow_cotree(terrain: Terrain, routes: [Route], edit roles: [Role]) {
       }
     }
 
-    if roles[route.edge] == :tree { continue }
     edge = terrain.edges[route.edge]
     second = edge.second else panic("a border edge isn't a route")
     if triangles.union(edge.first, second) { roles[route.edge] = :cotree }
   }
 }
 
-data Route { edge: Int, cost: F64, sources: (Int, Int) }
+// The loop that an edge closes.
+data Route { edge: Int, cost: F64 }
+
+// The path between two sources, through an edge where their regions meet.
+data Bridge { edge: Int, cost: F64, sources: (Int, Int) }
+
 data Visit { distance: F64, vertex: Int }
 
 fn is_nearer(a: Visit, b: Visit) -> Bool { a.distance < b.distance }
