@@ -121,6 +121,12 @@ test "so do many that are close together" {
   expect Surface(mesh).cut().loops.count(ring => ring.vertices.size > 6) == 2
 }
 
+test "so do tunnels in a ribbon, whose border is near on both sides" {
+  var mesh = shapes.sheet(200, 3)
+  for square in 208..400 by 20 { shapes.add_tunnel(edit mesh, 2 * square, 2 * (square + 3)) }
+  expect Surface(mesh).cut().loops.map(ring => ring.vertices.size).max() == 3
+}
+
 // The edges in each handle's loop, fewest first. The costs vary, as the lengths of a scan's edges
 // do.
 fn loop_sizes(mesh: Mesh, seed: u32) -> List<Int> {
