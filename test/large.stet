@@ -67,6 +67,19 @@ fn with_holes(width: Int) -> Mesh {
   mesh
 }
 
+// A sheet that's 3 squares wide, with a tunnel every 20 squares along its middle.
+fn ribbon(length: Int) -> Mesh {
+  // Dropping a torus's last row and last column leaves a sheet.
+  var mesh = torus(length + 1, 4)
+  mesh.triangles = List.filled_by(6 * length, i => mesh.triangles[i + i / (2 * length) * 2])
+  for i in 0..length / 20 {
+    square = length + 20 * i + 8
+    add_tunnel(edit mesh, [2 * square, 2 * (square + 3)])
+  }
+
+  mesh
+}
+
 // A sphere whose two poles each touch half of its triangles.
 fn spindle(count: Int) -> Mesh {
   top = List<Triangle>.filled_by(count, i => [count, i, (i + 1) % count])
@@ -130,6 +143,7 @@ fn main() {
   try_mesh("tunnels", with_tunnels(width), scattered + 1, 0, 6 * scattered + 2 * width)
   try_mesh("lattice", lattice(width), scattered + 1, 0, 15 * scattered + 4 * width)
   try_mesh("holes", with_holes(width), 1, scattered, 3 * scattered + 2 * width)
+  try_mesh("ribbon", ribbon(squares / 3), squares / 60, 1, 6 * (squares / 60))
   try_mesh("spindle", spindle(squares), 0, 0, 0)
   try_mesh("dust", dust(squares), 0, 0, 0)
 }

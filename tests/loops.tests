@@ -147,6 +147,18 @@ test "tunnels scattered over a torus get loops of under 3.5 edges, on average" {
   expect 2 * on_tunnels.sum() < 7 * on_tunnels.size
 }
 
+test "so do tunnels that keep off a sheet's border, however near it they come" {
+  rows = each(3, 4, 5, 7)
+  var on_tunnels = List<Int>()
+  for seed in 0..20 {
+    squares = List.filled_by(30, i => (1 + (seed + i) % (rows - 2)) * 300 + 10 * i + 3)
+    mesh = shapes.with_random_tunnels(shapes.sheet(300, rows), squares, u32(seed))
+    on_tunnels.extend(loop_sizes(mesh, u32(seed)))
+  }
+
+  expect 2 * on_tunnels.sum() < 7 * on_tunnels.size
+}
+
 test "the smallest and the largest costs still give sound loops" (seed: u32) {
   mesh = shapes.random_surface(seed)
   cost = each(0.0, -0.0, F64.from_bits(1), F64.max_value())
