@@ -39,7 +39,7 @@ pub spec fn holds_cotree(region: [Bool], terrain: Terrain, roles: [Role], compon
   }
 }
 
-// How the tree gets to a vertex: from which source, at what cost, and by which last edge.
+// How the tree gets to a vertex: from which source, at what weighted cost, and by which last edge.
 data Reach { source: Int, distance: F64, edge: Int? }
 
 // Returns the role of each edge. The tree grows outward from the borders and from the seeds, which
@@ -71,7 +71,8 @@ fn grow_tree(terrain: Terrain, seeds: [Int]) -> List<Role> {
     low = reaches[edge.low] else panic("every component has a source")
     high = reaches[edge.high] else panic("every component has a source")
     if low.source == high.source { continue }
-    cost = low.distance + terrain.costs[number] + high.distance
+    weight = max(weight_of(terrain, low.source), weight_of(terrain, high.source))
+    cost = low.distance + weight * terrain.costs[number] + high.distance
     bridges.push(Bridge { edge: number, cost, sources: (low.source, high.source) })
   }
 
@@ -162,6 +163,16 @@ data Visit { distance: F64, vertex: Int }
 
 fn is_nearer(a: Visit, b: Visit) -> Bool { a.distance < b.distance }
 
+// A border is free to the seam, but a loop that runs along it may be very long. So edges count for
+// more on the way from a border, which leaves a nearby tunnel to its own seeds. Much more than this
+// would lengthen the seam, by joining tunnels to each other when a border is nearer.
+const border_weight = 4.0
+
+// The borders are the first sources.
+fn weight_of(terrain: Terrain, source: Int) -> F64 {
+  if source < terrain.borders.size { border_weight } else { 1.0 }
+}
+
 // Dijkstra's search, from all the sources at once. A whole border is one source, since it's already
 // open and so costs nothing to cut along. A vertex that no triangle uses isn't reached.
 fn grow_shortest_paths(terrain: Terrain, seeds: [Int]) -> List<Reach?> {
@@ -179,7 +190,7 @@ fn grow_shortest_paths(terrain: Terrain, seeds: [Int]) -> List<Reach?> {
     here = reaches[visit.vertex] else panic("a vertex is reached before it's visited")
     if here.distance < visit.distance { continue }
     for arc in terrain.graph.arcs_from(visit.vertex) {
-      distance = here.distance + terrain.costs[arc.edge]
+      distance = here.distance + weight_of(terrain, here.source) * terrain.costs[arc.edge]
       if reaches[arc.to] is some(known) and known.distance <= distance { continue }
       reaches[arc.to] = Reach { source: here.source, distance, edge: arc.edge }
       frontier.push(Visit { distance, vertex: arc.to }, is_nearer)
