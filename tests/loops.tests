@@ -159,6 +159,11 @@ test "so do tunnels that keep off a sheet's border, however near it they come" {
   expect 2 * on_tunnels.sum() < 7 * on_tunnels.size
 }
 
+test "a loop doesn't wander where cutting is free" {
+  loops = Surface(shapes.torus(20, 30)).cut_by((_, _) => 0.0).loops
+  expect loops.map(ring => ring.vertices.size) == [20, 30]
+}
+
 test "the smallest and the largest costs still give sound loops" (seed: u32) {
   mesh = shapes.random_surface(seed)
   cost = each(0.0, -0.0, F64.from_bits(1), F64.max_value())
