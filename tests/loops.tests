@@ -164,6 +164,28 @@ test "a loop doesn't wander where cutting is free" {
   expect loops.map(ring => ring.vertices.size) == [20, 30]
 }
 
+fn expect_same_choices(cut: Cut, wanted: Cut) {
+  expect cut.seam == wanted.seam
+  for number in 0..wanted.opened.components.size {
+    expect rings_around(cut, number, :handle) == rings_around(wanted, number, :handle)
+  }
+}
+
+test "ties go to fewer edges, just as if each edge cost a trifle more" (seed: u32) {
+  surface = Surface(shapes.random_surface(seed))
+  floor = each(0.0, 7.0)  // With 7, most edges are free.
+  cut = surface.cut_by((a, b) => max(shapes.random_cost(seed, a, b) - floor, 0.0))
+  trifle = 1.0 / 65536.0
+  wanted = surface.cut_by((a, b) => max(shapes.random_cost(seed, a, b) - floor, 0.0) + trifle)
+  expect_same_choices(cut, wanted)
+}
+
+test "if all edges cost the same, it doesn't matter how little or how much" (seed: u32) {
+  surface = Surface(shapes.random_surface(seed))
+  cost = each(0.0, -0.0, F64.from_bits(1), 0.5, F64.max_value())
+  expect_same_choices(surface.cut_by((_, _) => cost), surface.cut())
+}
+
 test "the smallest and the largest costs still give sound loops" (seed: u32) {
   mesh = shapes.random_surface(seed)
   cost = each(0.0, -0.0, F64.from_bits(1), F64.max_value())
