@@ -141,7 +141,7 @@ fn Surface.cut_with(self, costs: [F64]) -> Cut {
   plan = search(terrain)
   spec roles = plan.roles
   var loops = plan.loops + rings.border_loops(terrain)
-  loops.sort_by(ring => (ring.component, ring.cost))
+  loops.sort_by(ring => (ring.component, rings.length_of(ring)))
   rings.check_counts(loops, @components)
   proof traced_loops_are_independent(loops, terrain, roles)
 

@@ -4,6 +4,7 @@ part proofs/loops
 
 import ./components { Border, Component }
 import ./graphs { Arc, Forest, Graph, joins, node_after }
+import ./lengths { Length }
 import ./mesh { Mesh }
 import ./terrain { Terrain }
 import ./topology {
@@ -16,6 +17,8 @@ import ./trees { Role, is_leftover }
 pub data Loop { component: Int, around: Feature, vertices: List<Int>, cost: F64 }
 
 pub type Feature = handle | border
+
+pub fn length_of(ring: Loop) -> Length { Length { cost: ring.cost, steps: ring.vertices.size } }
 
 // Whether a loop is a closed path in its own component, and is a border if it says so. `labels` has
 // each triangle's component.
@@ -208,9 +211,12 @@ fn Tracer.follow_border(self, terrain: Terrain, edit path: Loop, exit: Int) {
   to = @places[exit]
   border = terrain.borders[from.border]
 
-  // The direct way is the one that doesn't pass the border's start.
+  // The direct way is the one that doesn't pass the border's start. The way with fewer edges is
+  // taken if the costs tie, or if an overflow has made one of them NaN.
   direct_cost = (to.cost_from_start - from.cost_from_start).abs()
-  is_direct = direct_cost <= @border_costs[from.border] - direct_cost
+  other_cost = @border_costs[from.border] - direct_cost
+  has_fewer_edges = 2 * (to.position - from.position).abs() <= border.vertices.size
+  is_direct = direct_cost < other_cost or (has_fewer_edges and not (other_cost < direct_cost))
   is_forward = is_direct == (from.position < to.position)
   var position = from.position
   spec (size, first) = (border.vertices.size, path.vertices.size - 1)

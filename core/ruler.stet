@@ -1,9 +1,10 @@
 // Measures the paths in a spanning forest without walking along them.
 
 import ./graphs { Forest }
+import ./lengths { Length }
 
 // A climb to one of a node's ancestors.
-data Hop { to: Int, cost: F64 }
+data Hop { to: Int, length: Length }
 
 // `step` goes to a node's parent, and `leap` may go further. A root's go to itself.
 data Rung { depth: Int, step: Hop, leap: Hop }
@@ -15,17 +16,20 @@ pub type Ruler { rungs: List<Rung> }
 // `costs` has the cost of each edge, by its number.
 pub fn Ruler.new(forest: Forest, costs: [F64]) -> Ruler {
   var rungs = List.filled_by(forest.up.size, node => {
-    stay = Hop { to: node, cost: 0.0 }
+    stay = Hop { to: node, length: Length {} }
     Rung { depth: 0, step: stay, leap: stay }
   })
 
   for node in forest.order {
     arc = forest.up[node] else continue
-    step = Hop { to: arc.to, cost: costs[arc.edge] }
+    step = Hop { to: arc.to, length: Length.of_edge(costs[arc.edge]) }
     parent = rungs[arc.to]
     above = rungs[parent.leap.to]
     leap = if parent.depth - above.depth == above.depth - rungs[above.leap.to].depth {
-      Hop { to: above.leap.to, cost: step.cost + parent.leap.cost + above.leap.cost }
+      Hop {
+        to: above.leap.to,
+        length: step.length.plus(parent.leap.length).plus(above.leap.length),
+      }
     } else {
       step
     }
@@ -36,9 +40,9 @@ pub fn Ruler.new(forest: Forest, costs: [F64]) -> Ruler {
   Ruler { rungs }
 }
 
-// Returns the cost of the path between two nodes in the same tree.
-pub fn Ruler.between(self, from: Int, to: Int) -> F64 {
-  var a = from, b = to, cost = 0.0
+// Returns the length of the path between two nodes in the same tree.
+pub fn Ruler.between(self, from: Int, to: Int) -> Length {
+  var a = from, b = to, length = Length {}
   while a != b {
     if @rungs[a].depth < @rungs[b].depth { swap(edit a, edit b) }
     (deeper, other) = (@rungs[a], @rungs[b])
@@ -48,7 +52,7 @@ pub fn Ruler.between(self, from: Int, to: Int) -> F64 {
     if deeper.depth > other.depth {
       hop = if @rungs[deeper.leap.to].depth >= other.depth { deeper.leap } else { deeper.step }
       a = hop.to
-      cost += hop.cost
+      length = length.plus(hop.length)
     } else {
       is_apart = deeper.leap.to != other.leap.to
       (from_a, from_b) = if is_apart {
@@ -59,9 +63,9 @@ pub fn Ruler.between(self, from: Int, to: Int) -> F64 {
 
       a = from_a.to
       b = from_b.to
-      cost += from_a.cost + from_b.cost
+      length = length.plus(from_a.length).plus(from_b.length)
     }
   }
 
-  cost
+  length
 }

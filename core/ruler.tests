@@ -11,12 +11,14 @@ test "a ruler agrees with walking along the path" (seed: u32) {
   ruler = Ruler(forest, costs)
   for a in 0..size {
     for b in 0..size {
-      expect ruler.between(a, b) == forest.path(a, b).sum(arc => costs[arc.edge])
+      path = forest.path(a, b)
+      expect ruler.between(a, b)
+        == Length { cost: path.sum(arc => costs[arc.edge]), steps: path.size }
     }
   }
 }
 
 test "a costly edge doesn't hide the cheap ones beyond it" {
   forest = Forest(Graph(4, 3, edge => (edge, edge + 1)))
-  expect Ruler(forest, [F64.max_value(), 1.0, 2.0]).between(1, 3) == 3.0
+  expect Ruler(forest, [F64.max_value(), 1.0, 2.0]).between(1, 3).cost == 3.0
 }

@@ -6,7 +6,8 @@
 // it the cheaper loops.
 
 import ./independence { come_from, has_leftover, other_components_may_change }
-import ./loops { Loop, Tracer, are_sound, is_traced }
+import ./lengths { Length }
+import ./loops { Loop, Tracer, are_sound, is_traced, length_of }
 import ./terrain { Terrain }
 import ./topology
 import ./trees { Role, assign_roles }
@@ -24,13 +25,16 @@ pub fn search(terrain: Terrain) -> Plan {
   if leftovers.is_empty() { return Plan { roles: first_roles, loops: [] } }
 
   var plan = plan_from(terrain, seeds_for(terrain, leftovers))
-  var budgets = List.filled(terrain.orientation.component_count, 0.0)
-  for ring in plan.loops { budgets[ring.component] += ring.cost }
+  var budgets = List.filled(terrain.orientation.component_count, Length {})
+  for ring in plan.loops {
+    budgets[ring.component] = budgets[ring.component].plus(length_of(ring))
+  }
 
   // The first tree's loops can add up to far more edges than the mesh has, so a component stops
   // tracing them as soon as they've lost.
   tracer = Tracer(terrain, first_roles)
   var first_loops = List<Loop>(), has_lost = List.filled(budgets.size, false)
+  var spent = List.filled(budgets.size, Length {})
   for at, edge in leftovers {
     invariant are_sound(first_loops, terrain) and come_from(first_loops, terrain, first_roles)
     invariant every traced in first_loops {
@@ -40,8 +44,8 @@ pub fn search(terrain: Terrain) -> Plan {
     component = terrain.component_of(edge)
     if has_lost[component] { continue }
     ring = tracer.loop_through(terrain, edge)
-    has_lost[component] = ring.cost > budgets[component]
-    budgets[component] -= ring.cost
+    spent[component] = spent[component].plus(length_of(ring))
+    has_lost[component] = spent[component] > budgets[component]
     first_loops.push(ring)
   }
 

@@ -3,6 +3,7 @@
 import ./components { Border, are_borders_of }
 import ./edges { Edge, are_edges_of }
 import ./graphs { Graph }
+import ./lengths { Length }
 import ./mesh { Mesh, has_sound_corners }
 import ./orientation { Orientation }
 import ./topology { are_components }
@@ -19,6 +20,8 @@ pub data Terrain {
 }
 
 pub fn Terrain.component_of(self, edge: Int) -> Int { @orientation.components[@edges[edge].first] }
+
+pub fn Terrain.length_of(self, edge: Int) -> Length { Length.of_edge(@costs[edge]) }
 
 // Whether the edges, the components and the borders are the mesh's.
 pub spec fn Terrain.is_sound(self) -> Bool {

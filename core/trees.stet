@@ -9,6 +9,7 @@ part proofs/trees
 import graph { UnionFind }
 import ./edges { Edge }
 import ./graphs { Forest, Graph }
+import ./lengths { Length }
 import ./ruler { Ruler }
 import ./terrain { Terrain }
 
@@ -39,8 +40,9 @@ pub spec fn holds_cotree(region: [Bool], terrain: Terrain, roles: [Role], compon
   }
 }
 
-// How the tree gets to a vertex: from which source, at what weighted cost, and by which last edge.
-data Reach { source: Int, distance: F64, edge: Int? }
+// How the tree gets to a vertex: from which source, at what weighted distance, and by which last
+// edge.
+data Reach { source: Int, distance: Length, edge: Int? }
 
 // Returns the role of each edge. The tree grows outward from the borders and from the seeds, which
 // are vertices. Every closed component needs a seed.
@@ -72,13 +74,13 @@ fn grow_tree(terrain: Terrain, seeds: [Int]) -> List<Role> {
     high = reaches[edge.high] else panic("every component has a source")
     if low.source == high.source { continue }
     weight = max(weight_of(terrain, low.source), weight_of(terrain, high.source))
-    cost = low.distance + weight * terrain.costs[number] + high.distance
-    bridges.push(Bridge { edge: number, cost, sources: (low.source, high.source) })
+    length = low.distance.plus(terrain.length_of(number).times(weight)).plus(high.distance)
+    bridges.push(Bridge { edge: number, length, sources: (low.source, high.source) })
   }
 
-  // The cheapest bridges join the sources into one tree. Floats that aren't negative are in the
-  // same order as their bits.
-  bridges.sort_by_int(bridge => Int(bridge.cost.bits()))
+  // The cheapest bridges join the sources into one tree.
+  bridges.sort_by_int(bridge => bridge.length.steps)
+  bridges.sort_by_int(bridge => bridge.length.cost_key())
   var sources = UnionFind()
   for bridge in bridges {
     if sources.union(bridge.sources.0, bridge.sources.1) { roles[bridge.edge] = :tree }
@@ -112,11 +114,12 @@ fn price_loops(terrain: Terrain, roles: [Role]) -> List<Route> {
     }
 
     if role != :leftover { continue }
-    cost = ruler.between(edges[number].low, edges[number].high) + terrain.costs[number]
-    routes.push(Route { edge: number, cost })
+    length = ruler.between(edges[number].low, edges[number].high).plus(terrain.length_of(number))
+    routes.push(Route { edge: number, length })
   }
 
-  routes.sort_by_int(route => Int(route.cost.bits()))
+  routes.sort_by_int(route => route.length.steps)
+  routes.sort_by_int(route => route.length.cost_key())
   routes
 }
 
@@ -154,23 +157,23 @@ fn grow_cotree(terrain: Terrain, routes: [Route], edit roles: [Role]) {
 }
 
 // The loop that an edge closes.
-data Route { edge: Int, cost: F64 }
+data Route { edge: Int, length: Length }
 
 // The path between two sources, through an edge where their regions meet.
-data Bridge { edge: Int, cost: F64, sources: (Int, Int) }
+data Bridge { edge: Int, length: Length, sources: (Int, Int) }
 
-data Visit { distance: F64, vertex: Int }
+data Visit { distance: Length, vertex: Int }
 
 fn is_nearer(a: Visit, b: Visit) -> Bool { a.distance < b.distance }
 
 // A border is free to the seam, but a loop that runs along it may be very long. So edges count for
 // more on the way from a border, which leaves a nearby tunnel to its own seeds. Much more than this
 // would lengthen the seam, by joining tunnels to each other when a border is nearer.
-const border_weight = 4.0
+const border_weight = 4
 
 // The borders are the first sources.
-fn weight_of(terrain: Terrain, source: Int) -> F64 {
-  if source < terrain.borders.size { border_weight } else { 1.0 }
+fn weight_of(terrain: Terrain, source: Int) -> Int {
+  if source < terrain.borders.size { border_weight } else { 1 }
 }
 
 // Dijkstra's search, from all the sources at once. A whole border is one source, since it's already
@@ -181,16 +184,17 @@ fn grow_shortest_paths(terrain: Terrain, seeds: [Int]) -> List<Reach?> {
   for source, vertices in sources {
     for vertex in vertices {
       if reaches[vertex] is not none { continue }
-      reaches[vertex] = Reach { source, distance: 0.0, edge: none }
-      frontier.push(Visit { distance: 0.0, vertex }, is_nearer)
+      reaches[vertex] = Reach { source, distance: Length {}, edge: none }
+      frontier.push(Visit { distance: Length {}, vertex }, is_nearer)
     }
   }
 
   while frontier.pop(is_nearer) is some(visit) {
     here = reaches[visit.vertex] else panic("a vertex is reached before it's visited")
     if here.distance < visit.distance { continue }
+    weight = weight_of(terrain, here.source)
     for arc in terrain.graph.arcs_from(visit.vertex) {
-      distance = here.distance + weight_of(terrain, here.source) * terrain.costs[arc.edge]
+      distance = here.distance.plus(terrain.length_of(arc.edge).times(weight))
       if reaches[arc.to] is some(known) and known.distance <= distance { continue }
       reaches[arc.to] = Reach { source: here.source, distance, edge: arc.edge }
       frontier.push(Visit { distance, vertex: arc.to }, is_nearer)

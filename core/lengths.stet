@@ -1,0 +1,20 @@
+// How paths are compared.
+
+// The cheaper of two paths is the shorter. If they cost the same, the one with fewer edges is, or
+// else paths would wander wherever edges are free, or too cheap to change a huge sum.
+pub data Length { cost: F64 = 0.0, steps: Int = 0 }
+
+Length is Ordered
+
+pub fn Length.of_edge(cost: F64) -> Length { Length { cost, steps: 1 } }
+
+pub fn Length.plus(self, other: Length) -> Length {
+  Length { cost: @cost + other.cost, steps: @steps + other.steps }
+}
+
+pub fn Length.times(self, factor: Int) -> Length {
+  Length { cost: @cost * F64(factor), steps: @steps * factor }
+}
+
+// A key for `sort_by_int`. Floats that aren't negative are in the same order as their bits.
+pub fn Length.cost_key(self) -> Int { Int(@cost.abs().bits()) }
