@@ -38,7 +38,7 @@ demo/main.stet is a longer example, which uses the edges' lengths as their costs
 
 | A `Cut` has | Which is |
 |-|-|
-| `loops` | Two loops for each handle, and each border but a component's costliest. Each has its `component`, what it's `around`, its `vertices` and its `cost`. A component's cheapest come first, so look there for stray tunnels. |
+| `loops` | Two for each handle, and one for each border but a component's costliest. Each has its `component`, what it's `around`, its `vertices` and its `cost`. A component's cheapest come first, so look there for stray tunnels. |
 | `seam` | The edges that were cut. Each has its `ends` in your mesh, and the two `copies` that it became. The seam has no dead ends, except that a sphere is slit along two edges. |
 | `opened` | A `Surface` with a disk for each component. `opened.mesh` has your triangles, in the same order and winding. Your vertices keep their numbers, and the extra copies come after them. |
 | `origins` | The vertex of yours that each opened vertex came from. `cut.origins.map(v => points[v])` carries positions over. |
@@ -51,11 +51,11 @@ demo/main.stet is a longer example, which uses the edges' lengths as their costs
 | `:one_sided` | A ring of triangles that form a Möbius strip. |
 
 ## How it works
-A shortest-path tree spans the vertices, and a second tree spans the triangles without crossing it. Each edge that's in neither closes a loop. The trees are then grown again from those edges, which lie on the handles, and each component keeps the cheaper set of loops.
+A shortest-path tree spans the vertices, and a second tree spans the triangles without crossing it. The second takes the edges that would close the costliest loops, and each edge that's in neither closes one that's kept. The trees are then grown again from those edges, which lie on the handles, and each component keeps the cheaper set of loops.
 
-The loops are short, but needn't be the shortest. On a closed component they cost no more in total than any full set that passes through its first triangle's first vertex. Isolated tunnels usually get tight loops. In a dense lattice, some loops go around many cells.
+The loops are short, but needn't be the shortest. On a closed component they cost no more in total than any full set whose loops all pass through its first triangle's first vertex. A component with borders has no such bound. Small tunnels usually get tight loops, but now and then one doesn't, so the cheapest loops may not show every tunnel. The worst case is a tunnel in a narrow neck between two stretches of border. If it touches one of them, or if the costs there vary widely, its loop may run half way around that border.
 
-Examining and cutting two million triangles took about 5 seconds and 1 GB. The time grows as n log n, plus the length of the loops.
+Examining and cutting two million triangles took about 5 seconds and 1 GB, or 20 seconds with their numbers shuffled. The time grows as n log n, plus the length of the loops that are tried. With many tunnels in narrow necks, that length can grow as n².
 
 ## What's proved, and what isn't
 The claims are in handles.stet, and core/topology.stet, core/independence.stet and core/opening.stet define their terms. They're about calls that return or fail. It isn't proved that a call ends, or that it doesn't panic. `cut_by` is proved for the cost functions in this project, by a proof that holds for any list of costs.
@@ -78,10 +78,10 @@ The claims are in handles.stet, and core/topology.stet, core/independence.stet a
 
 **Only tested,** against a plain model, on random surfaces and on small meshes:
 - The count of handles, which two of those checks rely on, and that every closed path can be made from the loops.
-- The loops' costs, their order, and that they're as short as is said above. The borders that get a loop are different ones, and the costliest is left out.
+- The loops' costs, their order, that they're as short as is said above, and that ties go to fewer edges. The borders that get a loop are different ones, and the costliest is left out.
 - The seam and the borders include every loop, and the seam has no dead ends but a sphere's.
 - The order of the components, the direction of the borders, and that a component's first triangle isn't flipped.
 - `component_of`, `is_flipped` and the two totals, which just read out what was found.
 - A bad cost is refused, and no mesh makes `Surface` or a cut panic, unless it runs out of memory. Unused vertices take memory too.
 
-test/large.stet also cuts large meshes of several awkward kinds, and checks their counts, loops, seams and gluing. NOTES.md has the questions that the spec left open.
+test/large.stet also cuts large meshes of several awkward kinds, and checks their counts, loops, seams and gluing, and that the loops have at most twice the edges of a known set. NOTES.md has the questions that the spec left open.
