@@ -1,12 +1,7 @@
 # Notes
 
 ## Open questions about the spec
-- **A sphere has no loops, so trimming its seam leaves nothing, and yet it has to open into a disk.** The disk wins: a closed component with no handles is slit along the cheapest two edges that meet. That slit's two tips are the only dead ends that a seam ever has. (One edge wouldn't do, since no vertex would be doubled and the triangles would stay joined.)
-- **Does "orientable" mean that the triangles are already wound alike?** It's taken to mean only that they could be. Mixed winding is accepted and kept, and the caller is told which triangles disagree.
-- **What's a short loop around a border?** It's taken to be the border itself, which needs no cutting. A component's costliest border gets no loop, since it's the sum of the others, so the loops stay independent.
-- **How short is "short"?** The loops come from the two trees, as the spec says, and needn't be the shortest that exist.
-- **Must a small tunnel get a small loop even in a narrow neck between borders?** It usually does, but not always (README.md says when). On a ribbon two squares wide, 2,000 tunnels that touch its border get loops of 20 million edges in all, and take 0.5 GB. A sure answer needs a search from each handle, which is slower than the spec's two trees, and its loops might not all fit in one seam.
-- **Should a huge `vertex_count` be refused?** It isn't, since the spec sets no limit. A cut takes about 45 bytes for each vertex, used or not, so a count from a damaged file can run the program out of memory.
+None.
 
 ## Rules that must always hold
 1. The counts of handles and borders are right.
@@ -15,8 +10,17 @@
 4. Cutting loses nothing: gluing the paired seam edges gives me back my mesh.
 5. The seam has no dead ends, apart from a sphere's slit.
 6. A pinched or one-sided mesh is refused, and the place that's named really shows the fault. No sound mesh is refused.
+7. A repair leaves no small loop, however narrow the neck or uneven the costs, and closes nothing but small loops. A small loop is a closed path along edges that visits no vertex twice and no cap's centre, costs no more than the limit, and wouldn't divide its component even with every border filled in.
+8. A repair is a sound surface with my components and my borders, and exactly one handle fewer for each tunnel listed.
+9. Dropping a repair's caps and replacing each vertex by its origin gives back exactly my triangles.
 
 ## Other rules
+- A closed component with no handles is slit along the cheapest two edges that meet, so that it opens into a disk. That slit's two tips are the only dead ends that a seam ever has.
+- "Orientable" means only that the triangles could be wound alike. Mixed winding is accepted and kept, and the caller is told which triangles disagree.
+- The loop around a border is the border itself. A component's costliest border gets no loop, since it's the sum of the others.
+- A cut's loops come from the two trees, and needn't be the shortest that exist.
+- A cut's loops needn't be short in a narrow neck between borders, even around a small tunnel.
+- A huge `vertex_count` isn't refused. Every vertex takes memory, used or not, so a count from a damaged file can run the program out of memory.
 - A mesh with several faults is refused for the first kind in this order: a bad corner, a pinched edge, a pinched vertex, one-sidedness.
 - A mesh with no triangles is a surface with no components.
 - Two triangles on the same three vertices, and with no other neighbors, are a sphere.
@@ -26,3 +30,8 @@
 - Costs so large that four times their sum overflows still give a sound cut, but its loops needn't be short, and their `cost` may be infinite.
 - The same mesh and costs always give the same cut.
 - Asking about a triangle that the mesh doesn't have is the caller's mistake, and panics as a bad index does.
+- A repair closes the cheapest small loop, then the cheapest on the surface that results, and so on. Ties go to fewer edges, and then by a fixed choice. Only sums within rounding of each other, or of the limit, may go either way.
+- A small loop may touch a border or run along it, at those edges' usual cost, and may run along an earlier cap's rim. An edge's copies cost what it did.
+- Closing a loop gives each of its vertices one copy, and each side a fan of triangles around a new centre. The borders stay open.
+- An infinite limit closes every handle. A negative or NaN limit is refused before any cost is asked for.
+- The same mesh, costs and limit always give the same repair.
