@@ -174,10 +174,21 @@ pub fn Span.new(mesh: Mesh) -> Span {
   span
 }
 
+// The same, as if the borders were filled in.
+fn Span.with_borders(mesh: Mesh) -> Span {
+  var span = Span(mesh)
+  rim = border_edges(mesh)
+  rings = labels(mesh.vertex_count, rim)
+  for _, border in rim.group_by(edge => rings[edge.0]) { _ = span.add_edges(border) }
+  span
+}
+
 // Adds a closed walk, and returns false if it was already a sum of the others.
-pub fn Span.add(edit self, walk: [Int]) -> Bool {
+pub fn Span.add(edit self, walk: [Int]) -> Bool { @add_edges(ring_edges(walk)) }
+
+fn Span.add_edges(edit self, edges: [Pair]) -> Bool {
   var row = Set<Pair>()
-  for edge in ring_edges(walk) { toggle(edit row, edge) }
+  for edge in edges { toggle(edit row, edge) }
   while row.keys().max() is some(highest) {
     if not @rows.has(highest) {
       @rows[highest] = row
@@ -235,4 +246,11 @@ pub fn cheapest_loops_from(mesh: Mesh, root: Int, cost_of: fn(Int, Int) -> F64) 
   }
 
   total
+}
+
+// Whether cutting along a loop would leave its component in one piece, with the borders filled in.
+// A loop that would divide it is a sum of triangles and borders.
+pub fn goes_around_handle(mesh: Mesh, ring: [Int]) -> Bool {
+  var span = Span.with_borders(mesh)
+  span.add(ring)
 }
