@@ -1,5 +1,5 @@
 // Counts the handles and borders of a triangle surface, finds short loops around them, and cuts the
-// mesh open into a disk.
+// mesh open into a disk. It also closes stray tunnels.
 
 pub module
 
@@ -15,8 +15,10 @@ import ./core/opening as openings { glues_back, is_open, is_paired, lists_each_c
 import ./core/orientation { Orientation, orient }
 import ./core/seam { find_seam }
 import ./core/search { search }
+import ./core/shell { Shell }
 import ./core/terrain { Terrain }
 import ./core/topology
+import ./core/tunnels as closings { close_tunnels }
 
 pub type Triangle = meshes.Triangle
 pub type Mesh = meshes.Mesh
@@ -29,6 +31,8 @@ pub type Loop = rings.Loop
 pub type Feature = rings.Feature
 pub type SeamEdge = openings.SeamEdge
 pub type BadCost = pricing.BadCost
+pub type BadLimit = pricing.BadLimit
+pub type Tunnel = closings.Tunnel
 
 // A mesh that's known to be an orientable surface.
 pub type Surface {
@@ -163,4 +167,36 @@ fn as_disks(take mesh: Mesh, count: Size) -> Surface {
   }
 
   opened
+}
+
+pub data Repair {
+  // The original's triangles come first, in their order and winding, and then the caps', which are
+  // wound like their component's first. Its vertices, components and borders keep their numbers.
+  repaired: Surface,
+  // The original vertex that each of the repaired mesh's came from, or none for a cap's centre.
+  origins: List<Int?>,
+  // These are in the order of their components, and then in the order that they were closed.
+  tunnels: List<Tunnel>,
+}
+
+// Closes every tunnel that a loop of at most `limit` edges goes around, the shortest first. To
+// close one, it cuts along the loop and caps both sides. An infinite limit closes every handle.
+pub fn Surface.repair(self, limit: F64) -> Repair fails BadLimit {
+  pricing.check_limit(limit)
+  @repair_with(limit, List.filled(@edges.size, 1.0))
+}
+
+// The same, for loops that cost at most `limit`. `cost_of` is called as it is by `cut_by`.
+pub fn Surface.repair_by(self, limit: F64, cost_of: fn(Int, Int) -> F64) -> Repair
+    fails BadLimit | BadCost {
+  pricing.check_limit(limit)
+  @repair_with(limit, pricing.collect_costs(@edges, cost_of))
+}
+
+fn Surface.repair_with(self, limit: F64, costs: [F64]) -> Repair {
+  var shell = Shell(@mesh, @edges, @orientation, @borders, costs)
+  tunnels = close_tunnels(edit shell, @components.map(piece => Int(piece.handle_count)), limit)
+  capped = shell.to_mesh()
+  repaired = Surface(capped.mesh) catch fault { panic("capping spoiled the surface: {fault}") }
+  Repair { repaired, origins: capped.origins, tunnels }
 }

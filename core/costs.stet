@@ -1,4 +1,4 @@
-// Collects the caller's cost for each edge.
+// Collects the caller's cost for each edge, and checks a limit on a loop's cost.
 
 import ./edges { Edge }
 
@@ -20,4 +20,15 @@ pub fn collect_costs(edges: [Edge], cost_of: fn(Int, Int) -> F64) -> List<F64> {
   }
 
   costs
+}
+
+// A limit that's negative or NaN.
+pub data BadLimit { limit: F64 }
+
+BadLimit is Shown {
+  fn text(self) -> Text { "the limit is {@limit}, but a limit has to be 0 or more" }
+}
+
+pub fn check_limit(limit: F64) {
+  if limit.is_nan() or limit < 0.0 { fail BadLimit { limit } }
 }

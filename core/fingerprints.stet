@@ -98,10 +98,7 @@ pub fn Fingerprints.follow_closing(edit self, shell: Shell, ring: [Int], centres
   for side in first_new..shell.sides.size { @of_sides[side] = @of_sides[shell.sides[side].twin] }
 
   print = @of_ring(ring)
-  caps = centres.map(centre => {
-    triangle_of(shell.vertices[centre].exit else panic("a centre has a fan"))
-  })
-
+  caps = centres.map(centre => triangle_of(shell.exit_of(centre)))
   for side in @bridge(shell, caps[0], caps[1]) { @add(shell, side, print) }
 }
 

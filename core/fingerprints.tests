@@ -35,7 +35,7 @@ test "closing a row blanks every other row, and leaves a tunnel's loops alone" {
   mouth = ring_through(shell, [8, 9, 17])
   expect rows.all(row => not prints.of_ring(row).is_blank())
 
-  centres = shell.close(rows[0])
+  centres = shell.close(rows[0]).centres
   prints.follow_closing(shell, rows[0], centres)
   expect rows.all(row => prints.of_ring(row).is_blank())
   expect not prints.of_ring(mouth).is_blank()

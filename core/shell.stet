@@ -88,6 +88,16 @@ pub fn Shell.end_of(self, side: Int) -> Int { @sides[next_side(side)].from }
 
 pub fn Shell.is_centre(self, vertex: Int) -> Bool { @vertices[vertex].origin is none }
 
+// The caller's vertex that one came from.
+pub fn Shell.origin_of(self, vertex: Int) -> Int {
+  @vertices[vertex].origin else panic("no loop or border passes a centre")
+}
+
+// A side that leaves a vertex.
+pub fn Shell.exit_of(self, vertex: Int) -> Int {
+  @vertices[vertex].exit else panic("a triangle uses the vertex")
+}
+
 // The next side that leaves the same vertex.
 fn Shell.turn(self, side: Int) -> Int { next_side(@sides[side].twin) }
 
@@ -130,18 +140,25 @@ fn Shell.cap(edit self, ring: [Int]) -> Int {
   centre
 }
 
-// Cuts along a ring of sides that visits no vertex twice, and caps both of the holes. Returns the
-// caps' centres.
-pub fn Shell.close(edit self, ring: [Int]) -> [Int; 2] {
+// The vertices that closing a loop has added.
+pub data Closing { centres: [Int; 2], copies: List<Duplicate> }
+
+pub data Duplicate { vertex: Int, source: Int }
+
+// Cuts along a ring of sides that visits no vertex twice, and caps both of the holes.
+pub fn Shell.close(edit self, ring: [Int]) -> Closing {
   twins = ring.map(side => @sides[side].twin)
-  centres = [@cap(ring), @cap(twins.reversed())]
-  for at, twin in twins { @split_vertex(twin, ring[(at + 1) % ring.size]) }
-  centres
+  var closing = Closing { centres: [@cap(ring), @cap(twins.reversed())], copies: [] }
+  for at, twin in twins {
+    closing.copies.push(@split_vertex(twin, ring[(at + 1) % ring.size]))
+  }
+
+  closing
 }
 
 // Two sides leave one vertex, but in different fans. This moves a fan to a copy of the vertex. It's
 // the smaller one, so that a vertex with many edges can be split often.
-fn Shell.split_vertex(edit self, first: Int, second: Int) {
+fn Shell.split_vertex(edit self, first: Int, second: Int) -> Duplicate {
   var a = @turn(first), b = @turn(second)
   while a != first and b != second { (a, b) = (@turn(a), @turn(b)) }
   (moved, kept) = if a == first { (first, second) } else { (second, first) }
@@ -151,6 +168,7 @@ fn Shell.split_vertex(edit self, first: Int, second: Int) {
   @vertices[vertex].exit = kept
   @vertices.push(Vertex { origin: @vertices[vertex].origin, exit: moved })
   for side in @sides_from(duplicate).list() { @sides[side].from = duplicate }
+  Duplicate { vertex: duplicate, source: vertex }
 }
 
 // Goes once around a vertex.
@@ -187,7 +205,7 @@ pub fn Shell.to_mesh(self) -> Capped {
   // Of a vertex's copies, the one on the border takes its number, so the borders stay as they were.
   for filler in own_count..first_cap {
     vertex = @corners_of(filler)[0]
-    numbers.swap(vertex, @vertices[vertex].origin else panic("a border has no centre on it"))
+    numbers.swap(vertex, @origin_of(vertex))
   }
 
   var triangles = List<Triangle>()

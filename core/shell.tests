@@ -27,7 +27,7 @@ test "a shell has no border, keeps the costs and gives its mesh back" (seed: u32
 
 test "closing a torus's row leaves a sphere, with a fan around each centre" {
   var shell = shell_of(shapes.torus(4, 6), (_, _) => 1.0)
-  centres = shell.close(ring_through(shell, [4, 5, 6, 7]))
+  centres = shell.close(ring_through(shell, [4, 5, 6, 7])).centres
   expect_closed(shell)
 
   capped = shell.to_mesh()
