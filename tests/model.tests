@@ -254,3 +254,14 @@ pub fn goes_around_handle(mesh: Mesh, ring: [Int]) -> Bool {
   var span = Span.with_borders(mesh)
   span.add(ring)
 }
+
+// Whether any closed walk that costs less than a bound goes around a handle of a connected mesh. If
+// one does, then so does a loop that visits no vertex twice and costs no more.
+pub fn has_handle_loop_below(mesh: Mesh, bound: F64, cost_of: fn(Int, Int) -> F64) -> Bool {
+  var span = Span.with_borders(mesh)
+  Set.of(triangles_by_edge(mesh).keys().map(edge => edge.0)).any(root => {
+    walks_from(mesh, root, cost_of).any(walk => {
+      walk.size >= 3 and ring_cost(walk, cost_of) < bound and span.add(walk)
+    })
+  })
+}

@@ -1,6 +1,6 @@
 // Meshes to test with.
 
-import handles { Mesh, Triangle }
+import handles { Mesh, Surface, Triangle }
 import random
 import ./model
 
@@ -111,6 +111,26 @@ pub fn with_random_tunnels(take mesh: Mesh, squares: [Int], seed: u32) -> Mesh {
   var rng = random.new(seed)
   for square in squares {
     if rng.below(2) == 0 { add_tunnel(edit mesh, 2 * square, 2 * (square + 3)) }
+  }
+
+  shuffle(edit mesh, edit rng)
+  mesh
+}
+
+// A small torus with so many tunnels and holes that its loops often cross, and share vertices.
+pub fn tangle(seed: u32) -> Mesh {
+  var rng = random.new(seed), mesh = torus(5, 5)
+  for attempt in 0..24 {
+    var changed = copy mesh
+    at = rng.below(mesh.triangles.size)
+    if attempt < 20 {
+      add_tunnel(edit changed, at, rng.below(mesh.triangles.size))
+    } else {
+      _ = changed.triangles.remove(at)
+    }
+
+    _ = Surface(changed) catch _ { continue }
+    mesh = changed
   }
 
   shuffle(edit mesh, edit rng)
