@@ -22,12 +22,14 @@ pub fn Fingerprint.is_blank(self) -> Bool { @low == 0 and @high == 0 }
 pub type Fingerprints {
   // A side has the same one as its twin.
   pub readonly of_sides: List<Fingerprint>,
-  // Scratch space for `bridge`, with an item for each triangle.
-  trails: List<Trail?>,
+  // Scratch space for `bridge`: which flood has got to each triangle. It's small, to fit a cache.
+  owners: List<u8>,
 }
 
-// Which of two floods got to a triangle, and by crossing which of its sides.
-data Trail { flood: Int, entry: Int? }
+const dry: u8 = 2
+
+// A triangle that a flood has got to, by crossing one of its sides from an earlier one in its list.
+data Flooded { entry: Int, earlier: Int }
 
 // This uses two trees, as a cut does. The edges that they leave over draw a number each, and those
 // spread along the tree of triangles. That's breadth-first, so that most edges stay blank.
@@ -42,7 +44,7 @@ pub fn Fingerprints.new(shell: Shell) -> Fingerprints {
     if step is some(arc) { is_in_cotree[arc.edge] = true }
   }
 
-  var prints = Fingerprints { of_sides: List.filled(shell.sides.size, Fingerprint {}), trails: [] }
+  var prints = Fingerprints { of_sides: List.filled(shell.sides.size, Fingerprint {}), owners: [] }
   var tree = UnionFind()
   seed = hash_of(shell)
   for triangle in reverse cotree.order {
@@ -98,44 +100,50 @@ pub fn Fingerprints.follow_closing(edit self, shell: Shell, ring: [Int], centres
   for side in first_new..shell.sides.size { @of_sides[side] = @of_sides[shell.sides[side].twin] }
 
   print = @of_ring(ring)
-  caps = centres.map(centre => triangle_of(shell.exit_of(centre)))
-  for side in @bridge(shell, caps[0], caps[1]) { @add(shell, side, print) }
+  caps = [shell.exit_of(centres[0]), shell.exit_of(centres[1])]
+  for side in @bridge(shell, caps) { @add(shell, side, print) }
 }
 
-// Returns the sides that a path from one triangle to another crosses. Two floods take turns to
-// spread from them, until they meet.
-fn Fingerprints.bridge(edit self, shell: Shell, from: Int, to: Int) -> List<Int> {
-  @trails.grow_to(shell.triangle_count(), none)
-  var floods: [List<Int>; 2] = [[from], [to]], turn = 0, meeting: Int? = none
-  @trails[from] = Trail { flood: 0, entry: none }
-  @trails[to] = Trail { flood: 1, entry: none }
-  while meeting is none {
-    flood = turn % 2
-    triangle = floods[flood].get(turn / 2) else panic("a closed loop divided its component")
+// Returns the sides that a path between two triangles crosses, given a side of each. Two floods
+// take turns to spread from them, until they meet.
+fn Fingerprints.bridge(edit self, shell: Shell, starts: [Int; 2]) -> List<Int> {
+  @owners.grow_to(shell.triangle_count(), dry)
+  var floods = starts.map(entry => List.filled(1, Flooded { entry, earlier: 0 }))
+  for flood, start in starts { @owners[triangle_of(start)] = u8(flood) }
+
+  var turn = 0, middle: Int? = none
+  while middle is none {
+    (flood, earlier) = (turn % 2, turn / 2)
+    here = floods[flood].get(earlier) else panic("a closed loop divided its component")
     turn += 1
-    for side in sides_of(triangle) {
+    for side in sides_of(triangle_of(here.entry)) {
       entry = shell.sides[side].twin
-      if @trails[triangle_of(entry)] is some(trail) {
-        if trail.flood != flood { meeting = side }
-      } else {
-        @trails[triangle_of(entry)] = Trail { flood, entry }
-        floods[flood].push(triangle_of(entry))
+      owner = @owners[triangle_of(entry)]
+      if owner == dry {
+        @owners[triangle_of(entry)] = u8(flood)
+        floods[flood].push(Flooded { entry, earlier })
+        shell.sides.prefetch(3 * triangle_of(entry))
+        shell.sides.prefetch(3 * triangle_of(entry) + 2)
+      } else if owner != u8(flood) {
+        middle = side
       }
     }
   }
 
-  middle = meeting else panic("the floods have met")
-  var path: List<Int> = [middle]
-  for start in [middle, shell.sides[middle].twin] {
-    var side = start
-    while @trails[triangle_of(side)]?.entry is some(entry) {
-      path.push(entry)
-      side = shell.sides[entry].twin
+  crossing = middle else panic("the floods have met")
+  var path: List<Int> = [crossing]
+  for side in [crossing, shell.sides[crossing].twin] {
+    flooded = floods[@owners[triangle_of(side)]]
+    var at = flooded.find_last_where(each => triangle_of(each.entry) == triangle_of(side))
+      else panic("a flood lists its triangles")
+    while at > 0 {
+      path.push(flooded[at].entry)
+      at = flooded[at].earlier
     }
   }
 
   for flooded in floods {
-    for triangle in flooded { @trails[triangle] = none }
+    for each in flooded { @owners[triangle_of(each.entry)] = dry }
   }
 
   path
