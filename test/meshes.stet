@@ -1,6 +1,7 @@
 // Large meshes of several awkward kinds.
 
 import handles { Mesh, Triangle }
+import random
 
 // A grid of squares that wraps around both ways. Square s has the triangles 2s and 2s + 1.
 pub fn torus(columns: Int, rows: Int) -> Mesh {
@@ -93,3 +94,46 @@ pub fn dust(count: Int) -> Mesh {
 
 // These are in 128ths, so that their sums are exact.
 pub fn uneven_cost(a: Int, b: Int) -> F64 { 1.0 + F64((a * 31 + b * 17) % 101) / 128.0 }
+
+// A torus whose tunnels each join two places that are far apart.
+pub fn wormholes(width: Int) -> Mesh {
+  var mesh = torus(width, width), mouths = scattered_squares(width)
+  mouths.append(mouths.map(square => square + 2 * width + 3))
+  var rng = random.new(1)
+  rng.shuffle(edit mouths)
+  for pair in mouths[..mouths.size / 2 * 2].chunks(2) {
+    add_tunnel(edit mesh, [2 * pair[0], 2 * pair[1]])
+  }
+
+  mesh
+}
+
+// A row of small tori, each joined to the next by some tubes. All but one of them are tunnels, and
+// the last is a neck with up to half of the mesh on each side.
+pub fn beads(count: Int, tubes: Int) -> Mesh {
+  bead = torus(5, 5)
+  var mesh = Mesh { vertex_count: 25 * count, triangles: [] }
+  for i in 0..count {
+    mesh.triangles.append(bead.triangles.map(([a, b, c]) => [25 * i + a, 25 * i + b, 25 * i + c]))
+  }
+
+  for i in 1..count {
+    for tube in 0..tubes {
+      add_tunnel(edit mesh, [50 * (i - 1) + 4 * tube, 50 * i + 20 + 4 * tube])
+    }
+  }
+
+  mesh
+}
+
+// Gives a mesh's vertices and triangles random numbers.
+pub fn shuffled(take mesh: Mesh) -> Mesh {
+  var rng = random.new(1), numbers = List.filled_by(mesh.vertex_count, vertex => vertex)
+  rng.shuffle(edit numbers)
+  rng.shuffle(edit mesh.triangles)
+  for edit corners in mesh.triangles {
+    for edit vertex in corners { vertex = numbers[vertex] }
+  }
+
+  mesh
+}
