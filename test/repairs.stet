@@ -54,4 +54,8 @@ fn main() {
   try_mesh("double necks", beads(scattered, 2), 4.0, scattered - 1, nearly_even_cost)
   try_mesh("thin torus", torus(3, squares / 3), 5.0, 1, nearly_even_cost)
   try_mesh("dust", dust(squares), 5.0, 0, nearly_even_cost)
+
+  // A large limit is slower, so this one is always small.
+  all = scattered_squares(150).size + 1
+  try_mesh("every handle", with_tunnels(150), F64.infinity(), all, nearly_even_cost)
 }
