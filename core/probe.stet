@@ -1,4 +1,4 @@
-// Finds the shortest loop around a handle that can be made from one vertex, which is its root.
+// Finds the shortest loops around handles that can be made from one vertex, which is their root.
 //
 // Dijkstra's search grows a tree of shortest paths, and every other edge closes a loop with two of
 // them. Any loop through the root is a sum of such loops, none of which is longer than it is. So if
@@ -21,9 +21,16 @@ data Visit { length: Length, path: Int }
 
 fn is_nearer(a: Visit, b: Visit) -> Bool { a.length < b.length }
 
-// No loop from the root is shorter than `length`. If the search got to its end, `ring` has the
-// sides of one that's so long, and visits no vertex twice.
-pub data Finding { length: Length, ring: List<Int>? }
+// The sides of a loop that visits no vertex twice. Its length includes the way from the root.
+pub data Ring { length: Length, sides: List<Int> }
+
+// `rings` has the shortest loop with each fingerprint, and the shortest of all comes last. If the
+// search gave up, there may be others, but none that's shorter than `horizon`. `work` is how many
+// sides it looked at.
+pub data Finding { rings: List<Ring> = [], horizon: Length?, work: Int = 0 }
+
+// No loop from the root is shorter than this. It's none if there's no loop at all.
+pub fn Finding.least(self) -> Length? { @rings.last()?.length else @horizon }
 
 // One probe makes many searches, so that each only pays for the vertices that it gets to.
 pub type Probe {
@@ -39,8 +46,8 @@ pub type Probe {
 
 pub fn Probe.new(limit: F64) -> Probe { Probe { limit } }
 
-// Returns none if there's no such loop. It only passes vertices that are open, and gives up once it
-// has looked at more sides than its budget.
+// A search only passes vertices that are open, and gives up once it has looked at more sides than
+// its budget.
 pub fn Probe.search(
   edit self,
   shell: Shell,
@@ -48,19 +55,19 @@ pub fn Probe.search(
   root: Int,
   budget: Int,
   is_open: fn(Int) -> Bool,
-) -> Finding? {
+) -> Finding {
   @restart(shell)
   @offer(Path { vertex: root, length: Length {}, print: Fingerprint {}, last: none })
   work_before = @work
-  var best: Meeting? = none
+  var meetings = Map<Fingerprint, Meeting>(), horizon: Length? = none
   while @frontier.pop(is_nearer) is some(visit) {
     here = @paths[visit.path]
     if here.is_final { continue }
-
-    // A loop that's yet to be met has to get at least this far, and then come back.
-    least = here.length.times(2)
-    if best is some(meeting) and meeting.length <= least { break }
-    if @work - work_before > budget { return Finding { length: least, ring: none } }
+    if @work - work_before > budget {
+      // A loop that's yet to be met has to get at least this far, and then come back.
+      horizon = here.length.times(2)
+      break
+    }
 
     @paths[visit.path].is_final = true
     for side in shell.sides_from(here.vertex) {
@@ -70,17 +77,22 @@ pub fn Probe.search(
       length = here.length.plus(Length.of_edge(shell.sides[side].cost))
       print = here.print.plus(prints.of_sides[side])
       if @numbers[vertex] is some(back) and @paths[back].is_final {
-        whole = length.plus(@paths[back].length)
-        if print == @paths[back].print or whole.cost > @limit { continue }
-        if best is some(meeting) and meeting.length <= whole { continue }
-        best = Meeting { length: whole, out: visit.path, side, back }
+        meeting = Meeting { length: length.plus(@paths[back].length), out: visit.path, side, back }
+        if print == @paths[back].print or meeting.length.cost > @limit { continue }
+        edit shortest = meetings.get_or_insert(print.plus(@paths[back].print), meeting)
+        if meeting.length < shortest.length { shortest = meeting }
       } else if 2.0 * length.cost <= @limit {
         @offer(Path { vertex, length, print, last: Step { after: visit.path, side } })
       }
     }
   }
 
-  best.map(meeting => Finding { length: meeting.length, ring: @ring_of(shell, meeting) })
+  var rings = meetings.filter_map((_, meeting) => {
+    if horizon is some(far) and meeting.length > far { none } else { @ring_of(shell, meeting) }
+  })
+
+  rings.sort_with((a, b) => a.length > b.length)
+  Finding { rings, horizon, work: @work - work_before }
 }
 
 fn Probe.restart(edit self, shell: Shell) {
@@ -106,7 +118,7 @@ fn Probe.offer(edit self, path: Path) {
 }
 
 // Leaves out any stretch from the root that the two paths share.
-fn Probe.ring_of(self, shell: Shell, meeting: Meeting) -> List<Int> {
+fn Probe.ring_of(self, shell: Shell, meeting: Meeting) -> Ring {
   var outward = List<Int>(), homeward = List<Int>(), out = meeting.out, back = meeting.back
   while out != back {
     if @paths[out].length.steps >= @paths[back].length.steps {
@@ -120,5 +132,5 @@ fn Probe.ring_of(self, shell: Shell, meeting: Meeting) -> List<Int> {
     }
   }
 
-  outward.reversed() + [meeting.side] + homeward
+  Ring { length: meeting.length, sides: outward.reversed() + [meeting.side] + homeward }
 }

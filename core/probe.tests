@@ -5,8 +5,9 @@ import ./fixtures { shell_of }
 fn found(limit: F64, budget: Int, is_open: fn(Int) -> Bool) -> (Length, List<Int>)? {
   shell = shell_of(shapes.torus(5, 7), (_, _) => 1.0)
   var probe = Probe(limit)
-  finding = try probe.search(shell, Fingerprints(shell), 0, budget, is_open)
-  (finding.length, (finding.ring else []).map(side => shell.sides[side].from).sorted())
+  finding = probe.search(shell, Fingerprints(shell), 0, budget, is_open)
+  sides = finding.rings.last()?.sides else []
+  (try finding.least(), sides.map(side => shell.sides[side].from).sorted())
 }
 
 test "the shortest loop is found if it's within the limit" {
@@ -27,4 +28,12 @@ test "the way from the root to a loop counts in the length, but isn't in the rin
 test "a search that runs out of budget says how long a loop has to be" {
   expect found(9.0, 0, _ => true) == (Length { cost: 2.0, steps: 2 }, [])
   expect found(9.0, 41, _ => true) == (Length { cost: 4.0, steps: 4 }, [])
+}
+
+test "a search keeps the shortest loop with each fingerprint" {
+  // The diagonals go around both ways at once, in as many steps as a column.
+  shell = shell_of(shapes.torus(5, 7), (_, _) => 1.0)
+  var probe = Probe(F64.infinity())
+  finding = probe.search(shell, Fingerprints(shell), 0, 1000, _ => true)
+  expect finding.rings.map(ring => ring.sides.size) == [7, 7, 5] and finding.horizon is none
 }

@@ -98,6 +98,15 @@ pub fn Shell.exit_of(self, vertex: Int) -> Int {
   @vertices[vertex].exit else panic("a triangle uses the vertex")
 }
 
+// Whether each side still leads to the next. Closing a loop may have cut them apart.
+pub fn Shell.is_ring(self, sides: [Int]) -> Bool {
+  for at, side in sides {
+    if @end_of(side) != @sides[sides[(at + 1) % sides.size]].from { return false }
+  }
+
+  true
+}
+
 // The next side that leaves the same vertex.
 fn Shell.turn(self, side: Int) -> Int { next_side(@sides[side].twin) }
 
