@@ -46,7 +46,7 @@ pub type Probe {
 
 pub fn Probe.new(limit: F64) -> Probe { Probe { limit } }
 
-// A search only passes vertices that are open, and gives up once it has looked at more sides than
+// A search only passes vertices that are open, and gives up once it has looked at as many sides as
 // its budget.
 pub fn Probe.search(
   edit self,
@@ -63,14 +63,15 @@ pub fn Probe.search(
   while @frontier.pop(is_nearer) is some(visit) {
     here = @paths[visit.path]
     if here.is_final { continue }
-    if @work - work_before > budget {
-      // A loop that's yet to be met has to get at least this far, and then come back.
-      horizon = here.length.times(2)
-      break
-    }
-
     @paths[visit.path].is_final = true
     for side in shell.sides_from(here.vertex) {
+      if @work - work_before == budget {
+        // A loop that's yet to be met has to get at least this far, and then come back.
+        horizon = here.length.times(2)
+        @frontier.clear()
+        break
+      }
+
       @work += 1
       vertex = shell.end_of(side)
       if not is_open(vertex) { continue }
@@ -99,7 +100,6 @@ fn Probe.restart(edit self, shell: Shell) {
   for path in @paths { @numbers[path.vertex] = none }
   @numbers.grow_to(shell.vertices.size, none)
   @paths.clear()
-  @frontier.clear()
 }
 
 // Keeps a path, unless one that's as short is known.

@@ -26,8 +26,8 @@ test "the way from the root to a loop counts in the length, but isn't in the rin
 }
 
 test "a search that runs out of budget says how long a loop has to be" {
-  expect found(9.0, 0, _ => true) == (Length { cost: 2.0, steps: 2 }, [])
-  expect found(9.0, 41, _ => true) == (Length { cost: 4.0, steps: 4 }, [])
+  expect found(9.0, 6, _ => true) == (Length { cost: 2.0, steps: 2 }, [])
+  expect found(9.0, 42, _ => true) == (Length { cost: 4.0, steps: 4 }, [])
 }
 
 test "a search keeps the shortest loop with each fingerprint" {

@@ -13,16 +13,30 @@ pub type Roots { ranks: List<Int> }
 const centre_rank = -1
 const last_rank = Int.max_value()
 
-// A loop around a handle has an edge that isn't blank, so it's enough to take an end of each.
+// A vertex with more edges than this is a hub.
+const most_ordinary_edges = 32
+
+// A loop around a handle has an edge that isn't blank, so it's enough to take an end of each. The
+// hubs are roots too, and come first, or every search near one would look at all of its edges.
 pub fn Roots.new(shell: Shell, prints: Fingerprints) -> Roots {
   var ranks = List.filled_by(shell.vertices.size, vertex => {
     if shell.is_centre(vertex) { centre_rank } else { last_rank }
   })
 
+  var degrees = List.filled(ranks.size, 0)
+  for side in shell.sides { degrees[side.from] += 1 }
+  var hubs = List<Int>()
+  for vertex, degree in degrees {
+    if degree > most_ordinary_edges and not shell.is_centre(vertex) { hubs.push(vertex) }
+  }
+
+  hubs.sort_by_int(hub => -degrees[hub])
+  for rank, hub in hubs { ranks[hub] = rank }
+
   for side, print in prints.of_sides {
     (from, to) = (shell.sides[side].from, shell.end_of(side))
     if not print.is_blank() and ranks[from] == last_rank and ranks[to] == last_rank {
-      ranks[from] = side
+      ranks[from] = hubs.size + side
     }
   }
 

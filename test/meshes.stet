@@ -137,3 +137,21 @@ pub fn shuffled(take mesh: Mesh) -> Mesh {
 
   mesh
 }
+
+// Two spindles, with tunnels between them whose every small loop passes a pole.
+pub fn joined_spindles(count: Int, tunnels: Int) -> Mesh {
+  var mesh = spindle(count)
+  (vertices, triangles) = (mesh.vertex_count, mesh.triangles.size)
+  mesh.triangles.append(mesh.triangles.map(([a, b, c]) => [
+    vertices + a,
+    vertices + b,
+    vertices + c,
+  ]))
+  mesh.vertex_count *= 2
+  for i in 0..=tunnels {
+    at = i * (count / (tunnels + 1))
+    add_tunnel(edit mesh, [at, triangles + at])
+  }
+
+  mesh
+}

@@ -4,7 +4,8 @@
 
 import handles { Mesh, Surface }
 import ./meshes {
-  beads, dust, lattice, ribbon, scattered_squares, shuffled, torus, with_tunnels, wormholes,
+  beads, dust, joined_spindles, lattice, ribbon, scattered_squares, shuffled, torus, with_tunnels,
+  wormholes,
 }
 
 data Mismatch { mesh: Text, rule: Text }
@@ -53,6 +54,7 @@ fn main() {
   try_mesh("necks", beads(scattered, 1), 4.0, 0, nearly_even_cost)
   try_mesh("double necks", beads(scattered, 2), 4.0, scattered - 1, nearly_even_cost)
   try_mesh("thin torus", torus(3, squares / 3), 5.0, 1, nearly_even_cost)
+  try_mesh("spindles", joined_spindles(squares / 2, scattered), 5.0, scattered, nearly_even_cost)
   try_mesh("dust", dust(squares), 5.0, 0, nearly_even_cost)
 
   // A large limit is slower, so this one is always small.

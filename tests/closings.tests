@@ -126,6 +126,15 @@ test "an infinite limit closes every handle, the cheapest first" (seed: u32) {
   expect_right_repair(shapes.tangle(seed), F64.infinity(), (a, b) => shapes.random_cost(seed, a, b))
 }
 
+// These are too large for a search to finish at its first try.
+test "a repair agrees with the model around vertices with many edges, and in a ribbon" {
+  set_time_limit(120s)
+  seed = u32(each(0..12))
+  spindles = shapes.side_by_side([shapes.spindle(34), shapes.spindle(34)])
+  mesh = shapes.tangled(if seed % 2 == 0 { spindles } else { shapes.sheet(30, 2) }, seed)
+  expect_right_repair(mesh, 16.0, (a, b) => shapes.random_cost(seed, a, b))
+}
+
 test "costs whose sums are rounded, or overflow, still give a sound repair" (seed: u32) {
   sizes = [0.0, 5e-324, 0.1, 0.3, 1e17, 1e308, F64.max_value()]
   var rng = random.new(seed)

@@ -118,8 +118,18 @@ pub fn with_random_tunnels(take mesh: Mesh, squares: [Int], seed: u32) -> Mesh {
 }
 
 // A small torus with so many tunnels and holes that its loops often cross, and share vertices.
-pub fn tangle(seed: u32) -> Mesh {
-  var rng = random.new(seed), mesh = torus(5, 5)
+pub fn tangle(seed: u32) -> Mesh { tangled(torus(5, 5), seed) }
+
+// A sphere whose two poles each touch half of its triangles.
+pub fn spindle(count: Int) -> Mesh {
+  top = List<Triangle>.filled_by(count, i => [count, i, (i + 1) % count])
+  bottom = List<Triangle>.filled_by(count, i => [count + 1, (i + 1) % count, i])
+  Mesh { vertex_count: count + 2, triangles: top + bottom }
+}
+
+// Adds up to 20 tunnels and 4 holes at random, and shuffles the mesh.
+pub fn tangled(take mesh: Mesh, seed: u32) -> Mesh {
+  var rng = random.new(seed)
   for attempt in 0..24 {
     var changed = copy mesh
     at = rng.below(mesh.triangles.size)
