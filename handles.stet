@@ -13,6 +13,7 @@ import ./core/loops as rings
 import ./core/mesh as meshes
 import ./core/opening as openings { glues_back, is_open, is_paired, lists_each_cut, open_along }
 import ./core/orientation { Orientation, orient }
+import ./core/repairs { check_components, check_origins, lose_tunnels, uncaps_to }
 import ./core/seam { find_seam }
 import ./core/search { search }
 import ./core/shell { Shell }
@@ -179,9 +180,21 @@ pub data Repair {
   tunnels: List<Tunnel>,
 }
 
+// Whether a repair has a surface's triangles, components and borders, and one handle fewer for each
+// tunnel. No tunnel costs more than the limit, and an infinite limit leaves no handle.
+pub spec fn Repair.mends(self, surface: Surface, limit: F64) -> Bool {
+  uncaps_to(@repaired.mesh, @origins, surface.mesh)
+    and lose_tunnels(surface.components, @repaired.components, @tunnels)
+    and (every tunnel in @tunnels { tunnel.cost <= limit })
+    and (limit.is_finite() or every piece in @repaired.components { piece.handle_count == 0 })
+}
+
 // Closes every tunnel that a loop of at most `limit` edges goes around, the shortest first. To
 // close one, it cuts along the loop and caps both sides. An infinite limit closes every handle.
 pub fn Surface.repair(self, limit: F64) -> Repair fails BadLimit {
+  claim succeeds == (limit >= 0.0)
+  claim if succeeds { result.mends(self, limit) }
+
   pricing.check_limit(limit)
   @repair_with(limit, List.filled(@edges.size, 1.0))
 }
@@ -189,14 +202,26 @@ pub fn Surface.repair(self, limit: F64) -> Repair fails BadLimit {
 // The same, for loops that cost at most `limit`. `cost_of` is called as it is by `cut_by`.
 pub fn Surface.repair_by(self, limit: F64, cost_of: fn(Int, Int) -> F64) -> Repair
     fails BadLimit | BadCost {
+  claim (fails BadLimit(_)) == not (limit >= 0.0)
+  claim if succeeds { result.mends(self, limit) }
+
   pricing.check_limit(limit)
   @repair_with(limit, pricing.collect_costs(@edges, cost_of))
 }
 
 fn Surface.repair_with(self, limit: F64, costs: [F64]) -> Repair {
+  claim result.mends(self, limit)
+
   var shell = Shell(@mesh, @edges, @orientation, @borders, costs)
   tunnels = close_tunnels(edit shell, @components.map(piece => Int(piece.handle_count)), limit)
   capped = shell.to_mesh()
   repaired = Surface(capped.mesh) catch fault { panic("capping spoiled the surface: {fault}") }
+  check_origins(repaired.mesh, capped.origins, @mesh)
+  check_components(@components, repaired.components, tunnels)
+  if not tunnels.all(tunnel => tunnel.cost <= limit) { panic("a loop cost more than the limit") }
+  if not limit.is_finite() and repaired.components.any(piece => piece.handle_count > 0) {
+    panic("an infinite limit left a handle")
+  }
+
   Repair { repaired, origins: capped.origins, tunnels }
 }
