@@ -152,3 +152,14 @@ test "a repaired surface can be cut, or repaired again" (seed: u32) {
   expect first.cut().loops.count(ring => ring.around == :handle) == 2 * first.handle_count()
   expect_sound(first, first.repair(F64.infinity()))
 }
+
+test "some loops pass two copies of a vertex, and name it twice" {
+  var count = 0
+  for seed in 0..100 {
+    tunnels = Surface(shapes.tangle(u32(seed)))
+      .repair_by(F64.infinity(), (a, b) => shapes.random_cost(u32(seed), a, b)).tunnels
+    count += tunnels.count(tunnel => Set.of(tunnel.vertices).size < tunnel.vertices.size)
+  }
+
+  expect count > 0
+}
