@@ -1,13 +1,33 @@
-// A program that uses the package. It cuts a doughnut open along short loops, and then shows how a
-// Möbius strip is refused.
+// A program that uses the package. It cuts a doughnut open along short loops, closes its tunnel,
+// and then shows how a Möbius strip is refused.
 
-import handles { Mesh, Surface, Triangle }
+import handles { Mesh, Repair, Surface, Triangle }
 import math { tau }
 
 data Point { x: F64, y: F64, z: F64 }
 
 fn distance(a: Point, b: Point) -> F64 {
   ((a.x - b.x).powi(2) + (a.y - b.y).powi(2) + (a.z - b.z).powi(2)).sqrt()
+}
+
+fn mean(points: [Point]) -> Point {
+  count = F64(points.size)
+  Point {
+    x: points.sum(point => point.x) / count,
+    y: points.sum(point => point.y) / count,
+    z: points.sum(point => point.z) / count,
+  }
+}
+
+// A copy goes where its origin is, and a centre goes in the middle of its loop.
+fn repaired_points(repair: Repair, points: [Point]) -> List<Point> {
+  var placed = repair.origins.map(origin => origin.map(vertex => points[vertex]))
+  for tunnel in repair.tunnels {
+    middle = mean(tunnel.vertices.map(vertex => points[vertex]))
+    for centre in tunnel.centres { placed[centre] = middle }
+  }
+
+  placed.map(point => point else panic("each centre belongs to a tunnel"))
 }
 
 // A tube of radius 1, bent around a circle of radius 3. It's made of rings of points.
@@ -47,6 +67,15 @@ fn main() {
     "  Cutting {cut.seam.size} edges turns {points.size} points into {opened_points.size}."
   )
   Console.print("  That leaves a disk with {outline.size} edges on its border.")
+
+  repair = surface.repair_by(7.0, (a, b) => distance(points[a], points[b]))
+  placed = repaired_points(repair, points)
+  for tunnel in repair.tunnels {
+    radius = distance(placed[tunnel.centres[0]], points[tunnel.vertices[0]]).to_fixed(2)
+    Console.print("  A tunnel {tunnel.cost.to_fixed(2)} around gets two caps of radius {radius}.")
+  }
+
+  Console.print("  That leaves {placed.size} points and {repair.repaired.handle_count()} handles.")
 
   strip = Mesh {
     vertex_count: 5,

@@ -1,6 +1,6 @@
 import system { FakeLog, FakeStdout }
 
-test "the doughnut is cut around its tube and around its hole" {
+test "the doughnut is cut around its tube and around its hole, and its tunnel is closed" {
   var stdout = FakeStdout.new()
   code = with Console = edit stdout, Log = FakeLog.new() { main() }
   expect code == 0
@@ -12,6 +12,8 @@ test "the doughnut is cut around its tube and around its hole" {
       A loop of 24 edges is 12.53 long.
       Cutting 36 edges turns 288 points into 325.
       That leaves a disk with 72 edges on its border.
+      A tunnel 6.21 around gets two caps of radius 1.00.
+      That leaves 302 points and 0 handles.
     Möbius strip: triangles [2, 1, 0, 4, 3] form a one-sided strip
 
     """
