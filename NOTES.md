@@ -1,7 +1,7 @@
 # Notes
 
 ## Open questions about the spec
-None.
+- **Is a chance of 1 in 2^128 exact enough?** It's taken to be. A repair tells that a loop divides its component by a fingerprint, and so could overlook a small loop by that chance (README.md says how). To be certain it would have to flood one side of every neck, which takes n² steps on a chain of parts.
 
 ## Rules that must always hold
 1. The counts of handles and borders are right.
@@ -35,3 +35,6 @@ None.
 - Closing a loop gives each of its vertices one copy, and each side a fan of triangles around a new centre. The borders stay open.
 - An infinite limit closes every handle. A negative or NaN limit is refused before any cost is asked for.
 - The same mesh, costs and limit always give the same repair.
+- When a loop splits a vertex that's on a border, the copy on the border keeps the number, so a repair's borders are the same lists as before.
+- Loops whose costs overflow are closed only under an infinite limit, after the others and in any fixed order, and their `cost` is infinite.
+- A repaired surface doesn't remember its centres, so a second repair may pass through those of the first.

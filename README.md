@@ -1,5 +1,5 @@
 # handles
-A Stet package that counts the handles and borders of a triangle surface, finds short loops around them, and cuts each component open into one disk. Use it before flattening a surface, or to find stray tunnels in a scan.
+A Stet package that counts the handles and borders of a triangle surface, finds short loops around them, and cuts each component open into one disk. It also closes stray tunnels. Use it before flattening a surface, or to repair a scan.
 
 ## Using it
 Add this folder to your project with `stet add DIR geometry/handles`.
@@ -35,10 +35,12 @@ demo/main.stet is a longer example, which uses the edges' lengths as their costs
 | `surface.is_flipped(triangle)` | Whether a triangle is wound against the first one in its component. |
 | `surface.cut()` | Returns a `Cut`, with a cost of 1 for each edge. |
 | `surface.cut_by((a, b) => cost)` | The same with your own costs. It fails with `BadCost` if one is negative, infinite or NaN. |
+| `surface.repair(limit)` | Returns a `Repair`, which closes each tunnel that's at most `limit` edges around. It fails with `BadLimit` if that's negative or NaN. |
+| `surface.repair_by(limit, (a, b) => cost)` | The same with your own costs, which are asked for and refused as a cut's are, once the limit has passed. |
 
 | A `Cut` has | Which is |
 |-|-|
-| `loops` | Two for each handle, and one for each border but a component's costliest. Each has its `component`, what it's `around`, its `vertices` and its `cost`. A component's cheapest come first, so look there for stray tunnels. |
+| `loops` | Two for each handle, and one for each border but a component's costliest. Each has its `component`, what it's `around`, its `vertices` and its `cost`. A component's cheapest come first. |
 | `seam` | The edges that were cut. Each has its `ends` in your mesh, and the two `copies` that it became. The seam has no dead ends, except that a sphere is slit along two edges. |
 | `opened` | A `Surface` with a disk for each component. `opened.mesh` has your triangles, in the same order and winding. Your vertices keep their numbers, and the extra copies come after them. |
 | `origins` | The vertex of yours that each opened vertex came from. `cut.origins.map(v => points[v])` carries positions over. |
@@ -50,15 +52,54 @@ demo/main.stet is a longer example, which uses the edges' lengths as their costs
 | `:pinched_vertex` | A vertex, and two of its triangles that aren't joined around it. |
 | `:one_sided` | A ring of triangles that form a Möbius strip. |
 
-## How it works
+## Repairing a scan
+A *small loop* is a closed path along edges that visits no vertex twice, costs no more than the limit, and goes around a handle. A border isn't one, and nor is the only neck between two parts. A repair cuts along the cheapest small loop and caps both sides, each with a fan of triangles around a new centre. It then does the same on the surface that results, until none is left. Ties go to fewer edges. A loop may run along a border or a cap's rim, but never through a centre. An infinite limit closes every handle.
+
+```stet
+// Closes the tunnels that are at most 7 units around. `points` has each vertex's position.
+repair = surface.repair_by(7.0, (a, b) => distance(points[a], points[b]))
+
+// A copy goes where its origin is, and a centre goes in the middle of its loop.
+var placed = repair.origins.map(origin => origin.map(vertex => points[vertex]))
+for tunnel in repair.tunnels {
+  middle = mean(tunnel.vertices.map(vertex => points[vertex]))
+  for centre in tunnel.centres { placed[centre] = middle }
+}
+
+new_points = placed.map(point => point else panic("each centre belongs to a tunnel"))
+new_triangles = repair.repaired.mesh.triangles
+```
+
+demo/main.stet does this, and has `distance` and `mean`.
+
+| A `Repair` has | Which is |
+|-|-|
+| `repaired` | A `Surface` with your components and borders. Your triangles come first, in the same order and winding, and then the caps', which are wound like their component's first triangle. Your vertices keep their numbers, and the new ones come after them. |
+| `origins` | The vertex of yours that each repaired vertex came from, or none if it's a centre. |
+| `tunnels` | Those that were closed, by component and then in the order of closing. Each has its `component`, its `cost`, its loop's `vertices` in your numbers, and its two `centres`. A loop that passes two copies of one vertex names it twice. |
+
+The time depends on how many vertices are within half the limit of each other, so free edges count as a large limit does. It stops growing once every handle is closed. These are for a torus of a million triangles with 20,000 tunnels, whose own two loops have 710 edges. Its edges cost from 1 to 1.8, and a finite limit took about 0.4 GB.
+
+| Limit | 4 | 10 | 30 | 100 | 300 | Infinite |
+|-|-|-|-|-|-|-|
+| Time | 2 s | 10 s | 13 s | 22 s | 2 minutes | 21 minutes |
+
+An infinite limit took 0.2 seconds for 10,000 such triangles and 16 seconds for 100,000. So expect 30 to 100 times as long for ten times the triangles, if a handle is as large as the mesh. With a limit of a few edges, a million triangles took about 10 seconds with their numbers shuffled, and 25 if each tunnel also joined two far places. The slowest that was found took 67 seconds with a limit of 8, and had all of its tunnels between two vertices of 250,000 edges each.
+
+## How a cut works
 A shortest-path tree spans the vertices, and a second tree spans the triangles without crossing it. The second takes the edges that would close the costliest loops, and each edge that's in neither closes one that's kept. The trees are then grown again from those edges, which lie on the handles, and each component keeps the cheaper set of loops.
 
-The loops are short, but needn't be the shortest. On a closed component they cost no more in total than any full set whose loops all pass through its first triangle's first vertex. A component with borders has no such bound. Small tunnels usually get tight loops, but now and then one doesn't, so the cheapest loops may not show every tunnel. The worst case is a tunnel in a narrow neck between two stretches of border. If it touches one of them, or if the costs there vary widely, its loop may run half way around that border.
+The loops are short, but needn't be the shortest. On a closed component they cost no more in total than any full set whose loops all pass through its first triangle's first vertex. A component with borders has no such bound. Small tunnels usually get tight loops, but now and then one doesn't, so the cheapest loops may not show every tunnel. A repair doesn't rely on them. The worst case is a tunnel in a narrow neck between two stretches of border. If it touches one of them, or if the costs there vary widely, its loop may run half way around that border.
 
 Examining and cutting two million triangles took about 5 seconds and 1 GB, or 20 seconds with their numbers shuffled. The time grows as n log n, plus the length of the loops that are tried. With many tunnels in narrow necks, that length can grow as n².
 
+## How a repair works
+It fills in the borders, and gives each edge a 128-bit fingerprint, so that those of a loop cancel out if it would divide its component. Every other loop passes one of a set of roots. Dijkstra's search finds the shortest from each root, and a queue takes the shortest of them all.
+
+A loop that's closed is certain to go around a handle. One that does could be overlooked if its fingerprints cancelled by chance, which is 1 in 2^128 for each loop that's tried. They're drawn from a SHA-256 hash of the mesh and its costs, so a repair is the same on every run, and it isn't feasible to build a mesh that suits them.
+
 ## What's proved, and what isn't
-The claims are in handles.stet, and core/topology.stet, core/independence.stet and core/opening.stet define their terms. They're about calls that return or fail. It isn't proved that a call ends, or that it doesn't panic. `cut_by` is proved for the cost functions in this project, by a proof that holds for any list of costs.
+The claims are in handles.stet, and core/topology.stet, core/independence.stet, core/opening.stet and core/repairs.stet define their terms. They're about calls that return or fail. It isn't proved that a call ends, or that it doesn't panic. `cut_by` and `repair_by` are proved for the cost functions in this project, by a proof that holds for any list of costs.
 
 **Proved:**
 - A mesh is accepted exactly when each triangle has three different vertices that exist, no edge or vertex is pinched, and the triangles can all be wound alike. The winding that's found does that.
@@ -69,19 +110,26 @@ The claims are in handles.stet, and core/topology.stet, core/independence.stet a
 - Replacing each opened vertex by its origin gives back exactly your triangles, and your vertices keep their numbers.
 - Gluing the seam's pairs, with no help from `origins`, puts together all the copies of each vertex and nothing else.
 - The seam lists each edge that was cut, once. Both copies come from that edge's ends, and are on the opened mesh's border.
+- A repair fails with `BadLimit` exactly when the limit is negative or NaN, and `repair` fails in no other way.
 
 **Checked on every call,** which would panic if one failed. The proofs above rely on these checks.
 - At most one border edge leaves a vertex, and each border ends where it began. From that it's proved that the borders are separate rings that have every border edge, so their number is right.
 - A component has two loops for each handle that was counted, and one for each border but one.
 - A seam edge's two copies are different edges.
 - The opened mesh is a surface with as many components as yours, and each has one border and no handles.
+- A repaired mesh is a surface with as many components as yours. Each has the same borders, and one handle fewer for each of its tunnels.
+- Dropping the caps and replacing each vertex by its origin gives back exactly your triangles, and your vertices keep their numbers.
+- No tunnel's `cost` is over the limit, and an infinite limit leaves no handle.
 
 **Only tested,** against a plain model, on random surfaces and on small meshes:
-- The count of handles, which two of those checks rely on, and that every closed path can be made from the loops.
+- The count of handles, which several of those checks rely on, and that every closed path can be made from the loops.
 - The loops' costs, their order, that they're as short as is said above, and that ties go to fewer edges. The borders that get a loop are different ones, and the costliest is left out.
 - The seam and the borders include every loop, and the seam has no dead ends but a sphere's.
 - The order of the components, the direction of the borders, and that a component's first triangle isn't flipped.
 - `component_of`, `is_flipped` and the two totals, which just read out what was found.
-- A bad cost is refused, and no mesh makes `Surface` or a cut panic, unless it runs out of memory. Unused vertices take memory too.
+- A repair closes only small loops, the cheapest first and then the one with fewer edges, and leaves none. The test undoes each repair a tunnel at a time, and searches every surface that it went through.
+- Each tunnel's loop, cost and centres, the tunnels' order, the caps' shape and winding, that your triangles stay in their components, and that a repair is repeatable.
+- A bad limit is refused before any cost is asked for.
+- A bad cost is refused, and no mesh makes `Surface`, a cut or a repair panic, unless it runs out of memory. Unused vertices take memory too.
 
-test/large.stet also cuts large meshes of several awkward kinds, and checks their counts, loops, seams and gluing, and that the loops have at most twice the edges of a known set. NOTES.md has the questions that the spec left open.
+test/large.stet also cuts large meshes of several awkward kinds, and checks their counts, loops, seams and gluing, and that the loops have at most twice the edges of a known set. test/repairs.stet repairs large meshes, and checks their tunnels, counts and time. NOTES.md has the rules that the spec left open.
