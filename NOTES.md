@@ -1,7 +1,7 @@
 # Notes
 
 ## Open questions about the spec
-- **Is a chance of 1 in 2^128 exact enough?** It's taken to be. A repair tells that a loop divides its component by a fingerprint, and so could overlook a small loop by that chance (README.md says how). To be certain it would have to flood one side of every neck, which takes n² steps on a chain of parts.
+- **What if the spared edges leave no way to open a component?** A band of them around a tube does that, and so does sparing all of a sphere. No cut could then keep both rule 3 and rule 10, so the list is refused with `NoSeam`, which names the component. The other choice is to cut a few spared edges, which is what sparing was meant to stop.
 
 ## Rules that must always hold
 1. The counts of handles and borders are right.
@@ -13,9 +13,11 @@
 7. A repair leaves no small loop, however narrow the neck or uneven the costs, and closes nothing but small loops. A small loop is a closed path along edges that visits no vertex twice and no cap's centre, costs no more than the limit, and wouldn't divide its component even with every border filled in.
 8. A repair is a sound surface with my components and my borders, and exactly one handle fewer for each tunnel listed.
 9. Dropping a repair's caps and replacing each vertex by its origin gives back exactly my triangles.
+10. No edge that I spare is in the seam, whatever the costs.
+11. If I spare no edge, or only border edges, I get exactly the cut that I'd get with no list.
 
 ## Other rules
-- A closed component with no handles is slit along the cheapest two edges that meet, so that it opens into a disk. That slit's two tips are the only dead ends that a seam ever has.
+- A closed component with no handles is slit along the cheapest two edges that meet and aren't spared, so that it opens into a disk. That slit's two tips are the only dead ends that a seam ever has.
 - "Orientable" means only that the triangles could be wound alike. Mixed winding is accepted and kept, and the caller is told which triangles disagree.
 - The loop around a border is the border itself. A component's costliest border gets no loop, since it's the sum of the others.
 - A cut's loops come from the two trees, and needn't be the shortest that exist.
@@ -29,8 +31,14 @@
 - Of paths that cost the same, the one with fewer edges is preferred. Loops that cost the same are listed that way too.
 - Costs so large that four times their sum overflows still give a sound cut, but its loops needn't be short, and their `cost` may be infinite.
 - The same mesh and costs always give the same cut.
+- A spared edge is named by its two vertices, in either order. The list's order and any repeats make no difference.
+- The seam may pass through a spared edge's ends. A loop never runs along a spared edge, unless that's on a border, and its cost is the sum of its edges' usual costs.
+- A pair that isn't an edge is refused before any cost is asked for. The error has the first such pair, as it was written.
+- A spared edge's cost is asked for and refused like any other's. A bad cost is reported ahead of `NoSeam`.
+- `NoSeam` is only for a list that every seam would cross, and names the first component where that's so. Spared edges may surround others, so long as the seam needn't get in or out.
 - Asking about a triangle that the mesh doesn't have is the caller's mistake, and panics as a bad index does.
 - A repair closes the cheapest small loop, then the cheapest on the surface that results, and so on. Ties go to fewer edges, and then by a fixed choice. Only sums within rounding of each other, or of the limit, may go either way.
+- A repair tells that a loop divides its component by a fingerprint, and so may overlook a small loop by a chance of 1 in 2^128. That's exact enough for rule 7.
 - A small loop may touch a border or run along it, at those edges' usual cost, and may run along an earlier cap's rim. An edge's copies cost what it did.
 - Closing a loop gives each of its vertices one copy, and each side a fan of triangles around a new centre. The borders stay open.
 - An infinite limit closes every handle. A negative or NaN limit is refused before any cost is asked for.
