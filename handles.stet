@@ -17,6 +17,7 @@ import ./core/repairs { check_components, check_origins, lose_tunnels, uncaps_to
 import ./core/seam { find_seam }
 import ./core/search { search }
 import ./core/shell { Shell }
+import ./core/sparing { mark_spared }
 import ./core/terrain { Terrain }
 import ./core/topology
 import ./core/tunnels as closings { close_tunnels }
@@ -32,6 +33,7 @@ pub type Loop = rings.Loop
 pub type Feature = rings.Feature
 pub type SeamEdge = openings.SeamEdge
 pub type BadCost = pricing.BadCost
+pub type BadEdge = sparing.BadEdge
 pub type BadLimit = pricing.BadLimit
 pub type Tunnel = closings.Tunnel
 
@@ -119,7 +121,7 @@ pub spec fn Cut.has_loops_of(self, surface: Surface) -> Bool {
 pub fn Surface.cut(self) -> Cut {
   claim result.opens(self) and result.has_loops_of(self)
 
-  @cut_with(List.filled(@edges.size, 1.0))
+  @cut_with(List.filled(@edges.size, 1.0), List.filled(@edges.size, false))
 }
 
 // Cuts the surface open, and prefers cheap edges. `cost_of` is called once for each edge, with its
@@ -127,19 +129,41 @@ pub fn Surface.cut(self) -> Cut {
 pub fn Surface.cut_by(self, cost_of: fn(Int, Int) -> F64) -> Cut fails BadCost {
   claim if succeeds { result.opens(self) and result.has_loops_of(self) }
 
-  @cut_with(pricing.collect_costs(@edges, cost_of))
+  @cut_with(pricing.collect_costs(@edges, cost_of), List.filled(@edges.size, false))
 }
 
-fn Surface.cut_with(self, costs: [F64]) -> Cut {
+// Cuts the surface open with a cost of 1 for each edge, and keeps the seam off the spared ones.
+// Each is named by its two vertices, in either order.
+pub fn Surface.cut_sparing(self, spared: [(Int, Int)]) -> Cut fails BadEdge {
+  claim if succeeds { result.opens(self) and result.has_loops_of(self) }
+
+  is_spared = mark_spared(@edges, spared)
+  @cut_with(List.filled(@edges.size, 1.0), is_spared)
+}
+
+// The same, with your own costs. `cost_of` is called as it is by `cut_by`, for spared edges too.
+pub fn Surface.cut_sparing_by(self, spared: [(Int, Int)], cost_of: fn(Int, Int) -> F64) -> Cut
+    fails BadEdge | BadCost {
+  claim if succeeds { result.opens(self) and result.has_loops_of(self) }
+
+  is_spared = mark_spared(@edges, spared)
+  @cut_with(pricing.collect_costs(@edges, cost_of), is_spared)
+}
+
+fn Surface.cut_with(self, costs: [F64], is_spared: [Bool]) -> Cut {
   claim result.opens(self) and result.has_loops_of(self)
 
-  graph = Graph(@mesh.vertex_count, @edges.size, i => (@edges[i].low, @edges[i].high))
+  graph = Graph(@mesh.vertex_count, @edges.size, i => {
+    if is_spared[i] { none } else { (@edges[i].low, @edges[i].high) }
+  })
+
   terrain = Terrain {
     mesh: @mesh,
     edges: @edges,
     orientation: @orientation,
     borders: @borders,
     costs,
+    is_spared,
     graph,
   }
 

@@ -49,7 +49,8 @@ fn slit_spheres(terrain: Terrain, edit is_seam: [Bool]) {
   var slits = List<Slit?>.filled(is_open.size, none)
   for vertex in 0..terrain.mesh.vertex_count {
     arcs = terrain.graph.arcs_from(vertex)
-    component = terrain.component_of((arcs.first() else continue).edge)
+    if arcs.size < 2 { continue }
+    component = terrain.component_of(arcs[0].edge)
     if is_open[component] { continue }
     cheapest = arcs.map(arc => arc.edge).sorted_by(edge => terrain.costs[edge])
     cost = terrain.costs[cheapest[0]] + terrain.costs[cheapest[1]]

@@ -15,7 +15,9 @@ pub data Terrain {
   borders: [Border],
   // There's one for each edge, and each is finite and not negative.
   costs: [F64],
-  // Joins the vertices along every edge.
+  // Whether the seam has to keep off each edge. No border edge is spared.
+  is_spared: [Bool],
+  // Joins the vertices along every edge that isn't spared.
   graph: Graph,
 }
 

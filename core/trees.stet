@@ -3,6 +3,9 @@
 //
 // The tree spans the vertices, counting each border as one vertex. The cotree spans the triangles
 // without crossing the tree. That leaves two edges over for each handle.
+//
+// The cotree's edges are never cut, so it starts with all the spared ones. They may close rings in
+// it, and whatever a ring surrounds gets a tree of its own, which the seam trims away.
 
 part proofs/trees
 
@@ -58,11 +61,15 @@ pub fn assign_roles(terrain: Terrain, seeds: [Int]) -> List<Role> {
   roles
 }
 
-// Returns the role of each edge before there's a cotree.
+// Returns the role of each edge, while the cotree has only the spared ones.
 fn grow_tree(terrain: Terrain, seeds: [Int]) -> List<Role> {
   claim result.size == terrain.edges.size
 
   var roles = terrain.edges.map(edge => if edge.is_border() { Role.border } else { Role.leftover })
+  for number, is_spared in terrain.is_spared {
+    if is_spared { roles[number] = :cotree }
+  }
+
   reaches = grow_shortest_paths(terrain, seeds)
   for reach in reaches {
     if reach?.edge is some(edge) { roles[edge] = :tree }
@@ -70,6 +77,7 @@ fn grow_tree(terrain: Terrain, seeds: [Int]) -> List<Role> {
 
   var bridges = List<Bridge>()
   for number, edge in terrain.edges {
+    if terrain.is_spared[number] { continue }
     low = reaches[edge.low] else panic("every component has a source")
     high = reaches[edge.high] else panic("every component has a source")
     if low.source == high.source { continue }
@@ -101,7 +109,7 @@ fn price_loops(terrain: Terrain, roles: [Role]) -> List<Route> {
   // The forest leaves out one edge of each border, so a loop may be priced the long way around it.
   edges = terrain.edges
   branches = Graph(terrain.mesh.vertex_count, edges.size, i => {
-    if roles[i] == :leftover { none } else { (edges[i].low, edges[i].high) }
+    if roles[i] is :tree | :border { (edges[i].low, edges[i].high) } else { none }
   })
 
   ruler = Ruler(Forest(branches), terrain.costs)
@@ -138,6 +146,14 @@ fn grow_cotree(terrain: Terrain, routes: [Route], edit roles: [Role]) {
 
   proof sides_share_a_component(terrain)
   var triangles = UnionFind()
+  for number, role in roles {
+    invariant follows_cotree(triangles, terrain, roles)
+
+    if role != :cotree { continue }
+    edge = terrain.edges[number]
+    _ = triangles.union(edge.first, edge.second else panic("a border edge isn't spared"))
+  }
+
   for at, route in reverse routes {
     invariant every number, role in roles {
       if role == :leftover { (old roles)[number] == :leftover }
@@ -177,7 +193,7 @@ fn weight_of(terrain: Terrain, source: Int) -> Int {
 }
 
 // Dijkstra's search, from all the sources at once. A whole border is one source, since it's already
-// open and so costs nothing to cut along. A vertex that no triangle uses isn't reached.
+// open and so costs nothing to cut along. A vertex isn't reached if it has no edge to cut.
 fn grow_shortest_paths(terrain: Terrain, seeds: [Int]) -> List<Reach?> {
   var reaches = List<Reach?>.filled(terrain.mesh.vertex_count, none), frontier = Heap<Visit>()
   sources = terrain.borders.map(border => border.vertices) + seeds.map(seed => List.filled(1, seed))
@@ -189,6 +205,22 @@ fn grow_shortest_paths(terrain: Terrain, seeds: [Int]) -> List<Reach?> {
     }
   }
 
+  spread(terrain, edit reaches, edit frontier)
+
+  // Spared edges may wall some vertices off from every source. Such islands never meet each other,
+  // so they can all count as one more.
+  for vertex in 0..reaches.size {
+    if reaches[vertex] is not none or terrain.graph.arcs_from(vertex).is_empty() { continue }
+    reaches[vertex] = Reach { source: sources.size, distance: Length {}, edge: none }
+    frontier.push(Visit { distance: Length {}, vertex }, is_nearer)
+    spread(terrain, edit reaches, edit frontier)
+  }
+
+  reaches
+}
+
+// Carries the search on until its frontier is empty.
+fn spread(terrain: Terrain, edit reaches: [Reach?], edit frontier: Heap<Visit>) {
   while frontier.pop(is_nearer) is some(visit) {
     here = reaches[visit.vertex] else panic("a vertex is reached before it's visited")
     if here.distance < visit.distance { continue }
@@ -200,6 +232,4 @@ fn grow_shortest_paths(terrain: Terrain, seeds: [Int]) -> List<Reach?> {
       frontier.push(Visit { distance, vertex: arc.to }, is_nearer)
     }
   }
-
-  reaches
 }

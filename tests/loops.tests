@@ -2,7 +2,7 @@ import handles { BadCost, Cut, Feature, Mesh, Surface }
 import ./model
 import ./shapes
 
-fn expect_sound_loops(mesh: Mesh, cut: Cut) {
+pub fn expect_sound_loops(mesh: Mesh, cut: Cut) {
   pieces = model.components(mesh)
   expect cut.loops.all(ring => 0 <= ring.component < pieces.size)
   expect cut.loops.map(ring => (ring.component, ring.cost)).is_sorted()

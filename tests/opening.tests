@@ -15,7 +15,7 @@ fn glued(cut: Cut) -> Mesh {
   Mesh { vertex_count: Set.of(merged).size, triangles }
 }
 
-fn expect_sound_opening(mesh: Mesh, cut: Cut) {
+pub fn expect_sound_opening(mesh: Mesh, cut: Cut) {
   opened = cut.opened.mesh
   expect model.is_orientable_surface(opened)
   expect model.counts(opened) == List.filled(model.components(mesh).size, (0, 1))

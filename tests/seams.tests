@@ -10,7 +10,7 @@ fn dead_ends(mesh: Mesh, cut: Cut) -> List<Int> {
     .filter(v => open.count(((a, b)) => a == v or b == v) == 1)
 }
 
-fn expect_sound_seam(mesh: Mesh, cut: Cut) {
+pub fn expect_sound_seam(mesh: Mesh, cut: Cut) {
   seam = cut.seam.map(edge => edge.ends)
   sides = model.triangles_by_edge(mesh)
   expect Set.of(seam).size == seam.size and seam.all(edge => sides[edge].size == 2)

@@ -1,0 +1,136 @@
+import handles { BadCost, BadEdge, Cut, Mesh, Surface }
+import ./loops { expect_sound_loops }
+import ./model { Pair }
+import ./opening { expect_sound_opening }
+import ./seams { expect_sound_seam }
+import ./shapes
+
+fn edges_where(mesh: Mesh, is_wanted: fn(Pair) -> Bool) -> List<Pair> {
+  model.triangles_by_edge(mesh).keys().filter(is_wanted)
+}
+
+fn seam_of(cut: Cut) -> List<Pair> { cut.seam.map(edge => edge.ends).sorted() }
+
+// The vertices of a cut's first disk, and the edges on its border.
+fn disk_size(cut: Cut) -> (Int, Int) {
+  (cut.opened.mesh.vertex_count, cut.opened.components[0].borders[0].size)
+}
+
+fn expect_sound_cut(mesh: Mesh, spared: [Pair], cut: Cut) {
+  expect not seam_of(cut).any(edge => spared.has(edge))
+  expect_sound_loops(mesh, cut)
+  expect_sound_seam(mesh, cut)
+  expect_sound_opening(mesh, cut)
+}
+
+fn expect_same_cut(cut: Cut, wanted: Cut) {
+  expect cut.loops == wanted.loops and cut.seam == wanted.seam
+  expect cut.opened.mesh == wanted.opened.mesh and cut.origins == wanted.origins
+}
+
+test "the seam keeps off a patch, however its edges are listed" {
+  mesh = shapes.torus(20, 20)
+  spared = edges_where(mesh, ((a, b)) => [a, b].all(vertex => vertex % 20 < 10 and vertex < 200))
+  surface = Surface(mesh)
+  cut = surface.cut_sparing(spared)
+  expect_sound_cut(mesh, spared, cut)
+
+  // The first vertex is the patch's corner, and a loop through it takes one step to get around.
+  expect cut.loops.size == 2 and cut.loops.all(ring => ring.cost <= 21.0)
+  for list in [spared.reversed(), spared.map(((a, b)) => (b, a)), spared + spared] {
+    expect_same_cut(surface.cut_sparing(list), cut)
+  }
+}
+
+// Whether an edge of the 4 by 6 torus is within row 2 or column 1.
+fn is_on_cross(edge: Pair) -> Bool {
+  (a, b) = edge
+  (a / 4 == 2 and b / 4 == 2) or (a % 4 == 1 and b % 4 == 1)
+}
+
+test "if only a row and a column are left, they're the seam and the loops" {
+  mesh = shapes.torus(4, 6)
+  cut = Surface(mesh).cut_sparing(edges_where(mesh, edge => not is_on_cross(edge)))
+  expect seam_of(cut) == edges_where(mesh, is_on_cross).sorted() and cut.seam.size == 10
+  expect cut.loops.map(ring => ring.vertices.sorted()) == [[8, 9, 10, 11], [1, 5, 9, 13, 17, 21]]
+  expect cut.loops.map(ring => ring.cost) == [4.0, 6.0]
+  expect disk_size(cut) == (35, 20)
+}
+
+test "that's so however much they cost, though the spared edges are free" {
+  mesh = shapes.torus(4, 6)
+  spared = edges_where(mesh, edge => not is_on_cross(edge))
+  cost = each(1000.0, F64.max_value())
+  cut = Surface(mesh).cut_sparing_by(spared, (a, b) => if is_on_cross((a, b)) { cost } else { 0.0 })
+  expect seam_of(cut) == edges_where(mesh, is_on_cross).sorted()
+  expect cut.loops.map(ring => ring.cost) == [4.0 * cost, 6.0 * cost]
+}
+
+fn sheet_with_hole() -> Mesh {
+  var mesh = shapes.sheet(5, 5)
+  mesh.triangles.retain(corners => corners != [14, 15, 21])
+  mesh
+}
+
+test "a loop runs along a border whose edges are named" {
+  mesh = sheet_with_hole()
+  cut = Surface(mesh).cut_sparing(edges_where(mesh, edge => edge != (12, 13) and edge != (13, 14)))
+  expect seam_of(cut) == [(12, 13), (13, 14)]
+  expect cut.loops.map(ring => (ring.vertices.sorted(), ring.cost)) == [([14, 15, 21], 3.0)]
+  expect disk_size(cut) == (39, 27)
+}
+
+test "a sphere is slit along two edges that aren't spared" {
+  cut = Surface(shapes.tetrahedron()).cut_sparing([(0, 1), (0, 2), (0, 3), (1, 2)])
+  expect seam_of(cut) == [(1, 3), (2, 3)]
+  expect disk_size(cut) == (5, 4)
+}
+
+test "naming no edge, or only border edges, gives the usual cut" {
+  expect model.border_edges(sheet_with_hole()).size == 23
+  mesh = each(sheet_with_hole(), Mesh { vertex_count: 0, triangles: [] })
+  surface = Surface(mesh)
+  expect_same_cut(surface.cut_sparing([]), surface.cut())
+  expect_same_cut(surface.cut_sparing(model.border_edges(mesh)), surface.cut())
+}
+
+test "it does on a random surface, with any costs" (seed: u32) {
+  surface = Surface(shapes.random_surface(seed))
+  wanted = surface.cut_by((a, b) => shapes.random_cost(seed, a, b))
+  for spared in [List<Pair>(), model.border_edges(surface.mesh)] {
+    expect_same_cut(surface.cut_sparing(spared), surface.cut())
+    cut = surface.cut_sparing_by(spared, (a, b) => shapes.random_cost(seed, a, b))
+    expect_same_cut(cut, wanted)
+  }
+}
+
+test "the first pair that isn't an edge is refused, before any cost is asked for" {
+  surface = Surface(shapes.torus(4, 6))
+  var asked = 0
+  expect surface.cut_sparing_by([(0, 1), (2, 0), (3, 3)], (_, _) => {
+    asked += 1
+    -1.0
+  }) fails BadEdge { ends: (2, 0) }
+
+  expect asked == 0
+  expect surface.cut_sparing([(3, 3)]) fails BadEdge { ends: (3, 3) }
+  expect surface.cut_sparing([(0, 24)]) fails BadEdge { ends: (0, 24) }
+  expect surface.cut_sparing([(-1, 0)]) fails BadEdge { ends: (-1, 0) }
+}
+
+test "a spared edge's cost is asked for and refused like any other's" {
+  surface = Surface(shapes.torus(4, 6))
+  expect surface.cut_sparing_by([(0, 1)], (a, b) => if (a, b) == (0, 1) {
+    -1.0
+  } else {
+    1.0
+  }) fails BadCost { ends: (0, 1), .. }
+
+  var asked = List<Pair>()
+  _ = surface.cut_sparing_by([(1, 0)], (a, b) => {
+    asked.push((a, b))
+    1.0
+  })
+
+  expect asked == model.triangles_by_edge(surface.mesh).keys()
+}
