@@ -13,6 +13,7 @@ import ./core/loops as rings
 import ./core/mesh as meshes
 import ./core/opening as openings { glues_back, is_open, is_paired, lists_each_cut, open_along }
 import ./core/orientation { Orientation, orient }
+import ./core/passage { check_passage }
 import ./core/repairs { check_components, check_origins, lose_tunnels, uncaps_to }
 import ./core/seam { find_seam }
 import ./core/search { search }
@@ -34,6 +35,7 @@ pub type Feature = rings.Feature
 pub type SeamEdge = openings.SeamEdge
 pub type BadCost = pricing.BadCost
 pub type BadEdge = sparing.BadEdge
+pub type NoSeam = passage.NoSeam
 pub type BadLimit = pricing.BadLimit
 pub type Tunnel = closings.Tunnel
 
@@ -133,21 +135,24 @@ pub fn Surface.cut_by(self, cost_of: fn(Int, Int) -> F64) -> Cut fails BadCost {
 }
 
 // Cuts the surface open with a cost of 1 for each edge, and keeps the seam off the spared ones.
-// Each is named by its two vertices, in either order.
-pub fn Surface.cut_sparing(self, spared: [(Int, Int)]) -> Cut fails BadEdge {
+// Each is named by its two vertices, in either order. It fails with `NoSeam` if every seam has one.
+pub fn Surface.cut_sparing(self, spared: [(Int, Int)]) -> Cut fails BadEdge | NoSeam {
   claim if succeeds { result.opens(self) and result.has_loops_of(self) }
 
   is_spared = mark_spared(@edges, spared)
+  check_passage(@mesh.vertex_count, @edges, is_spared, @orientation.components, @components)
   @cut_with(List.filled(@edges.size, 1.0), is_spared)
 }
 
 // The same, with your own costs. `cost_of` is called as it is by `cut_by`, for spared edges too.
 pub fn Surface.cut_sparing_by(self, spared: [(Int, Int)], cost_of: fn(Int, Int) -> F64) -> Cut
-    fails BadEdge | BadCost {
+    fails BadEdge | BadCost | NoSeam {
   claim if succeeds { result.opens(self) and result.has_loops_of(self) }
 
   is_spared = mark_spared(@edges, spared)
-  @cut_with(pricing.collect_costs(@edges, cost_of), is_spared)
+  costs = pricing.collect_costs(@edges, cost_of)
+  check_passage(@mesh.vertex_count, @edges, is_spared, @orientation.components, @components)
+  @cut_with(costs, is_spared)
 }
 
 fn Surface.cut_with(self, costs: [F64], is_spared: [Bool]) -> Cut {

@@ -218,7 +218,11 @@ pub fn ring_cost(ring: [Int], cost_of: fn(Int, Int) -> F64) -> F64 {
 // For each edge of a connected mesh, the cheapest walk that leaves the root, runs along that edge
 // and comes back. Every closed path is a sum of these.
 pub fn walks_from(mesh: Mesh, root: Int, cost_of: fn(Int, Int) -> F64) -> List<List<Int>> {
-  edges = triangles_by_edge(mesh).keys()
+  walks_along(triangles_by_edge(mesh).keys(), root, cost_of)
+}
+
+// The same, along just some edges. Those that don't lead to the root get no walk.
+fn walks_along(edges: [Pair], root: Int, cost_of: fn(Int, Int) -> F64) -> List<List<Int>> {
   var paths = Map<Int, List<Int>>(), costs = Map<Int, F64>(), is_settled = false
   paths[root] = [root]
   costs[root] = 0.0
@@ -233,7 +237,31 @@ pub fn walks_from(mesh: Mesh, root: Int, cost_of: fn(Int, Int) -> F64) -> List<L
     }
   }
 
-  edges.map(((a, b)) => paths[a] + paths[b][1..].reversed())
+  edges.filter(((a, _)) => paths.has(a)).map(((a, b)) => paths[a] + paths[b][1..].reversed())
+}
+
+// The edges that a seam or a loop may run along.
+fn usable_edges(mesh: Mesh, spared: [Pair]) -> List<Pair> {
+  rim = border_edges(mesh)
+  triangles_by_edge(mesh).keys().filter(edge => rim.has(edge) or not spared.has(edge))
+}
+
+// Whether a connected mesh can be opened without cutting a spared edge. A sphere needs two others
+// that meet. Elsewhere, they have to lead from one vertex to every border and around every handle.
+pub fn can_open(mesh: Mesh, spared: [Pair]) -> Bool {
+  usable = usable_edges(mesh, spared)
+  if counts(mesh) == [(0, 0)] {
+    ends = usable.flat_map(((a, b)) => [a] + [b])
+    return Set.of(ends).size < ends.size
+  }
+
+  (handle_count, border_count) = counts(mesh)[0]
+  islands = labels(mesh.vertex_count, usable)
+  Set.of(usable.map(edge => islands[edge.0])).any(root => {
+    border_edges(mesh).all(edge => islands[edge.0] == root)
+      and rank(mesh, walks_along(usable, root, (_, _) => 1.0).filter(walk => walk.size >= 3))
+        == 2 * handle_count + max(border_count - 1, 0)
+  })
 }
 
 // The least that a full set of independent loops can cost, if each has to start and end at the

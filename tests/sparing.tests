@@ -1,4 +1,5 @@
-import handles { BadCost, BadEdge, Cut, Mesh, Surface }
+import handles { BadCost, BadEdge, Cut, Mesh, NoSeam, Surface }
+import random
 import ./loops { expect_sound_loops }
 import ./model { Pair }
 import ./opening { expect_sound_opening }
@@ -133,4 +134,75 @@ test "a spared edge's cost is asked for and refused like any other's" {
   })
 
   expect asked == model.triangles_by_edge(surface.mesh).keys()
+}
+
+test "a list that every seam would cross is refused" {
+  // The edges between rows 1 and 2 make a band around the mesh.
+  mesh = each(shapes.tube(4, 3), shapes.torus(4, 6))
+  band = edges_where(mesh, ((a, b)) => a / 4 == 1 and b / 4 == 2)
+  expect Surface(mesh).cut_sparing(band) fails NoSeam { component: 0 }
+  for at in 0..band.size {
+    with_gap = band[..at] + band[at + 1..]
+    expect_sound_cut(mesh, with_gap, Surface(mesh).cut_sparing(with_gap))
+  }
+
+  message = "{NoSeam { component: 2 }}"
+  expect message == "component 2 can't be opened without cutting a spared edge"
+}
+
+test "so is one that parts two handles, though each still has its loops" {
+  var mesh = shapes.side_by_side([shapes.torus(4, 4), shapes.torus(4, 4)])
+  shapes.add_tunnel(edit mesh, 0, 32)
+  neck = edges_where(mesh, ((a, b)) => a < 16 <= b)
+  expect Surface(mesh).cut_sparing(neck) fails NoSeam { component: 0 }
+  expect_sound_cut(mesh, neck[1..], Surface(mesh).cut_sparing(neck[1..]))
+}
+
+test "so is one that leaves a sphere no two edges that meet, but a bad cost comes first" {
+  surface = Surface(shapes.side_by_side([shapes.sheet(1, 1), shapes.tetrahedron()]))
+  spared = [(0, 3), (4, 6), (4, 7), (5, 6), (5, 7)]
+  expect surface.cut_sparing(spared) fails NoSeam { component: 1 }
+  expect surface.cut_sparing_by(spared, (_, _) => 1.0) fails NoSeam { component: 1 }
+  expect surface.cut_sparing_by(spared, (_, _) => -1.0) fails BadCost { .. }
+}
+
+test "spared edges may wall off a place that the seam doesn't need, even the first vertex" {
+  mesh = shapes.torus(7, 7)
+  inside = [0, 1, 7, 8]
+  wall = edges_where(mesh, ((a, b)) => inside.has(a) != inside.has(b))
+  expect_sound_cut(mesh, wall, Surface(mesh).cut_sparing(wall))
+}
+
+// Picks a share of some edges, which may be anything from none to all.
+fn random_share(edges: [Pair], seed: u32) -> List<Pair> {
+  var rng = random.stream(seed, 0)
+  tenths = rng.between(0, 10)
+  edges.filter(_ => rng.below(10) < tenths)
+}
+
+test "a random list is kept out of the seam, or is refused just if it has to be" (seed: u32) {
+  mesh = shapes.random_surface(seed)
+  spared = random_share(edges_where(mesh, _ => true), seed)
+  blocked = model.components(mesh).find_where(piece => not model.can_open(piece, spared))
+  cut = Surface(mesh)
+      .cut_sparing_by(spared, (a, b) => shapes.random_cost(seed, a, b)) catch NoSeam(refusal) {
+    expect blocked == refusal.component
+    return
+  }
+
+  expect blocked is none
+  expect_sound_cut(mesh, spared, cut)
+  for ring in cut.loops {
+    expect ring.cost == model.ring_cost(ring.vertices, (a, b) => shapes.random_cost(seed, a, b))
+  }
+}
+
+// This doesn't rely on the model's idea of when there's a seam.
+test "a list is never refused if some other cut keeps off it" (seed: u32) {
+  mesh = if seed % 4 == 0 { shapes.tangle(seed) } else { shapes.random_surface(seed) }
+  known = seam_of(Surface(mesh).cut_by((a, b) => shapes.random_cost(seed, a, b)))
+  spared = random_share(edges_where(mesh, edge => not known.has(edge)), seed)
+  extremes = [0.0, -0.0, F64.from_bits(1), 1.0, F64.max_value()]
+  cut = Surface(mesh).cut_sparing_by(spared, (a, b) => extremes[(a + b) % 5])
+  expect_sound_cut(mesh, spared, cut)
 }
