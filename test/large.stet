@@ -45,6 +45,41 @@ fn try_mesh(name: Str, mesh: Mesh, handle_count: Int, border_count: Int, known_l
   }
 }
 
+// Spares the edges that pass a test, which should take about as long as sparing none.
+fn try_sparing(name: Str, mesh: Mesh, known_length: Int, is_spared: fn(Int, Int) -> Bool) {
+  spared = mesh.triangles
+    .flat_map(([a, b, c]) => [(a, b)] + [(b, c), (c, a)])
+    .filter(((a, b)) => is_spared(a, b))
+  surface = Surface(mesh)
+  start = Clock.monotonic()
+  _ = surface.cut_by(uneven_cost)
+  usual = Clock.monotonic() - start
+  cut = surface.cut_sparing_by(spared, uneven_cost)
+  time = Clock.monotonic() - start - usual
+  length = cut.loops.sum(ring => ring.vertices.size)
+  times = "{spared.size} pairs spared in {time.ms()} ms against {usual.ms()} ms"
+  Console.print("{name}: {times}, {cut.loops.size} loops of {length} edges")
+
+  rules = [
+    ("spared edges", not cut.seam.any(edge => is_spared(edge.ends.0, edge.ends.1))),
+    ("short loops", length <= 2 * known_length),
+    ("time", time < usual * 5 + 2s),
+  ]
+
+  for (rule, holds) in rules {
+    if not holds { fail Mismatch { mesh: name, rule } }
+  }
+
+  if audit.broken_rule(surface, cut, uneven_cost) is some(rule) {
+    fail Mismatch { mesh: name, rule }
+  }
+}
+
+// Whether a vertex is in the first quarter of a torus.
+fn is_in_patch(vertex: Int, width: Int) -> Bool {
+  vertex % width < width / 2 and vertex / width < width / 2
+}
+
 fn main() {
   width = if Env.args() is [arg] { arg.to_int() else panic("the width is a number") } else { 300 }
   squares = width * width
@@ -57,4 +92,19 @@ fn main() {
   try_mesh("ribbon", ribbon(squares / 3), squares / 60, 1, 6 * (squares / 60))
   try_mesh("spindle", spindle(squares), 0, 0, 0)
   try_mesh("dust", dust(squares), 0, 0, 0)
+
+  try_sparing("patch", torus(width, width), 2 * width, (a, b) => {
+    is_in_patch(a, width) and is_in_patch(b, width)
+  })
+
+  try_sparing("islands", torus(width, width), 2 * width, (a, b) => {
+    is_in_patch(a, width) and is_in_patch(b, width) and a / 2 != b / 2
+  })
+
+  // These run between the rows of tunnels.
+  try_sparing("stripes", with_tunnels(width), 6 * scattered + 2 * width, (a, b) => {
+    [a, b].all(vertex => vertex / width % 5 >= 3 and vertex % width < width / 2)
+  })
+
+  try_sparing("poles", spindle(squares), 0, (a, b) => max(a, b) >= squares)
 }

@@ -259,15 +259,22 @@ pub fn can_open(mesh: Mesh, spared: [Pair]) -> Bool {
   islands = labels(mesh.vertex_count, usable)
   Set.of(usable.map(edge => islands[edge.0])).any(root => {
     border_edges(mesh).all(edge => islands[edge.0] == root)
-      and rank(mesh, walks_along(usable, root, (_, _) => 1.0).filter(walk => walk.size >= 3))
+      and rank(mesh, walks_along(usable, root, (_, _) => 1.0))
         == 2 * handle_count + max(border_count - 1, 0)
   })
 }
 
 // The least that a full set of independent loops can cost, if each has to start and end at the
-// root. The mesh has to be closed and connected.
-pub fn cheapest_loops_from(mesh: Mesh, root: Int, cost_of: fn(Int, Int) -> F64) -> F64 {
-  walks = walks_from(mesh, root, cost_of)
+// root and keep off the spared edges. It's infinite if there's no such set. The mesh has to be
+// closed and connected.
+pub fn cheapest_loops_from(
+  mesh: Mesh,
+  root: Int,
+  cost_of: fn(Int, Int) -> F64,
+  spared: [Pair] = [],
+) -> F64 {
+  walks = walks_along(usable_edges(mesh, spared), root, cost_of)
+  if rank(mesh, walks) < 2 * counts(mesh)[0].0 { return F64.infinity() }
   var span = Span(mesh), total = 0.0
   for walk in walks.sorted_by(ring => ring_cost(ring, cost_of)) {
     if span.add(walk) { total += ring_cost(walk, cost_of) }

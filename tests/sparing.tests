@@ -206,3 +206,35 @@ test "a list is never refused if some other cut keeps off it" (seed: u32) {
   cut = Surface(mesh).cut_sparing_by(spared, (a, b) => extremes[(a + b) % 5])
   expect_sound_cut(mesh, spared, cut)
 }
+
+test "the loops are as cheap as any through the first vertex that keep off the list" (seed: u32) {
+  mesh = shapes.random_surface(seed)
+  known = seam_of(Surface(mesh).cut())
+  spared = random_share(edges_where(mesh, edge => not known.has(edge)), seed)
+  cut = Surface(mesh).cut_sparing_by(spared, (a, b) => shapes.random_cost(seed, a, b))
+  for number, piece in model.components(mesh) {
+    if not model.border_edges(piece).is_empty() { continue }
+    root = piece.triangles[0][0]
+    bound = model.cheapest_loops_from(piece, root, (a, b) => shapes.random_cost(seed, a, b), spared)
+    expect cut.loops.filter(ring => ring.component == number).sum(ring => ring.cost) <= bound
+  }
+}
+
+test "small tunnels still get small loops, on every side of a patch" {
+  var mesh = each(shapes.sheet(39, 39), shapes.torus(40, 40))
+  columns = if mesh.triangles.size == 3200 { 40 } else { 39 }
+  for (x, y) in [(5, 5), (18, 8), (31, 20), (5, 20), (18, 31)] {
+    shapes.add_tunnel(edit mesh, 2 * (y * columns + x), 2 * (y * columns + x + 3))
+  }
+
+  patch = edges_where(mesh, ((a, b)) => [a, b].all(v => 10 <= v % 40 < 30 and 10 <= v / 40 < 30))
+  expect Surface(mesh).cut_sparing(patch).loops.count(ring => ring.vertices.size <= 4) == 10
+}
+
+test "a sphere's slit is the cheapest that's left, even if spared edges wall it off" {
+  // Only the ring 0-1-2-3-4-5 is left, and two of its edges are spared too.
+  mesh = shapes.spindle(6)
+  spared = edges_where(mesh, ((_, b)) => b >= 6) + [(2, 3), (0, 5)]
+  cut = Surface(mesh).cut_sparing_by(spared, (a, b) => if b >= 6 { 0.0 } else { F64(9 - a) })
+  expect seam_of(cut) == [(3, 4), (4, 5)]
+}
