@@ -119,6 +119,11 @@ pub spec fn Cut.has_loops_of(self, surface: Surface) -> Bool {
     and every ring in @loops { ring.lies_on(surface.mesh, surface.orientation.components) }
 }
 
+// Whether the seam has none of a list's edges, either way around.
+pub spec fn Cut.spares(self, spared: [(Int, Int)]) -> Bool {
+  every edge in @seam { not sparing.names(spared, edge.ends.0, edge.ends.1) }
+}
+
 // Cuts the surface open, with a cost of 1 for each edge.
 pub fn Surface.cut(self) -> Cut {
   claim result.opens(self) and result.has_loops_of(self)
@@ -137,9 +142,14 @@ pub fn Surface.cut_by(self, cost_of: fn(Int, Int) -> F64) -> Cut fails BadCost {
 // Cuts the surface open with a cost of 1 for each edge, and keeps the seam off the spared ones.
 // Each is named by its two vertices, in either order. It fails with `NoSeam` if every seam has one.
 pub fn Surface.cut_sparing(self, spared: [(Int, Int)]) -> Cut fails BadEdge | NoSeam {
-  claim if succeeds { result.opens(self) and result.has_loops_of(self) }
+  claim if succeeds {
+    result.opens(self) and result.has_loops_of(self) and result.spares(spared)
+  }
 
-  is_spared = mark_spared(@edges, spared)
+  claim (fails BadEdge(_)) == not sparing.are_all_edges(spared, @mesh)
+  claim if fails BadEdge(bad) { sparing.is_first_bad(bad.ends, spared, @mesh) }
+
+  is_spared = mark_spared(@mesh, @edges, spared)
   check_passage(@mesh.vertex_count, @edges, is_spared, @orientation.components, @components)
   @cut_with(List.filled(@edges.size, 1.0), is_spared)
 }
@@ -147,16 +157,23 @@ pub fn Surface.cut_sparing(self, spared: [(Int, Int)]) -> Cut fails BadEdge | No
 // The same, with your own costs. `cost_of` is called as it is by `cut_by`, for spared edges too.
 pub fn Surface.cut_sparing_by(self, spared: [(Int, Int)], cost_of: fn(Int, Int) -> F64) -> Cut
     fails BadEdge | BadCost | NoSeam {
-  claim if succeeds { result.opens(self) and result.has_loops_of(self) }
+  claim if succeeds {
+    result.opens(self) and result.has_loops_of(self) and result.spares(spared)
+  }
 
-  is_spared = mark_spared(@edges, spared)
+  claim (fails BadEdge(_)) == not sparing.are_all_edges(spared, @mesh)
+  claim if fails BadEdge(bad) { sparing.is_first_bad(bad.ends, spared, @mesh) }
+
+  is_spared = mark_spared(@mesh, @edges, spared)
   costs = pricing.collect_costs(@edges, cost_of)
   check_passage(@mesh.vertex_count, @edges, is_spared, @orientation.components, @components)
   @cut_with(costs, is_spared)
 }
 
 fn Surface.cut_with(self, costs: [F64], is_spared: [Bool]) -> Cut {
+  proved require is_spared.size == @edges.size
   claim result.opens(self) and result.has_loops_of(self)
+  claim openings.are_chosen(result.seam, @edges, is_spared.map(spared => not spared))
 
   graph = Graph(@mesh.vertex_count, @edges.size, i => {
     if is_spared[i] { none } else { (@edges[i].low, @edges[i].high) }

@@ -72,6 +72,15 @@ pub spec fn glues_back(seam: [SeamEdge], origins: [Int]) -> Bool {
   }
 }
 
+// Whether each edge of the seam is an inner one that was chosen for it.
+pub spec fn are_chosen(seam: [SeamEdge], edges: [Edge], is_seam: [Bool]) -> Bool {
+  every cut in seam {
+    any number, edge in edges {
+      cut.ends == (edge.low, edge.high) and is_seam.get(number) == true and not edge.is_border()
+    }
+  }
+}
+
 pub data Opening { mesh: Mesh, origins: List<Int>, seam: List<SeamEdge> }
 
 pub fn open_along(mesh: Mesh, edges: [Edge], is_seam: [Bool]) -> Opening {
@@ -85,6 +94,7 @@ pub fn open_along(mesh: Mesh, edges: [Edge], is_seam: [Bool]) -> Opening {
 
   claim lists_each_cut(result.seam, result.mesh, result.origins, mesh)
   claim glues_back(result.seam, result.origins)
+  claim are_chosen(result.seam, edges, is_seam)
 
   neighbors = Graph(mesh.triangles.size, edges.size, i => {
     if is_seam[i] { none } else { (edges[i].first, try edges[i].second) }
@@ -94,6 +104,7 @@ pub fn open_along(mesh: Mesh, edges: [Edge], is_seam: [Bool]) -> Opening {
   var seam = List<SeamEdge>()
   for number, edge in edges {
     invariant records_cuts(seam, edges[..number], mesh, split.mesh)
+    invariant are_chosen(seam, edges, is_seam)
 
     if not is_seam[number] { continue }
     second = edge.second else panic("a border edge is never cut")

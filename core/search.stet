@@ -10,7 +10,7 @@ import ./lengths { Length }
 import ./loops { Loop, Tracer, are_sound, is_traced, length_of }
 import ./terrain { Terrain }
 import ./topology
-import ./trees { Role, assign_roles }
+import ./trees { Role, assign_roles, keeps_spared }
 
 // Each edge's role, and two loops for each handle.
 pub data Plan { roles: List<Role>, loops: List<Loop> }
@@ -18,7 +18,7 @@ pub data Plan { roles: List<Role>, loops: List<Loop> }
 pub fn search(terrain: Terrain) -> Plan {
   proved require terrain.is_sound()
   claim are_sound(result.loops, terrain) and come_from(result.loops, terrain, result.roles)
-  claim result.roles.size == terrain.edges.size
+  claim result.roles.size == terrain.edges.size and keeps_spared(terrain, result.roles)
 
   first_roles = assign_roles(terrain, seeds_for(terrain, []))
   leftovers = leftover_edges(first_roles)
@@ -73,7 +73,7 @@ pub fn search(terrain: Terrain) -> Plan {
 fn plan_from(terrain: Terrain, seeds: [Int]) -> Plan {
   proved require terrain.is_sound()
   claim are_sound(result.loops, terrain) and come_from(result.loops, terrain, result.roles)
-  claim result.roles.size == terrain.edges.size
+  claim result.roles.size == terrain.edges.size and keeps_spared(terrain, result.roles)
 
   roles = assign_roles(terrain, seeds)
   tracer = Tracer(terrain, roles)

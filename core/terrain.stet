@@ -25,10 +25,18 @@ pub fn Terrain.component_of(self, edge: Int) -> Int { @orientation.components[@e
 
 pub fn Terrain.length_of(self, edge: Int) -> Length { Length.of_edge(@costs[edge]) }
 
+// Whether the graph has no spared edge.
+pub spec fn Terrain.omits_spared(self) -> Bool {
+  @is_spared.size == @graph.links.size == @edges.size and every edge, is_spared in @is_spared {
+    if is_spared { @graph.links[edge] is none }
+  }
+}
+
 // Whether the edges, the components and the borders are the mesh's.
 pub spec fn Terrain.is_sound(self) -> Bool {
   has_sound_corners(@mesh)
     and are_edges_of(@edges, @mesh)
     and are_components(@mesh, @orientation.components, @orientation.component_count)
     and are_borders_of(@borders, @mesh, @orientation.components)
+    and @omits_spared()
 }

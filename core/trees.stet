@@ -43,6 +43,13 @@ pub spec fn holds_cotree(region: [Bool], terrain: Terrain, roles: [Role], compon
   }
 }
 
+// Whether the cotree has every spared edge.
+pub spec fn keeps_spared(terrain: Terrain, roles: [Role]) -> Bool {
+  every edge, is_spared in terrain.is_spared {
+    if is_spared { roles.get(edge) == :cotree }
+  }
+}
+
 // How the tree gets to a vertex: from which source, at what weighted distance, and by which last
 // edge.
 data Reach { source: Int, distance: Length, edge: Int? }
@@ -51,7 +58,7 @@ data Reach { source: Int, distance: Length, edge: Int? }
 // are vertices. Every closed component needs a seed.
 pub fn assign_roles(terrain: Terrain, seeds: [Int]) -> List<Role> {
   proved require terrain.is_sound()
-  claim result.size == terrain.edges.size
+  claim result.size == terrain.edges.size and keeps_spared(terrain, result)
   claim every number, role in result {
     if role == :leftover { is_leftover(terrain, result, number) }
   }
@@ -63,7 +70,8 @@ pub fn assign_roles(terrain: Terrain, seeds: [Int]) -> List<Role> {
 
 // Returns the role of each edge, while the cotree has only the spared ones.
 fn grow_tree(terrain: Terrain, seeds: [Int]) -> List<Role> {
-  claim result.size == terrain.edges.size
+  proved require terrain.omits_spared()
+  claim result.size == terrain.edges.size and keeps_spared(terrain, result)
 
   var roles = terrain.edges.map(edge => if edge.is_border() { Role.border } else { Role.leftover })
   for number, is_spared in terrain.is_spared {
@@ -72,11 +80,15 @@ fn grow_tree(terrain: Terrain, seeds: [Int]) -> List<Role> {
 
   reaches = grow_shortest_paths(terrain, seeds)
   for reach in reaches {
+    invariant keeps_spared(terrain, roles)
+
     if reach?.edge is some(edge) { roles[edge] = :tree }
   }
 
   var bridges = List<Bridge>()
   for number, edge in terrain.edges {
+    invariant every bridge in bridges { terrain.is_spared.get(bridge.edge) == false }
+
     if terrain.is_spared[number] { continue }
     low = reaches[edge.low] else panic("every component has a source")
     high = reaches[edge.high] else panic("every component has a source")
@@ -91,6 +103,8 @@ fn grow_tree(terrain: Terrain, seeds: [Int]) -> List<Role> {
   bridges.sort_by_int(bridge => bridge.length.cost_key())
   var sources = UnionFind()
   for bridge in bridges {
+    invariant keeps_spared(terrain, roles)
+
     if sources.union(bridge.sources.0, bridge.sources.1) { roles[bridge.edge] = :tree }
   }
 
@@ -140,6 +154,7 @@ fn grow_cotree(terrain: Terrain, routes: [Route], edit roles: [Role]) {
     }
   }
 
+  claim if keeps_spared(terrain, old roles) { keeps_spared(terrain, roles) }
   claim every number, role in roles {
     if role == :leftover { is_leftover(terrain, roles, number) }
   }
@@ -195,6 +210,9 @@ fn weight_of(terrain: Terrain, source: Int) -> Int {
 // Dijkstra's search, from all the sources at once. A whole border is one source, since it's already
 // open and so costs nothing to cut along. A vertex isn't reached if it has no edge to cut.
 fn grow_shortest_paths(terrain: Terrain, seeds: [Int]) -> List<Reach?> {
+  proved require terrain.omits_spared()
+  claim avoid_spared(result, terrain)
+
   var reaches = List<Reach?>.filled(terrain.mesh.vertex_count, none), frontier = Heap<Visit>()
   sources = terrain.borders.map(border => border.vertices) + seeds.map(seed => List.filled(1, seed))
   for source, vertices in sources {
@@ -221,6 +239,9 @@ fn grow_shortest_paths(terrain: Terrain, seeds: [Int]) -> List<Reach?> {
 
 // Carries the search on until its frontier is empty.
 fn spread(terrain: Terrain, edit reaches: [Reach?], edit frontier: Heap<Visit>) {
+  proved require terrain.omits_spared() and avoid_spared(reaches, terrain)
+  claim avoid_spared(reaches, terrain)
+
   while frontier.pop(is_nearer) is some(visit) {
     here = reaches[visit.vertex] else panic("a vertex is reached before it's visited")
     if here.distance < visit.distance { continue }

@@ -1,6 +1,13 @@
-// Why the cotree joins the two sides of each leftover edge.
+// Why the cotree joins the two sides of each leftover edge, and the tree has no spared edge.
 
 part of trees
+
+// Whether no vertex was reached along a spared edge.
+spec fn avoid_spared(reaches: [Reach?], terrain: Terrain) -> Bool {
+  every reach in reaches {
+    if reach?.edge is some(edge) { terrain.is_spared.get(edge) == false }
+  }
+}
 
 spec fn are_together(sets: UnionFind, s: Int, t: Int) -> Bool {
   sets.smallest_in_set(s) == sets.smallest_in_set(t)
