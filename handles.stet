@@ -148,8 +148,15 @@ pub fn Surface.cut_sparing(self, spared: [(Int, Int)]) -> Cut fails BadEdge | No
 
   claim (fails BadEdge(_)) == not sparing.are_all_edges(spared, @mesh)
   claim if fails BadEdge(bad) { sparing.is_first_bad(bad.ends, spared, @mesh) }
+  claim if succeeds and spared.all(((a, b)) => topology.is_border_edge(@mesh, a, b)) {
+    identical(result, @cut())
+  }
 
   is_spared = mark_spared(@mesh, @edges, spared)
+  prove if spared.all(((a, b)) => topology.is_border_edge(@mesh, a, b)) {
+    is_spared == List.filled(@edges.size, false)
+  }
+
   check_passage(@mesh.vertex_count, @edges, is_spared, @orientation.components, @components)
   @cut_with(List.filled(@edges.size, 1.0), is_spared)
 }
