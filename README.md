@@ -35,6 +35,8 @@ demo/main.stet is a longer example, which uses the edges' lengths as their costs
 | `surface.is_flipped(triangle)` | Whether a triangle is wound against the first one in its component. |
 | `surface.cut()` | Returns a `Cut`, with a cost of 1 for each edge. |
 | `surface.cut_by((a, b) => cost)` | The same with your own costs. It fails with `BadCost` if one is negative, infinite or NaN. |
+| `surface.cut_sparing(spared)` | Returns a `Cut` whose seam has none of a list's edges, with a cost of 1 for each edge. It fails with `BadEdge` or `NoSeam`. |
+| `surface.cut_sparing_by(spared, (a, b) => cost)` | The same with your own costs, which are asked for and refused as `cut_by`'s are, for spared edges too. |
 | `surface.repair(limit)` | Returns a `Repair`, which closes each tunnel that's at most `limit` edges around. It fails with `BadLimit` if that's negative or NaN. |
 | `surface.repair_by(limit, (a, b) => cost)` | The same with your own costs, which are asked for and refused as a cut's are, once the limit has passed. |
 
@@ -51,6 +53,29 @@ demo/main.stet is a longer example, which uses the edges' lengths as their costs
 | `:pinched_edge` | An edge, and three triangles that have it. |
 | `:pinched_vertex` | A vertex, and two of its triangles that aren't joined around it. |
 | `:one_sided` | A ring of triangles that form a Möbius strip. |
+
+## Keeping the seam off some edges
+Name each edge by its two vertices, in either order. The list's order and any repeats make no difference.
+
+```stet
+// Keeps the seam off a label. `label` has the numbers of its triangles.
+var spared = List<(Int, Int)>()
+for triangle in label {
+  [a, b, c] = surface.mesh.triangles[triangle]
+  spared.extend([(a, b), (b, c), (c, a)])
+}
+
+cut = surface.cut_sparing(spared)
+by_length = surface.cut_sparing_by(spared, (a, b) => distance(points[a], points[b]))
+```
+
+The seam has no spared edge, whatever the costs, though it may pass through one's ends. The loops keep off them too, and have their usual costs. Naming a border edge changes nothing, and a loop may still run along it. It takes about as long as any other cut.
+
+| It fails with | If |
+|-|-|
+| `BadEdge` | A pair isn't an edge. Its `ends` are the first such pair, as you wrote it. No cost has been asked for. |
+| `BadCost` | A cost is negative, infinite or NaN. |
+| `NoSeam` | Every seam that would open its `component` has a spared edge. That happens if they make a band around a handle, wall one border or handle off from another, or leave a sphere no two edges that meet. So if a label surrounds a hole, leave out a path of edges that leads to it. |
 
 ## Repairing a scan
 A *small loop* is a closed path along edges that visits no vertex twice, costs no more than the limit, and goes around a handle. A border isn't one, and nor is the only neck between two parts. A repair cuts along the cheapest small loop and caps both sides, each with a fan of triangles around a new centre. It then does the same on the surface that results, until none is left. Ties go to fewer edges. A loop may run along a border or a cap's rim, but never through a centre. An infinite limit closes every handle.
@@ -87,9 +112,9 @@ The time depends on how many vertices are within half the limit of each other, s
 An infinite limit took 0.2 seconds for 10,000 such triangles and 16 seconds for 100,000. So expect 30 to 100 times as long for ten times the triangles, if a handle is as large as the mesh. With a limit of a few edges, a million triangles took about 10 seconds with their numbers shuffled, and 25 if each tunnel also joined two far places. The slowest that was found took 67 seconds with a limit of 8, and had all of its tunnels between two vertices of 250,000 edges each.
 
 ## How a cut works
-A shortest-path tree spans the vertices, and a second tree spans the triangles without crossing it. The second takes the edges that would close the costliest loops, and each edge that's in neither closes one that's kept. The trees are then grown again from those edges, which lie on the handles, and each component keeps the cheaper set of loops.
+A shortest-path tree spans the vertices, and a second tree spans the triangles without crossing it. The second takes the edges that would close the costliest loops, and each edge that's in neither closes one that's kept. The trees are then grown again from those edges, which lie on the handles, and each component keeps the cheaper set of loops. The first tree keeps off any spared edges, and the second starts with them.
 
-The loops are short, but needn't be the shortest. On a closed component they cost no more in total than any full set whose loops all pass through its first triangle's first vertex. A component with borders has no such bound. Small tunnels usually get tight loops, but now and then one doesn't, so the cheapest loops may not show every tunnel. A repair doesn't rely on them. The worst case is a tunnel in a narrow neck between two stretches of border. If it touches one of them, or if the costs there vary widely, its loop may run half way around that border.
+The loops are short, but needn't be the shortest. On a closed component they cost no more in total than any full set whose loops all pass through its first triangle's first vertex, and keep off any spared edges. A component with borders has no such bound. Small tunnels usually get tight loops, but now and then one doesn't, so the cheapest loops may not show every tunnel. A repair doesn't rely on them. The worst case is a tunnel in a narrow neck between two stretches of border. If it touches one of them, or if the costs there vary widely, its loop may run half way around that border.
 
 Examining and cutting two million triangles took about 5 seconds and 1 GB, or 20 seconds with their numbers shuffled. The time grows as n log n, plus the length of the loops that are tried. With many tunnels in narrow necks, that length can grow as n².
 
@@ -99,7 +124,7 @@ It fills in the borders, and gives each edge a 128-bit fingerprint, so that thos
 A loop that's closed is certain to go around a handle. One that does could be overlooked if its fingerprints cancelled by chance, which is 1 in 2^128 for each loop that's tried. They're drawn from a SHA-256 hash of the mesh and its costs, so a repair is the same on every run, and it isn't feasible to build a mesh that suits them.
 
 ## What's proved, and what isn't
-The claims are in handles.stet, and core/topology.stet, core/independence.stet, core/opening.stet and core/repairs.stet define their terms. They're about calls that return or fail. It isn't proved that a call ends, or that it doesn't panic. `cut_by` and `repair_by` are proved for the cost functions in this project, by a proof that holds for any list of costs.
+The claims are in handles.stet, and core/topology.stet, core/independence.stet, core/opening.stet, core/sparing.stet and core/repairs.stet define their terms. They're about calls that return or fail. It isn't proved that a call ends, or that it doesn't panic. `cut_by`, `cut_sparing_by` and `repair_by` are proved for the cost functions in this project, by a proof that holds for any list of costs.
 
 **Proved:**
 - A mesh is accepted exactly when each triangle has three different vertices that exist, no edge or vertex is pinched, and the triangles can all be wound alike. The winding that's found does that.
@@ -110,6 +135,9 @@ The claims are in handles.stet, and core/topology.stet, core/independence.stet, 
 - Replacing each opened vertex by its origin gives back exactly your triangles, and your vertices keep their numbers.
 - Gluing the seam's pairs, with no help from `origins`, puts together all the copies of each vertex and nothing else.
 - The seam lists each edge that was cut, once. Both copies come from that edge's ends, and are on the opened mesh's border.
+- The seam has no edge that you spared, whatever the costs. All that's said here of a cut holds for one that spares edges.
+- A list is refused with `BadEdge` exactly when one of its pairs isn't an edge, and the error has the first such pair.
+- If you name no edge, or only border edges, a cut that `cut_sparing` returns is exactly `cut`'s.
 - A repair fails with `BadLimit` exactly when the limit is negative or NaN, and `repair` fails in no other way.
 
 **Checked on every call,** which would panic if one failed. The proofs above rely on these checks.
@@ -125,11 +153,13 @@ The claims are in handles.stet, and core/topology.stet, core/independence.stet, 
 - The count of handles, which several of those checks rely on, and that every closed path can be made from the loops.
 - The loops' costs, their order, that they're as short as is said above, and that ties go to fewer edges. The borders that get a loop are different ones, and the costliest is left out.
 - The seam and the borders include every loop, and the seam has no dead ends but a sphere's.
+- A list is refused with `NoSeam` only if there's no seam, and the first such component is named.
+- A list with no edge, or only border edges, is never refused, and gives `cut_by`'s cut with your own costs too. A list's order and repeats make no difference.
 - The order of the components, the direction of the borders, and that a component's first triangle isn't flipped.
 - `component_of`, `is_flipped` and the two totals, which just read out what was found.
 - A repair closes only small loops, the cheapest first and then the one with fewer edges, and leaves none. The test undoes each repair a tunnel at a time, and searches every surface that it went through.
 - Each tunnel's loop, cost and centres, the tunnels' order, the caps' shape and winding, that your triangles stay in their components, and that a repair is repeatable.
-- A bad limit is refused before any cost is asked for.
+- A bad limit or pair is refused before any cost is asked for.
 - A bad cost is refused, and no mesh makes `Surface`, a cut or a repair panic, unless it runs out of memory. Unused vertices take memory too.
 
-test/large.stet also cuts large meshes of several awkward kinds, and checks their counts, loops, seams and gluing, and that the loops have at most twice the edges of a known set. test/repairs.stet repairs large meshes, and checks their tunnels, counts and time. NOTES.md has the rules that the spec left open.
+test/large.stet also cuts large meshes of several awkward kinds, and checks their counts, loops, seams and gluing, and that the loops have at most twice the edges of a known set. It does that with edges spared too, and checks the time. test/repairs.stet repairs large meshes, and checks their tunnels, counts and time. NOTES.md has the rules that the spec left open.
