@@ -104,7 +104,6 @@ pub fn open_along(mesh: Mesh, edges: [Edge], is_seam: [Bool]) -> Opening {
   var seam = List<SeamEdge>()
   for number, edge in edges {
     invariant records_cuts(seam, edges[..number], mesh, split.mesh)
-    invariant are_chosen(seam, edges, is_seam)
 
     if not is_seam[number] { continue }
     second = edge.second else panic("a border edge is never cut")

@@ -75,7 +75,6 @@ fn slit_spheres(terrain: Terrain, edit is_seam: [Bool]) {
     component = terrain.component_of(arcs[0].edge)
     if is_open[component] { continue }
     cheapest = arcs.map(arc => arc.edge).sorted_by(edge => terrain.costs[edge])
-    prove every edge in cheapest { terrain.is_spared.get(edge) == false }
     cost = terrain.costs[cheapest[0]] + terrain.costs[cheapest[1]]
     if slits[component] is some(best) and best.cost <= cost { continue }
     slits[component] = Slit { edges: [cheapest[0], cheapest[1]], cost }

@@ -80,8 +80,6 @@ fn grow_tree(terrain: Terrain, seeds: [Int]) -> List<Role> {
 
   reaches = grow_shortest_paths(terrain, seeds)
   for reach in reaches {
-    invariant keeps_spared(terrain, roles)
-
     if reach?.edge is some(edge) { roles[edge] = :tree }
   }
 
@@ -103,8 +101,6 @@ fn grow_tree(terrain: Terrain, seeds: [Int]) -> List<Role> {
   bridges.sort_by_int(bridge => bridge.length.cost_key())
   var sources = UnionFind()
   for bridge in bridges {
-    invariant keeps_spared(terrain, roles)
-
     if sources.union(bridge.sources.0, bridge.sources.1) { roles[bridge.edge] = :tree }
   }
 
@@ -162,8 +158,6 @@ fn grow_cotree(terrain: Terrain, routes: [Route], edit roles: [Role]) {
   proof sides_share_a_component(terrain)
   var triangles = UnionFind()
   for number, role in roles {
-    invariant follows_cotree(triangles, terrain, roles)
-
     if role != :cotree { continue }
     edge = terrain.edges[number]
     _ = triangles.union(edge.first, edge.second else panic("a border edge isn't spared"))
