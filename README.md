@@ -75,7 +75,7 @@ The seam has no spared edge, whatever the costs, though it may pass through one'
 |-|-|
 | `BadEdge` | A pair isn't an edge. Its `ends` are the first such pair, as you wrote it. No cost has been asked for. |
 | `BadCost` | A cost is negative, infinite or NaN. |
-| `NoSeam` | Every seam that would open its `component` has a spared edge. That happens if they make a band around a handle, wall one border or handle off from another, or leave a sphere no two edges that meet. So if a label surrounds a hole, leave out a path of edges that leads to it. |
+| `NoSeam` | Every seam that would open its `component` has a spared edge. That happens if they make a band around a handle, wall one border or handle off from another, or leave a sphere no two edges that meet. So if a label surrounds a hole, you may have to leave out a path of edges that leads to it. |
 
 ## Repairing a scan
 A *small loop* is a closed path along edges that visits no vertex twice, costs no more than the limit, and goes around a handle. A border isn't one, and nor is the only neck between two parts. A repair cuts along the cheapest small loop and caps both sides, each with a fan of triangles around a new centre. It then does the same on the surface that results, until none is left. Ties go to fewer edges. A loop may run along a border or a cap's rim, but never through a centre. An infinite limit closes every handle.
