@@ -124,42 +124,51 @@ It fills in the borders, and gives each edge a 128-bit fingerprint, so that thos
 A loop that's closed is certain to go around a handle. One that does could be overlooked if its fingerprints cancelled by chance, which is 1 in 2^128 for each loop that's tried. They're drawn from a SHA-256 hash of the mesh and its costs, so a repair is the same on every run, and it isn't feasible to build a mesh that suits them.
 
 ## What's proved, and what isn't
-The claims are in handles.stet, and core/topology.stet, core/independence.stet, core/opening.stet, core/sparing.stet and core/repairs.stet define their terms. They're about calls that return or fail. It isn't proved that a call ends, or that it doesn't panic. `cut_by`, `cut_sparing_by` and `repair_by` are proved for the cost functions in this project, by a proof that holds for any list of costs.
+The proofs say what's true of an answer or a refusal. They don't show that a call ends, or that it doesn't panic. Nor do they rule out a needless `BadCost` or `NoSeam`. The calls that take your costs are proved with the cost functions in this project, but the proofs don't depend on what the costs are.
 
-**Proved:**
-- A mesh is accepted exactly when each triangle has three different vertices that exist, no edge or vertex is pinched, and the triangles can all be wound alike. The winding that's found does that.
-- The place that a refusal names really shows the fault, and the mesh has no fault of a kind that's earlier in the table above.
+**Proved of a surface:**
+- A mesh is accepted exactly when each triangle has three different vertices that exist, no edge or vertex is pinched, and the triangles can all be wound alike. Reversing the triangles that were found to be flipped does wind them alike.
+- The place that a refusal names really shows the fault. If there are several kinds, a missing or repeated vertex is reported first, then a pinched edge, a pinched vertex and one-sidedness.
 - The components are the mesh's connected pieces.
+- The borders are separate rings that have every border edge, so their number is right.
+
+**Proved of every cut,** with or without spared edges:
 - Each loop around a handle is a closed path along its component's edges, and visits no vertex twice. Each loop around a border is one of its component's borders.
 - No handle's loop can shrink away or be made from the other loops, even with the borders filled in. That is, no set of loops that includes it adds up to the outline of some triangles, where an edge that's used twice cancels out.
 - Replacing each opened vertex by its origin gives back exactly your triangles, and your vertices keep their numbers.
-- Gluing the seam's pairs, with no help from `origins`, puts together all the copies of each vertex and nothing else.
+- Gluing each seam edge's two copies together joins all the copies of each vertex, and nothing else.
 - The seam lists each edge that was cut, once. Both copies come from that edge's ends, and are on the opened mesh's border.
-- The seam has no edge that you spared, whatever the costs. All that's said here of a cut holds for one that spares edges.
+
+**Proved of sparing edges:**
+- The seam has no edge that you spared, whatever the costs.
 - A list is refused with `BadEdge` exactly when one of its pairs isn't an edge, and the error has the first such pair.
 - If you name no edge, or only border edges, a cut that `cut_sparing` returns is exactly `cut`'s.
-- A repair fails with `BadLimit` exactly when the limit is negative or NaN, and `repair` fails in no other way.
 
-**Checked on every call,** which would panic if one failed. The proofs above rely on these checks.
-- At most one border edge leaves a vertex, and each border ends where it began. From that it's proved that the borders are separate rings that have every border edge, so their number is right.
-- A component has two loops for each handle that was counted, and one for each border but one.
+**Proved of a repair:**
+- It fails with `BadLimit` exactly when the limit is negative or NaN, and `repair` fails in no other way. Which tunnels it closes is only tested.
+
+**Checked on every call.** A call panics rather than return an answer that breaks one of these, and some of the proofs above rely on that. The checks use the package's own count of handles, which is only tested.
+- At most one border edge leaves a vertex, and each border ends where it began.
+- A cut gives each component two loops for each handle, and one for each border but one.
 - A seam edge's two copies are different edges.
-- The opened mesh is a surface with as many components as yours, and each has one border and no handles.
+- The opened mesh is a surface with as many components as yours, and each is a disk: it has one border and no handles.
 - A repaired mesh is a surface with as many components as yours. Each has the same borders, and one handle fewer for each of its tunnels.
-- Dropping the caps and replacing each vertex by its origin gives back exactly your triangles, and your vertices keep their numbers.
-- No tunnel's `cost` is over the limit, and an infinite limit leaves no handle.
+- Dropping a repair's caps and replacing each vertex by its origin gives back exactly your triangles, and your vertices keep their numbers.
+- No tunnel's reported `cost` is over the limit, and an infinite limit leaves no handle.
 
 **Only tested,** against a plain model, on random surfaces and on small meshes:
-- The count of handles, which several of those checks rely on, and that every closed path can be made from the loops.
-- The loops' costs, their order, that they're as short as is said above, and that ties go to fewer edges. The borders that get a loop are different ones, and the costliest is left out.
-- The seam and the borders include every loop, and the seam has no dead ends but a sphere's.
-- A list is refused with `NoSeam` only if there's no seam, and the first such component is named.
-- A list with no edge, or only border edges, is never refused, and gives `cut_by`'s cut with your own costs too. A list's order and repeats make no difference.
-- The order of the components, the direction of the borders, and that a component's first triangle isn't flipped.
-- `component_of`, `is_flipped` and the two totals, which just read out what was found.
-- A repair closes only small loops, the cheapest first and then the one with fewer edges, and leaves none. The test undoes each repair a tunnel at a time, and searches every surface that it went through.
-- Each tunnel's loop, cost and centres, the tunnels' order, the caps' shape and winding, that your triangles stay in their components, and that a repair is repeatable.
-- A bad limit or pair is refused before any cost is asked for.
-- A bad cost is refused, and no mesh makes `Surface`, a cut or a repair panic, unless it runs out of memory. Unused vertices take memory too.
+- The count of handles is right, and every closed path can be made from the loops.
+- The loops have the right costs and order, and are as short as "How a cut works" says. Ties go to fewer edges. Each border but a component's costliest gets one loop.
+- Every loop runs along the seam or a border, and so keeps off the spared edges inside the mesh. The seam has no dead ends but a sphere's.
+- A list of spared edges is refused with `NoSeam` only if there's no seam, and the first such component is named. The list's order and repeats make no difference.
+- A list with no edge, or only border edges, is never refused. With your own costs it gives `cut_by`'s cut.
+- The components are in the order of their first triangles. Those aren't flipped, and the borders run the way that they're wound.
+- `component_of`, `is_flipped`, `handle_count` and `border_count` report what was found.
+- A repair closes only small loops, and leaves none. It takes the cheapest first, and in a tie the one with fewer edges. The test undoes each repair a tunnel at a time, and searches every surface that it went through.
+- Each tunnel has the right loop, cost, centres and place in the list, and the caps have the right shape and winding. Your triangles stay in their components, and a repair is the same on every run.
+- A bad cost is refused, and a good one isn't. A bad limit or pair is refused before any cost is asked for.
+- No mesh makes `Surface`, a cut or a repair panic, unless it runs out of memory. Unused vertices take memory too.
+
+The claims are in handles.stet. Their terms are defined in core/, mostly in topology.stet, independence.stet, opening.stet, sparing.stet and repairs.stet.
 
 test/large.stet also cuts large meshes of several awkward kinds, and checks their counts, loops, seams and gluing, and that the loops have at most twice the edges of a known set. It does that with edges spared too, and checks the time. test/repairs.stet repairs large meshes, and checks their tunnels, counts and time. NOTES.md has the rules that the spec left open.
