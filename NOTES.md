@@ -15,6 +15,7 @@
 9. Dropping a repair's caps and replacing each vertex by its origin gives back exactly my triangles.
 10. No edge that I spare is in the seam, whatever the costs.
 11. If I spare no edge, or only border edges, I get exactly the cut that I'd get with no list.
+12. On a closed ladder or grille, the loops cost at most three times the known set, with or without my own costs. That set has a loop around each hole, and one around a rung or a bar beside it.
 
 ## Other rules
 - A closed component with no handles is slit along the cheapest two edges that meet and aren't spared, so that it opens into a disk. That slit's two tips are the only dead ends that a seam ever has.
