@@ -10,72 +10,96 @@ import ./lengths { Length }
 import ./loops { Loop, Tracer, are_sound, is_traced, length_of }
 import ./terrain { Terrain }
 import ./topology
-import ./trees { Role, assign_roles, keeps_spared }
+import ./trees { Role, are_roles, assign_roles, keeps_spared }
 
 // Each edge's role, and two loops for each handle.
 pub data Plan { roles: List<Role>, loops: List<Loop> }
 
+pub spec fn Plan.suits(self, terrain: Terrain) -> Bool {
+  are_sound(@loops, terrain)
+    and come_from(@loops, terrain, @roles)
+    and @roles.size == terrain.edges.size
+    and keeps_spared(terrain, @roles)
+}
+
 pub fn search(terrain: Terrain) -> Plan {
   proved require terrain.is_sound()
-  claim are_sound(result.loops, terrain) and come_from(result.loops, terrain, result.roles)
-  claim result.roles.size == terrain.edges.size and keeps_spared(terrain, result.roles)
+  claim result.suits(terrain)
 
-  first_roles = assign_roles(terrain, seeds_for(terrain, []))
-  leftovers = leftover_edges(first_roles)
-  if leftovers.is_empty() { return Plan { roles: first_roles, loops: [] } }
+  first = assign_roles(terrain, seeds_for(terrain, []))
+  leftovers = leftover_edges(first)
+  if leftovers.is_empty() { return Plan { roles: first, loops: [] } }
 
-  var plan = plan_from(terrain, seeds_for(terrain, leftovers))
+  second = assign_roles(terrain, seeds_for(terrain, leftovers))
+  cheaper_of(terrain, plan_from(terrain, second), first)
+}
+
+// Gives each component the loops of the other roles, unless they're longer than the plan's.
+fn cheaper_of(terrain: Terrain, take plan: Plan, roles: [Role]) -> Plan {
+  proved require terrain.is_sound() and plan.suits(terrain) and are_roles(roles, terrain)
+  claim result.suits(terrain)
+
   var budgets = List.filled(terrain.orientation.component_count, Length {})
   for ring in plan.loops {
     budgets[ring.component] = budgets[ring.component].plus(length_of(ring))
   }
 
-  // The first tree's loops can add up to far more edges than the mesh has, so a component stops
-  // tracing them as soon as they've lost.
-  tracer = Tracer(terrain, first_roles)
-  var first_loops = List<Loop>(), has_lost = List.filled(budgets.size, false)
-  var spent = List.filled(budgets.size, Length {})
-  for at, edge in leftovers {
-    invariant are_sound(first_loops, terrain) and come_from(first_loops, terrain, first_roles)
-    invariant every traced in first_loops {
-      any done in 0..at { is_traced(traced, terrain, first_roles, leftovers[done]) }
-    }
-
-    component = terrain.component_of(edge)
-    if has_lost[component] { continue }
-    ring = tracer.loop_through(terrain, edge)
-    spent[component] = spent[component].plus(length_of(ring))
-    has_lost[component] = spent[component] > budgets[component]
-    first_loops.push(ring)
+  var rival = trace_within(terrain, roles, budgets)
+  spec old_roles = plan.roles
+  for edge, role in roles {
+    if not rival.is_over[terrain.component_of(edge)] { plan.roles[edge] = role }
   }
 
-  spec second_roles = plan.roles
-  for edge, role in first_roles {
-    if not has_lost[terrain.component_of(edge)] { plan.roles[edge] = role }
-  }
-
-  plan.loops.retain(ring => has_lost[ring.component])
-  first_loops.retain(ring => not has_lost[ring.component])
+  plan.loops.retain(ring => rival.is_over[ring.component])
+  rival.loops.retain(ring => not rival.is_over[ring.component])
   prove every ring in plan.loops {
     if ring.around == :handle { has_leftover(ring, terrain, plan.roles) }
   } by {
-    other_components_may_change(ring, terrain, second_roles, plan.roles)
+    other_components_may_change(ring, terrain, old_roles, plan.roles)
   }
 
-  prove every ring in first_loops { has_leftover(ring, terrain, plan.roles) } by {
-    other_components_may_change(ring, terrain, first_roles, plan.roles)
+  prove every ring in rival.loops { has_leftover(ring, terrain, plan.roles) } by {
+    other_components_may_change(ring, terrain, roles, plan.roles)
   }
 
-  plan.loops.append(first_loops)
+  plan.loops.append(rival.loops)
   plan
 }
 
-fn plan_from(terrain: Terrain, seeds: [Int]) -> Plan {
-  proved require terrain.is_sound()
-  claim are_sound(result.loops, terrain) and come_from(result.loops, terrain, result.roles)
-  claim result.roles.size == terrain.edges.size and keeps_spared(terrain, result.roles)
+// `is_over` says of each component whether it went over its budget, and so may lack some loops.
+data Tracing { loops: List<Loop>, is_over: List<Bool> }
 
-  roles = assign_roles(terrain, seeds)
+// A tree's loops can add up to far more edges than the mesh has, so a component stops tracing them
+// as soon as they're longer than its budget.
+fn trace_within(terrain: Terrain, roles: [Role], budgets: [Length]) -> Tracing {
+  proved require terrain.is_sound() and are_roles(roles, terrain)
+  claim are_sound(result.loops, terrain) and come_from(result.loops, terrain, roles)
+
+  tracer = Tracer(terrain, roles)
+  leftovers = leftover_edges(roles)
+  var loops = List<Loop>(), is_over = List.filled(budgets.size, false)
+  var spent = List.filled(budgets.size, Length {})
+  for at, edge in leftovers {
+    invariant are_sound(loops, terrain) and come_from(loops, terrain, roles)
+    invariant every traced in loops {
+      any done in 0..at { is_traced(traced, terrain, roles, leftovers[done]) }
+    }
+
+    component = terrain.component_of(edge)
+    if is_over[component] { continue }
+    ring = tracer.loop_through(terrain, edge)
+    spent[component] = spent[component].plus(length_of(ring))
+    is_over[component] = spent[component] > budgets[component]
+    loops.push(ring)
+  }
+
+  Tracing { loops, is_over }
+}
+
+fn plan_from(terrain: Terrain, take roles: List<Role>) -> Plan {
+  proved require terrain.is_sound() and are_roles(roles, terrain)
+  claim result.suits(terrain)
+
   tracer = Tracer(terrain, roles)
   loops = leftover_edges(roles).map(edge => tracer.loop_through(terrain, edge))
   Plan { roles, loops }

@@ -50,6 +50,15 @@ pub spec fn keeps_spared(terrain: Terrain, roles: [Role]) -> Bool {
   }
 }
 
+// Whether each edge has a role, no spared one is cut, and those that are left over really are.
+pub spec fn are_roles(roles: [Role], terrain: Terrain) -> Bool {
+  roles.size == terrain.edges.size
+    and keeps_spared(terrain, roles)
+    and every number, role in roles {
+      if role == :leftover { is_leftover(terrain, roles, number) }
+    }
+}
+
 // How the tree gets to a vertex: from which source, at what weighted distance, and by which last
 // edge.
 data Reach { source: Int, distance: Length, edge: Int? }
@@ -58,10 +67,7 @@ data Reach { source: Int, distance: Length, edge: Int? }
 // are vertices. Every closed component needs a seed.
 pub fn assign_roles(terrain: Terrain, seeds: [Int]) -> List<Role> {
   proved require terrain.is_sound()
-  claim result.size == terrain.edges.size and keeps_spared(terrain, result)
-  claim every number, role in result {
-    if role == :leftover { is_leftover(terrain, result, number) }
-  }
+  claim are_roles(result, terrain)
 
   var roles = grow_tree(terrain, seeds)
   grow_cotree(terrain, price_loops(terrain, roles), edit roles)
