@@ -63,19 +63,20 @@ pub spec fn are_roles(roles: [Role], terrain: Terrain) -> Bool {
 // edge.
 data Reach { source: Int, distance: Length, edge: Int? }
 
-// Returns the role of each edge. The tree grows outward from the borders and from the seeds, which
-// are vertices. Every closed component needs a seed.
-pub fn assign_roles(terrain: Terrain, seeds: [Int]) -> List<Role> {
+// Returns the role of each edge. The tree grows outward from the borders, from the seeds, which are
+// vertices, and from the branches, which are edges that it starts with. Every closed component
+// needs a seed.
+pub fn assign_roles(terrain: Terrain, seeds: [Int], branches: [Int] = []) -> List<Role> {
   proved require terrain.is_sound()
   claim are_roles(result, terrain)
 
-  var roles = grow_tree(terrain, seeds)
+  var roles = grow_tree(terrain, seeds, branches)
   grow_cotree(terrain, price_loops(terrain, roles), edit roles)
   roles
 }
 
 // Returns the role of each edge, while the cotree has only the spared ones.
-fn grow_tree(terrain: Terrain, seeds: [Int]) -> List<Role> {
+fn grow_tree(terrain: Terrain, seeds: [Int], branches: [Int]) -> List<Role> {
   proved require terrain.omits_spared()
   claim result.size == terrain.edges.size and keeps_spared(terrain, result)
 
@@ -84,7 +85,14 @@ fn grow_tree(terrain: Terrain, seeds: [Int]) -> List<Role> {
     if is_spared { roles[number] = :cotree }
   }
 
-  reaches = grow_shortest_paths(terrain, seeds)
+  // Each end of a branch is a source, so a branch is a bridge, and it counts as the cheapest.
+  var is_branch = List.filled(terrain.edges.size, false), roots = copy seeds
+  for number in branches {
+    is_branch[number] = true
+    roots.extend([terrain.edges[number].low, terrain.edges[number].high])
+  }
+
+  reaches = grow_shortest_paths(terrain, roots)
   for reach in reaches {
     if reach?.edge is some(edge) { roles[edge] = :tree }
   }
@@ -98,7 +106,8 @@ fn grow_tree(terrain: Terrain, seeds: [Int]) -> List<Role> {
     high = reaches[edge.high] else panic("every component has a source")
     if low.source == high.source { continue }
     weight = max(weight_of(terrain, low.source), weight_of(terrain, high.source))
-    length = low.distance.plus(terrain.length_of(number).times(weight)).plus(high.distance)
+    span = if is_branch[number] { Length {} } else { terrain.length_of(number).times(weight) }
+    length = low.distance.plus(span).plus(high.distance)
     bridges.push(Bridge { edge: number, length, sources: (low.source, high.source) })
   }
 
