@@ -2,12 +2,18 @@
 //
 // A tree that grows from one vertex drags every loop toward that vertex, so even a tiny tunnel can
 // get loops that cross the whole mesh. But its leftover edges lie on the handles, where the growing
-// fronts met. So a second tree is grown from those, and each component keeps whichever tree gives
-// it the cheaper loops.
+// fronts met. So a second tree is grown from those.
+//
+// That tree may still pass a handle on both sides without crossing over, as it would along a
+// ladder's two rails. Many loops then take the same long way around. Where they overlap that much,
+// short loops are gathered one by one, and a third tree is grown from them. Each component keeps
+// whichever tree gives it the cheapest loops.
 
+import ./gather { gather }
 import ./independence { come_from, has_leftover, other_components_may_change }
 import ./lengths { Length }
 import ./loops { Loop, Tracer, are_sound, is_traced, length_of }
+import ./seam { find_seam }
 import ./terrain { Terrain }
 import ./topology
 import ./trees { Role, are_roles, assign_roles, keeps_spared }
@@ -30,8 +36,36 @@ pub fn search(terrain: Terrain) -> Plan {
   leftovers = leftover_edges(first)
   if leftovers.is_empty() { return Plan { roles: first, loops: [] } }
 
-  second = assign_roles(terrain, seeds_for(terrain, leftovers))
-  cheaper_of(terrain, plan_from(terrain, second), first)
+  seeds = seeds_for(terrain, leftovers)
+  second = assign_roles(terrain, seeds)
+  is_crowded = find_crowded(terrain, second)
+  if not is_crowded.has(true) {
+    return cheaper_of(terrain, plan_from(terrain, second), first)
+  }
+
+  var wanted = List.filled(is_crowded.size, 0)
+  for edge in leftovers {
+    component = terrain.component_of(edge)
+    if is_crowded[component] { wanted[component] += 1 }
+  }
+
+  third = assign_roles(terrain, seeds, gather(terrain, wanted).branches())
+  cheaper_of(terrain, cheaper_of(terrain, plan_from(terrain, third), second), first)
+}
+
+// Says of each component whether its loops are over half as long again as its seam and its borders.
+fn find_crowded(terrain: Terrain, roles: [Role]) -> List<Bool> {
+  proved require terrain.is_sound() and are_roles(roles, terrain)
+
+  var outlines = List.filled(terrain.orientation.component_count, Length {})
+  for edge, is_seam in find_seam(terrain, roles) {
+    if not is_seam and roles[edge] != :border { continue }
+    edit outline = outlines[terrain.component_of(edge)]
+    outline = outline.plus(terrain.length_of(edge))
+  }
+
+  budgets = outlines.map(whole => Length { cost: 1.5 * whole.cost, steps: 3 * whole.steps / 2 })
+  trace_within(terrain, roles, budgets).is_over
 }
 
 // Gives each component the loops of the other roles, unless they're longer than the plan's.

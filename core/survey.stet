@@ -9,8 +9,8 @@ import ./scout { Scout }
 import ./tags { Tag }
 import ./terrain { Terrain }
 
-// A search gives way to one that covered this many times as many vertices as it has visited. So a
-// pocket behind costly edges doesn't get a large search of its own, and the time stays linear.
+// A search gives way to one that covered this many times as many vertices as it has visited. Or
+// else each pocket behind costly edges would get a large search of its own.
 const give_way_ratio = 128
 
 // `covers` has, for each vertex, how many were covered along with it.

@@ -200,6 +200,27 @@ test "so does a mix of them" (seed: u32) {
   expect_sound_loops(mesh, cut)
 }
 
+// With this many handles, the loops often overlap enough to be gathered one by one.
+fn crowded_surface(seed: u32) -> Mesh {
+  shapes.side_by_side([shapes.tangle(seed), shapes.random_surface(seed)])
+}
+
+test "crowded loops are sound, whatever the costs" (seed: u32) {
+  mesh = crowded_surface(seed)
+  extremes = [0.0, -0.0, F64.from_bits(1), 1.0, F64.max_value()]
+  cut = Surface(mesh).cut_by((a, b) => {
+    if seed % 2 == 0 { extremes[(a + b) % 5] } else { shapes.random_cost(seed, a, b) }
+  })
+
+  expect_sound_loops(mesh, cut)
+}
+
+test "their ties go to fewer edges too" (seed: u32) {
+  surface = Surface(crowded_surface(seed))
+  cost = each(0.0, F64.from_bits(1), F64.max_value())
+  expect_same_choices(surface.cut_by((_, _) => cost), surface.cut())
+}
+
 // The package and the model both count handles by Euler's formula, and this doesn't use it.
 test "every closed path can be made from the loops" (seed: u32) {
   mesh = shapes.random_surface(seed)
