@@ -8,8 +8,10 @@ import graph { UnionFind }
 import ./components { Component }
 import ./edges { Edge }
 
-// A component that can't be opened into one disk without cutting a spared edge.
-pub data NoSeam { component: Int }
+// A component that can't be opened into one disk without cutting a spared edge. It can be once
+// `edges` aren't spared, and none of those is needless. They're sorted, with the lower vertex
+// first.
+pub data NoSeam { component: Int, edges: List<(Int, Int)> }
 
 NoSeam is Shown {
   fn text(self) -> Text {
@@ -59,7 +61,7 @@ pub fn check_passage(
     is_joined = room.stops.all(stop => islands.find(stop) == islands.find(room.stops[0]))
     can_open = if room.stops.is_empty() { room.has_slit } else { is_joined }
     if not can_open or room.loop_count < 2 * components[component].handle_count {
-      fail NoSeam { component }
+      fail NoSeam { component, edges: [] }
     }
   }
 }

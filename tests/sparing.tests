@@ -6,7 +6,7 @@ import ./opening { expect_sound_opening }
 import ./seams { expect_sound_seam }
 import ./shapes
 
-fn edges_where(mesh: Mesh, is_wanted: fn(Pair) -> Bool) -> List<Pair> {
+pub fn edges_where(mesh: Mesh, is_wanted: fn(Pair) -> Bool) -> List<Pair> {
   model.triangles_by_edge(mesh).keys().filter(is_wanted)
 }
 
@@ -17,7 +17,7 @@ fn disk_size(cut: Cut) -> (Int, Int) {
   (cut.opened.mesh.vertex_count, cut.opened.components[0].borders[0].size)
 }
 
-fn expect_sound_cut(mesh: Mesh, spared: [Pair], cut: Cut) {
+pub fn expect_sound_cut(mesh: Mesh, spared: [Pair], cut: Cut) {
   expect not seam_of(cut).any(edge => spared.has(edge))
   expect_sound_loops(mesh, cut)
   expect_sound_seam(mesh, cut)
@@ -67,7 +67,7 @@ test "that's so however much they cost, though the spared edges are free" {
   expect cut.loops.map(ring => ring.cost) == [4.0 * cost, 6.0 * cost]
 }
 
-fn sheet_with_hole() -> Mesh {
+pub fn sheet_with_hole() -> Mesh {
   var mesh = shapes.sheet(5, 5)
   mesh.triangles.retain(corners => corners != [14, 15, 21])
   mesh
@@ -140,13 +140,13 @@ test "a list that every seam would cross is refused" {
   // The edges between rows 1 and 2 make a band around the mesh.
   mesh = each(shapes.tube(4, 3), shapes.torus(4, 6))
   band = edges_where(mesh, ((a, b)) => a / 4 == 1 and b / 4 == 2)
-  expect Surface(mesh).cut_sparing(band) fails NoSeam { component: 0 }
+  expect Surface(mesh).cut_sparing(band) fails NoSeam { component: 0, .. }
   for at in 0..band.size {
     with_gap = band[..at] + band[at + 1..]
     expect_sound_cut(mesh, with_gap, Surface(mesh).cut_sparing(with_gap))
   }
 
-  message = "{NoSeam { component: 2 }}"
+  message = "{NoSeam { component: 2, edges: [] }}"
   expect message == "component 2 can't be opened without cutting a spared edge"
 }
 
@@ -154,15 +154,15 @@ test "so is one that parts two handles, though each still has its loops" {
   var mesh = shapes.side_by_side([shapes.torus(4, 4), shapes.torus(4, 4)])
   shapes.add_tunnel(edit mesh, 0, 32)
   neck = edges_where(mesh, ((a, b)) => a < 16 <= b)
-  expect Surface(mesh).cut_sparing(neck) fails NoSeam { component: 0 }
+  expect Surface(mesh).cut_sparing(neck) fails NoSeam { component: 0, .. }
   expect_sound_cut(mesh, neck[1..], Surface(mesh).cut_sparing(neck[1..]))
 }
 
 test "so is one that leaves a sphere no two edges that meet, but a bad cost comes first" {
   surface = Surface(shapes.side_by_side([shapes.sheet(1, 1), shapes.tetrahedron()]))
   spared = [(0, 3), (4, 6), (4, 7), (5, 6), (5, 7)]
-  expect surface.cut_sparing(spared) fails NoSeam { component: 1 }
-  expect surface.cut_sparing_by(spared, (_, _) => 1.0) fails NoSeam { component: 1 }
+  expect surface.cut_sparing(spared) fails NoSeam { component: 1, .. }
+  expect surface.cut_sparing_by(spared, (_, _) => 1.0) fails NoSeam { component: 1, .. }
   expect surface.cut_sparing_by(spared, (_, _) => -1.0) fails BadCost { .. }
 }
 
@@ -174,7 +174,7 @@ test "spared edges may wall off a place that the seam doesn't need, even the fir
 }
 
 // Picks a share of some edges, which may be anything from none to all.
-fn random_share(edges: [Pair], seed: u32) -> List<Pair> {
+pub fn random_share(edges: [Pair], seed: u32) -> List<Pair> {
   var rng = random.stream(seed, 0)
   tenths = rng.between(0, 10)
   edges.filter(_ => rng.below(10) < tenths)
