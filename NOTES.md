@@ -1,7 +1,7 @@
 # Notes
 
 ## Open questions about the spec
-- **What if the spared edges leave no way to open a component?** A band of them around a tube does that, and so does sparing all of a sphere. No cut could then keep both rule 3 and rule 10, so the list is refused with `NoSeam`, which names the component. The other choice is to cut a few spared edges, which is what sparing was meant to stop.
+None.
 
 ## Rules that must always hold
 1. The counts of handles and borders are right.
@@ -16,6 +16,8 @@
 10. No edge that I spare is in the seam, whatever the costs.
 11. If I spare no edge, or only border edges, I get exactly the cut that I'd get with no list.
 12. On a closed ladder or grille, the loops cost at most three times the known set, with or without my own costs. That set has a loop around each hole, and one around a rung or a bar beside it.
+13. A list of spared edges that leaves no seam is refused, and none of them is ever cut instead.
+14. Freeing the edges that a refusal lists lets that component open, and none of them is needless.
 
 ## Other rules
 - A closed component with no handles is slit along the cheapest two edges that meet and aren't spared, so that it opens into a disk. That slit's two tips are the only dead ends that a seam ever has.
@@ -37,6 +39,7 @@
 - A pair that isn't an edge is refused before any cost is asked for. The error has the first such pair, as it was written.
 - A spared edge's cost is asked for and refused like any other's. A bad cost is reported ahead of `NoSeam`.
 - `NoSeam` is only for a list that every seam would cross, and names the first component where that's so. Spared edges may surround others, so long as the seam needn't get in or out.
+- The edges that `NoSeam` lists are few, but needn't be the fewest. They're the same whatever the costs.
 - Asking about a triangle that the mesh doesn't have is the caller's mistake, and panics as a bad index does.
 - A repair closes the cheapest small loop, then the cheapest on the surface that results, and so on. Ties go to fewer edges, and then by a fixed choice. Only sums within rounding of each other, or of the limit, may go either way.
 - A repair tells that a loop divides its component by a fingerprint, and so may overlook a small loop by a chance of 1 in 2^128. That's exact enough for rule 7.

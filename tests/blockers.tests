@@ -1,9 +1,10 @@
 // Tests of the edges that a `NoSeam` lists.
 
 import handles { Mesh, NoSeam, Surface }
+import random
 import ./model { Pair }
 import ./shapes
-import ./sparing { edges_where, sheet_with_hole }
+import ./sparing { edges_where, expect_sound_cut, random_share, sheet_with_hole }
 
 fn refusal_of(surface: Surface, spared: [Pair]) -> NoSeam? {
   _ = surface.cut_sparing(spared) catch NoSeam(refusal) { return refusal }
@@ -67,4 +68,64 @@ test "only the refused component's edges are listed" {
   refusal = refusal_of(Surface(mesh), edges_where(mesh, _ => true)) else panic("it's refused")
   expect refusal.component == 0 and refusal.edges.size == 2
   expect refusal.edges.all(((_, b)) => b < 4)
+}
+
+test "freeing what's listed opens the component, and none of it is needless" (seed: u32) {
+  mesh = if seed % 4 == 0 { shapes.tangle(seed) } else { shapes.random_surface(seed) }
+  surface = Surface(mesh)
+  var spared = random_share(edges_where(mesh, _ => true), seed), opened = -1
+  while refusal_of(surface, spared) is some(refusal) {
+    piece = model.components(mesh)[refusal.component]
+    listed = refusal.edges
+    expect refusal.component > replace(edit opened, refusal.component)
+    expect listed.is_sorted() and Set.of(listed).size == listed.size
+    expect listed.all(edge => spared.has(edge) and model.triangles_by_edge(piece).has(edge))
+    expect refusal_of(surface, spared.reversed() + spared.map(((a, b)) => (b, a))) == refusal
+
+    spared = without(spared, listed)
+    expect model.can_open(piece, spared)
+    for edge in listed { expect not model.can_open(piece, spared + [edge]) }
+  }
+
+  expect_sound_cut(mesh, spared, surface.cut_sparing(spared))
+}
+
+test "the costs make no difference to what's listed" (seed: u32) {
+  surface = Surface(shapes.random_surface(seed))
+  spared = edges_where(surface.mesh, ((a, b)) => (a + b) % 4 != 0)
+  _ = surface.cut_sparing_by(
+    spared,
+    (a, b) => shapes.random_cost(seed, a, b),
+  ) catch NoSeam(refusal) {
+    expect refusal == refusal_of(surface, spared)
+    return
+  }
+
+  expect refusal_of(surface, spared) is none
+}
+
+// Each hole or tunnel could get a straight way out of the label, and a tunnel needs 6 edges more.
+test "no more edges are listed than twice what a plain answer needs" (seed: u32) {
+  var rng = random.new(seed), plain = 0
+  (columns, start) = if seed % 2 == 0 {
+    (20, shapes.torus(20, 20))
+  } else {
+    (19, shapes.sheet(19, 19))
+  }
+
+  var mesh = start, holes = List<Int>()
+  for (x, y) in rng.sample([(4, 4), (10, 4), (4, 8), (10, 8), (4, 12), (10, 12), (7, 15)], 3) {
+    first = 2 * (y * columns + x)
+    plain += min(min(x, y) - 2, 17 - max(x, y))
+    if rng.chance(0.5) {
+      holes.push(first)
+    } else {
+      shapes.add_tunnel(edit mesh, first, first + 6)
+      plain += 6
+    }
+  }
+
+  for hole in reverse holes.sorted() { _ = mesh.triangles.remove(hole) }
+  listed = refusal_of(Surface(mesh), label(mesh, 20, 2, 17))?.edges else []
+  expect 0 < listed.size <= 2 * plain
 }
