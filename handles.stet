@@ -3,6 +3,7 @@
 
 pub module
 
+import ./core/blockers { find_blockers }
 import ./core/components as pieces { Border, describe_components, trace_borders }
 import ./core/costs as pricing
 import ./core/edges { Edge, are_edges_of, find_edges }
@@ -13,7 +14,7 @@ import ./core/loops as rings
 import ./core/mesh as meshes
 import ./core/opening as openings { glues_back, is_open, is_paired, lists_each_cut, open_along }
 import ./core/orientation { Orientation, orient }
-import ./core/passage { check_passage }
+import ./core/passage { find_blocked }
 import ./core/repairs { check_components, check_origins, lose_tunnels, uncaps_to }
 import ./core/seam { find_seam }
 import ./core/search { search }
@@ -140,7 +141,8 @@ pub fn Surface.cut_by(self, cost_of: fn(Int, Int) -> F64) -> Cut fails BadCost {
 }
 
 // Cuts the surface open with a cost of 1 for each edge, and keeps the seam off the spared ones.
-// Each is named by its two vertices, in either order. It fails with `NoSeam` if every seam has one.
+// Each is named by its two vertices, in either order. It fails with `NoSeam` if every seam has one,
+// and that lists some to stop sparing.
 pub fn Surface.cut_sparing(self, spared: [(Int, Int)]) -> Cut fails BadEdge | NoSeam {
   claim if succeeds {
     result.opens(self) and result.has_loops_of(self) and result.spares(spared)
@@ -157,7 +159,7 @@ pub fn Surface.cut_sparing(self, spared: [(Int, Int)]) -> Cut fails BadEdge | No
     is_spared == List.filled(@edges.size, false)
   }
 
-  check_passage(@mesh.vertex_count, @edges, is_spared, @orientation.components, @components)
+  @check_passage(is_spared)
   @cut_with(List.filled(@edges.size, 1.0), is_spared)
 }
 
@@ -173,20 +175,27 @@ pub fn Surface.cut_sparing_by(self, spared: [(Int, Int)], cost_of: fn(Int, Int) 
 
   is_spared = mark_spared(@mesh, @edges, spared)
   costs = pricing.collect_costs(@edges, cost_of)
-  check_passage(@mesh.vertex_count, @edges, is_spared, @orientation.components, @components)
+  @check_passage(is_spared)
   @cut_with(costs, is_spared)
 }
 
-fn Surface.cut_with(self, costs: [F64], is_spared: [Bool]) -> Cut {
-  proved require is_spared.size == @edges.size
-  claim result.opens(self) and result.has_loops_of(self)
-  claim openings.are_chosen(result.seam, @edges, is_spared.map(spared => not spared))
+// Refuses the first component that has no seam, with some of the edges that are in the way.
+fn Surface.check_passage(self, is_spared: [Bool]) {
+  labels = @orientation.components
+  component = find_blocked(@mesh.vertex_count, @edges, is_spared, labels, @components) else return
+  costs = is_spared.map(spared => if spared { 1.0 } else { 0.0 })
+  none_spared = List.filled(@edges.size, false)
+  var terrain = @terrain(costs, none_spared)
+  terrain.border_weight = 1  // Only the seam counts here, and not how long its loops are.
+  fail NoSeam { component, edges: find_blockers(terrain, is_spared, component) }
+}
 
+fn Surface.terrain(self, costs: [F64], is_spared: [Bool]) -> Terrain {
   graph = Graph(@mesh.vertex_count, @edges.size, i => {
     if is_spared[i] { none } else { (@edges[i].low, @edges[i].high) }
   })
 
-  terrain = Terrain {
+  Terrain {
     mesh: @mesh,
     edges: @edges,
     orientation: @orientation,
@@ -195,7 +204,14 @@ fn Surface.cut_with(self, costs: [F64], is_spared: [Bool]) -> Cut {
     is_spared,
     graph,
   }
+}
 
+fn Surface.cut_with(self, costs: [F64], is_spared: [Bool]) -> Cut {
+  proved require is_spared.size == @edges.size
+  claim result.opens(self) and result.has_loops_of(self)
+  claim openings.are_chosen(result.seam, @edges, is_spared.map(spared => not spared))
+
+  terrain = @terrain(costs, is_spared)
   plan = search(terrain)
   spec roles = plan.roles
   var loops = plan.loops + rings.border_loops(terrain)

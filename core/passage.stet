@@ -15,7 +15,9 @@ pub data NoSeam { component: Int, edges: List<(Int, Int)> }
 
 NoSeam is Shown {
   fn text(self) -> Text {
-    "component {@component} can't be opened without cutting a spared edge"
+    reason = "component {@component} can't be opened without cutting a spared edge"
+    (low, high) = @edges.first() else return reason
+    "{reason}, such as {low}-{high}"
   }
 }
 
@@ -23,14 +25,14 @@ NoSeam is Shown {
 // border, which the seam would have to join.
 data Room { loop_count: Int = 0, stops: List<Int> = [], has_slit: Bool = false }
 
-// Refuses the first component that has no seam. `labels` has each triangle's component.
-pub fn check_passage(
+// Returns the first component that has no seam. `labels` has each triangle's component.
+pub fn find_blocked(
   vertex_count: Size,
   edges: [Edge],
   is_spared: [Bool],
   labels: [Int],
   components: [Component],
-) {
+) -> Int? {
   var rooms = components.map(piece => Room { stops: piece.borders.map(border => border[0]) })
 
   // Any tree and cotree leave the same number of loops, so these take the edges as they come.
@@ -60,8 +62,8 @@ pub fn check_passage(
   for component, room in rooms {
     is_joined = room.stops.all(stop => islands.find(stop) == islands.find(room.stops[0]))
     can_open = if room.stops.is_empty() { room.has_slit } else { is_joined }
-    if not can_open or room.loop_count < 2 * components[component].handle_count {
-      fail NoSeam { component, edges: [] }
-    }
+    if not can_open or room.loop_count < 2 * components[component].handle_count { return component }
   }
+
+  none
 }

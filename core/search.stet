@@ -141,7 +141,7 @@ fn plan_from(terrain: Terrain, take roles: List<Role>) -> Plan {
 
 // Returns an end of each leftover edge, and the first vertex of each component that has neither one
 // of those nor a border.
-fn seeds_for(terrain: Terrain, leftovers: [Int]) -> List<Int> {
+pub fn seeds_for(terrain: Terrain, leftovers: [Int]) -> List<Int> {
   var seeds = leftovers.map(edge => terrain.edges[edge].low)
   var has_source = List.filled(terrain.orientation.component_count, false)
   for edge in leftovers { has_source[terrain.component_of(edge)] = true }
@@ -155,7 +155,7 @@ fn seeds_for(terrain: Terrain, leftovers: [Int]) -> List<Int> {
   seeds
 }
 
-fn leftover_edges(roles: [Role]) -> List<Int> {
+pub fn leftover_edges(roles: [Role]) -> List<Int> {
   claim every edge in result { roles.get(edge) == :leftover }
   claim topology.has_no_repeats(result)
 

@@ -19,6 +19,10 @@ pub data Terrain {
   is_spared: [Bool],
   // Joins the vertices along every edge that isn't spared.
   graph: Graph,
+  // A border is free to the seam, but a loop that runs along it may be very long. So edges count
+  // for more on the way from a border, which leaves a nearby tunnel to its own seeds. Much more
+  // than this would lengthen the seam, by joining tunnels to each other when a border is nearer.
+  border_weight: Int = 4,
 }
 
 pub fn Terrain.component_of(self, edge: Int) -> Int { @orientation.components[@edges[edge].first] }

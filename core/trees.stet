@@ -206,14 +206,9 @@ data Visit { distance: Length, vertex: Int }
 
 fn is_nearer(a: Visit, b: Visit) -> Bool { a.distance < b.distance }
 
-// A border is free to the seam, but a loop that runs along it may be very long. So edges count for
-// more on the way from a border, which leaves a nearby tunnel to its own seeds. Much more than this
-// would lengthen the seam, by joining tunnels to each other when a border is nearer.
-const border_weight = 4
-
 // The borders are the first sources.
 fn weight_of(terrain: Terrain, source: Int) -> Int {
-  if source < terrain.borders.size { border_weight } else { 1 }
+  if source < terrain.borders.size { terrain.border_weight } else { 1 }
 }
 
 // Dijkstra's search, from all the sources at once. A whole border is one source, since it's already

@@ -1,13 +1,12 @@
 // Cuts large meshes of several awkward kinds, checks the results, and prints how long each took. An
 // argument sets how many squares wide they are.
 
-import handles { Mesh, Surface }
+import handles { Mesh, NoSeam, Surface }
 import ./audit
+import ./judge { Mismatch, check_rules }
 import ./meshes {
   dust, lattice, ribbon, scattered_squares, spindle, torus, uneven_cost, with_holes, with_tunnels,
 }
-
-data Mismatch { mesh: Text, rule: Text }
 
 // `known_length` is the number of edges in a full set of loops that's plain from the mesh's shape.
 fn try_mesh(name: Str, mesh: Mesh, handle_count: Int, border_count: Int, known_length: Int) {
@@ -47,9 +46,7 @@ fn try_mesh(name: Str, mesh: Mesh, handle_count: Int, border_count: Int, known_l
 
 // Spares the edges that pass a test, which should take about as long as sparing none.
 fn try_sparing(name: Str, mesh: Mesh, known_length: Int, is_spared: fn(Int, Int) -> Bool) {
-  spared = mesh.triangles
-    .flat_map(([a, b, c]) => [(a, b)] + [(b, c), (c, a)])
-    .filter(((a, b)) => is_spared(a, b))
+  spared = edges_where(mesh, is_spared)
   surface = Surface(mesh)
   start = Clock.monotonic()
   _ = surface.cut_by(uneven_cost)
@@ -73,6 +70,34 @@ fn try_sparing(name: Str, mesh: Mesh, known_length: Int, is_spared: fn(Int, Int)
   if audit.broken_rule(surface, cut, uneven_cost) is some(rule) {
     fail Mismatch { mesh: name, rule }
   }
+}
+
+// Spares the edges that pass a test, which leave no seam. Finding the ones in the way should take
+// about as long as a cut, and `most` is twice as many as a plain answer has.
+fn try_refusal(name: Str, mesh: Mesh, most: Int, is_spared: fn(Int, Int) -> Bool) {
+  spared = edges_where(mesh, is_spared)
+  surface = Surface(mesh)
+  start = Clock.monotonic()
+  _ = surface.cut()
+  usual = Clock.monotonic() - start
+  _ = surface.cut_sparing(spared) catch NoSeam(refusal) {
+    time = Clock.monotonic() - start - usual
+    times = "refused in {time.ms()} ms against {usual.ms()} ms"
+    Console.print("{name}: {spared.size} pairs {times}, with {refusal.edges.size} in the way")
+
+    freed = Set.of(refusal.edges)
+    _ = surface.cut_sparing(spared.filter(((a, b)) => not freed.has((min(a, b), max(a, b)))))
+    check_rules(name, [("few edges", freed.size <= most), ("time", time < usual * 3 + 2s)])
+    return
+  }
+
+  fail Mismatch { mesh: name, rule: "refusal" }
+}
+
+fn edges_where(mesh: Mesh, is_wanted: fn(Int, Int) -> Bool) -> List<(Int, Int)> {
+  mesh.triangles
+    .flat_map(([a, b, c]) => [(a, b)] + [(b, c), (c, a)])
+    .filter(((a, b)) => is_wanted(a, b))
 }
 
 // Whether a vertex is in the first quarter of a torus.
@@ -107,4 +132,11 @@ fn main() {
   })
 
   try_sparing("poles", spindle(squares), 0, (a, b) => max(a, b) >= squares)
+
+  try_refusal("whole torus", torus(width, width), 4 * width, (_, _) => true)
+  try_refusal("label with holes", with_holes(width), 2 * scattered, (a, b) => {
+    is_in_patch(a, width) and is_in_patch(b, width)
+  })
+
+  try_refusal("all tunnels", with_tunnels(width), 2 * (10 * scattered + 2 * width), (_, _) => true)
 }

@@ -146,8 +146,8 @@ test "a list that every seam would cross is refused" {
     expect_sound_cut(mesh, with_gap, Surface(mesh).cut_sparing(with_gap))
   }
 
-  message = "{NoSeam { component: 2, edges: [] }}"
-  expect message == "component 2 can't be opened without cutting a spared edge"
+  message = "{NoSeam { component: 2, edges: [(4, 8), (5, 9)] }}"
+  expect message == "component 2 can't be opened without cutting a spared edge, such as 4-8"
 }
 
 test "so is one that parts two handles, though each still has its loops" {
