@@ -125,6 +125,16 @@ pub spec fn Cut.spares(self, spared: [(Int, Int)]) -> Bool {
   every edge in @seam { not sparing.names(spared, edge.ends.0, edge.ends.1) }
 }
 
+// Whether a refusal lists only spared edges of its component, sorted and each once, with the lower
+// vertex first.
+pub spec fn Surface.are_listed(self, refusal: NoSeam, spared: [(Int, Int)]) -> Bool {
+  blockers.are_in_order(refusal.edges) and every ends in refusal.edges {
+    ends.0 < ends.1
+      and sparing.names(spared, ends.0, ends.1)
+      and topology.lies_in(@mesh, @orientation.components, refusal.component, ends.0)
+  }
+}
+
 // Cuts the surface open, with a cost of 1 for each edge.
 pub fn Surface.cut(self) -> Cut {
   claim result.opens(self) and result.has_loops_of(self)
@@ -150,6 +160,7 @@ pub fn Surface.cut_sparing(self, spared: [(Int, Int)]) -> Cut fails BadEdge | No
 
   claim (fails BadEdge(_)) == not sparing.are_all_edges(spared, @mesh)
   claim if fails BadEdge(bad) { sparing.is_first_bad(bad.ends, spared, @mesh) }
+  claim if fails NoSeam(refusal) { @are_listed(refusal, spared) }
   claim if succeeds and spared.all(((a, b)) => topology.is_border_edge(@mesh, a, b)) {
     identical(result, @cut())
   }
@@ -172,6 +183,7 @@ pub fn Surface.cut_sparing_by(self, spared: [(Int, Int)], cost_of: fn(Int, Int) 
 
   claim (fails BadEdge(_)) == not sparing.are_all_edges(spared, @mesh)
   claim if fails BadEdge(bad) { sparing.is_first_bad(bad.ends, spared, @mesh) }
+  claim if fails NoSeam(refusal) { @are_listed(refusal, spared) }
 
   is_spared = mark_spared(@mesh, @edges, spared)
   costs = pricing.collect_costs(@edges, cost_of)
@@ -181,6 +193,13 @@ pub fn Surface.cut_sparing_by(self, spared: [(Int, Int)], cost_of: fn(Int, Int) 
 
 // Refuses the first component that has no seam, with some of the edges that are in the way.
 fn Surface.check_passage(self, is_spared: [Bool]) {
+  claim if fails NoSeam(refusal) {
+    blockers.are_in_order(refusal.edges)
+      and blockers.are_among(
+        refusal.edges, @edges, is_spared, @orientation.components, refusal.component,
+      )
+  }
+
   labels = @orientation.components
   component = find_blocked(@mesh.vertex_count, @edges, is_spared, labels, @components) else return
   costs = is_spared.map(spared => if spared { 1.0 } else { 0.0 })
