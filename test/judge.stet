@@ -1,4 +1,4 @@
-// Judges a cut of a closed ladder or grille by what its loops cost.
+// Helps the scripts to judge a cut, and to say which rule it broke.
 
 import handles { Cut }
 
@@ -10,7 +10,7 @@ pub fn check_rules(name: Str, rules: [(Str, Bool)]) {
   }
 }
 
-// Makes a cut, prints what its loops cost, and returns how long it took.
+// Cuts a closed ladder or grille, checks what its loops cost, and returns how long it took.
 pub fn try_cut<E>(
   name: Str,
   loop_count: Int,

@@ -35,10 +35,7 @@ fn try_mesh(name: Str, mesh: Mesh, handle_count: Int, border_count: Int, known_l
     ("origins", restored == mesh.triangles),
   ]
 
-  for (rule, holds) in rules {
-    if not holds { fail Mismatch { mesh: name, rule } }
-  }
-
+  check_rules(name, rules)
   if audit.broken_rule(surface, cut, uneven_cost) is some(rule) {
     fail Mismatch { mesh: name, rule }
   }
@@ -63,10 +60,7 @@ fn try_sparing(name: Str, mesh: Mesh, known_length: Int, is_spared: fn(Int, Int)
     ("time", time < usual * 5 + 2s),
   ]
 
-  for (rule, holds) in rules {
-    if not holds { fail Mismatch { mesh: name, rule } }
-  }
-
+  check_rules(name, rules)
   if audit.broken_rule(surface, cut, uneven_cost) is some(rule) {
     fail Mismatch { mesh: name, rule }
   }
