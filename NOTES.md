@@ -23,7 +23,7 @@ None.
 - A closed component with no handles is slit along the cheapest two edges that meet and aren't spared, so that it opens into a disk. That slit's two tips are the only dead ends that a seam ever has.
 - "Orientable" means only that the triangles could be wound alike. Mixed winding is accepted and kept, and the caller is told which triangles disagree.
 - The loop around a border is the border itself. A component's costliest border gets no loop, since it's the sum of the others.
-- A cut's loops come from the two trees, and needn't be the shortest that exist.
+- A cut's loops needn't be the shortest that exist.
 - A cut's loops needn't be short in a narrow neck between borders, even around a small tunnel.
 - A huge `vertex_count` isn't refused. Every vertex takes memory, used or not, so a count from a damaged file can run the program out of memory.
 - A mesh with several faults is refused for the first kind in this order: a bad corner, a pinched edge, a pinched vertex, one-sidedness.

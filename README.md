@@ -75,7 +75,22 @@ The seam has no spared edge, whatever the costs, though it may pass through one'
 |-|-|
 | `BadEdge` | A pair isn't an edge. Its `ends` are the first such pair, as you wrote it. No cost has been asked for. |
 | `BadCost` | A cost is negative, infinite or NaN. |
-| `NoSeam` | Every seam that would open its `component` has a spared edge. That happens if they make a band around a handle, wall one border or handle off from another, or leave a sphere no two edges that meet. So if a label surrounds a hole, you may have to leave out a path of edges that leads to it. |
+| `NoSeam` | Every seam that would open its `component` has a spared edge. That happens if they make a band around a handle, wall one border or handle off from another, or leave a sphere no two edges that meet. Its `edges` are some that you could stop sparing. |
+
+The component opens once you stop sparing all of a refusal's `edges`, and not if you go on sparing any one of them. They're few, but needn't be the fewest. For a label around a hole, they're a path that leads to it. They're sorted, each has its lower vertex first, and your costs make no difference to them. A refusal takes no longer than about one cut. It's for one component, so try again until none is refused:
+
+```stet
+// Spares as much of a list as the seam allows.
+fn cut_sparing_most(surface: Surface, take spared: List<(Int, Int)>) -> Cut {
+  loop {
+    return surface.cut_sparing(spared) catch NoSeam(refusal) {
+      freed = Set.of(refusal.edges)
+      spared.retain(((a, b)) => not freed.has((min(a, b), max(a, b))))
+      continue
+    }
+  }
+}
+```
 
 ## Repairing a scan
 A *small loop* is a closed path along edges that visits no vertex twice, costs no more than the limit, and goes around a handle. A border isn't one, and nor is the only neck between two parts. A repair cuts along the cheapest small loop and caps both sides, each with a fan of triangles around a new centre. It then does the same on the surface that results, until none is left. Ties go to fewer edges. A loop may run along a border or a cap's rim, but never through a centre. An infinite limit closes every handle.
@@ -114,9 +129,16 @@ An infinite limit took 0.2 seconds for 10,000 such triangles and 16 seconds for 
 ## How a cut works
 A shortest-path tree spans the vertices, and a second tree spans the triangles without crossing it. The second takes the edges that would close the costliest loops, and each edge that's in neither closes one that's kept. The trees are then grown again from those edges, which lie on the handles, and each component keeps the cheaper set of loops. The first tree keeps off any spared edges, and the second starts with them.
 
-The loops are short, but needn't be the shortest. On a closed component they cost no more in total than any full set whose loops all pass through its first triangle's first vertex, and keep off any spared edges. A component with borders has no such bound. Small tunnels usually get tight loops, but now and then one doesn't, so the cheapest loops may not show every tunnel. A repair doesn't rely on them. The worst case is a tunnel in a narrow neck between two stretches of border. If it touches one of them, or if the costs there vary widely, its loop may run half way around that border.
+If a component's loops are over half as long again as its seam and borders, they're *crowded*: many take the same long way around. Small searches all over that component then find short loops one by one, and keep those that fit in one seam. A third pair of trees is grown from them, and is used if its loops are the cheapest.
 
-Examining and cutting two million triangles took about 5 seconds and 1 GB, or 20 seconds with their numbers shuffled. The time grows as n log n, plus the length of the loops that are tried. With many tunnels in narrow necks, that length can grow as n².
+The loops are short, but needn't be the shortest. On a closed component they cost no more in total than any full set whose loops all pass through its first triangle's first vertex, and keep off any spared edges. A component with borders has no such bound. On a closed ladder or grille, they cost at most three times as much as a loop around each hole and one around a bar beside it, and usually about the same.
+
+Long loops can still happen in these places, so the cheapest loops may not show every tunnel. A repair doesn't rely on them.
+- **Where handles are packed in three dimensions,** as in a foam, or join places that are far apart. Only some of their short loops fit in one seam, and the rest can have hundreds of edges.
+- **In a narrow neck between two stretches of border.** If a tunnel touches one of them, or if the costs there vary widely, its loop may run half way around that border. With many such tunnels, the loops' length, and the time and memory, can grow as n².
+- **On a few handles among many,** since it's the total that's kept low. That's likelier if the costs vary widely from edge to edge, if the holes are long slots, or beside a vertex of over 64 edges.
+
+Examining and cutting two million triangles took about 5 seconds and 1 GB, or 20 seconds with their numbers shuffled. The time grows as n log n, plus the length of the loops that are tried. Crowded loops make a cut take about twice as long on a ladder or a grille, and 3 to 6 times as long on a foam, or if the holes are a hundred times as long as they're wide. A ladder of 1.1 million triangles took 4 seconds and 0.4 GB, and one four times as long took 18 seconds and 1.5 GB.
 
 ## How a repair works
 It fills in the borders, and gives each edge a 128-bit fingerprint, so that those of a loop cancel out if it would divide its component. Every other loop passes one of a set of roots. Dijkstra's search finds the shortest from each root, and a queue takes the shortest of them all.
@@ -142,6 +164,7 @@ The proofs say what's true of an answer or a refusal. They don't show that a cal
 **Proved of sparing edges:**
 - The seam has no edge that you spared, whatever the costs.
 - A list is refused with `BadEdge` exactly when one of its pairs isn't an edge, and the error has the first such pair.
+- A `NoSeam` lists only edges that you spared in its component. They're sorted, and each is there once, with its lower vertex first. That they're enough, and that none is needless, is only tested.
 - If you name no edge, or only border edges, a cut that `cut_sparing` returns is exactly `cut`'s.
 
 **Proved of a repair:**
@@ -161,6 +184,7 @@ The proofs say what's true of an answer or a refusal. They don't show that a cal
 - The loops have the right costs and order, and are as short as "How a cut works" says. Ties go to fewer edges. Each border but a component's costliest gets one loop.
 - Every loop runs along the seam or a border, and so keeps off the spared edges inside the mesh. The seam has no dead ends but a sphere's.
 - A list of spared edges is refused with `NoSeam` only if there's no seam, and the first such component is named. The list's order and repeats make no difference.
+- Freeing the edges that a `NoSeam` lists opens its component, and none of them is needless. They're few, and don't depend on the costs.
 - A list with no edge, or only border edges, is never refused. With your own costs it gives `cut_by`'s cut.
 - The components are in the order of their first triangles. Those aren't flipped, and the borders run the way that they're wound.
 - `component_of`, `is_flipped`, `handle_count` and `border_count` report what was found.
@@ -169,6 +193,6 @@ The proofs say what's true of an answer or a refusal. They don't show that a cal
 - A bad cost is refused, and a good one isn't. A bad limit or pair is refused before any cost is asked for.
 - No mesh makes `Surface`, a cut or a repair panic, unless it runs out of memory. Unused vertices take memory too.
 
-The claims are in handles.stet. Their terms are defined in core/, mostly in topology.stet, independence.stet, opening.stet, sparing.stet and repairs.stet.
+The claims are in handles.stet. Their terms are defined in core/, mostly in topology.stet, independence.stet, opening.stet, sparing.stet, blockers.stet and repairs.stet.
 
-test/large.stet also cuts large meshes of several awkward kinds, and checks their counts, loops, seams and gluing, and that the loops have at most twice the edges of a known set. It does that with edges spared too, and checks the time. test/repairs.stet repairs large meshes, and checks their tunnels, counts and time. NOTES.md has the rules that the spec left open.
+test/large.stet also cuts large meshes of several awkward kinds, and checks their counts, loops, seams and gluing, and that the loops have at most twice the edges of a known set. It does that with edges spared too, and checks the time of those cuts and of refusals. The bound on ladders and grilles is only tested: test/ladders.stet and test/grilles.stet cut large ones, and test/drawn_frames.stet draws their sizes, proportions and costs at random. test/repairs.stet repairs large meshes, and checks their tunnels, counts and time. NOTES.md has the rules that the spec left open.

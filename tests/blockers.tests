@@ -1,6 +1,6 @@
 // Tests of the edges that a `NoSeam` lists.
 
-import handles { Mesh, NoSeam, Surface }
+import handles { Cut, Mesh, NoSeam, Surface }
 import random
 import ./model { Pair }
 import ./shapes
@@ -68,6 +68,23 @@ test "only the refused component's edges are listed" {
   refusal = refusal_of(Surface(mesh), edges_where(mesh, _ => true)) else panic("it's refused")
   expect refusal.component == 0 and refusal.edges.size == 2
   expect refusal.edges.all(((_, b)) => b < 4)
+}
+
+// This is README.md's example.
+fn cut_sparing_most(surface: Surface, take spared: List<(Int, Int)>) -> Cut {
+  loop {
+    return surface.cut_sparing(spared) catch NoSeam(refusal) {
+      freed = Set.of(refusal.edges)
+      spared.retain(((a, b)) => not freed.has((min(a, b), max(a, b))))
+      continue
+    }
+  }
+}
+
+test "trying again opens each component in turn" {
+  mesh = shapes.side_by_side([shapes.tetrahedron(), shapes.tube(3, 2)])
+  spared = edges_where(mesh, _ => true).map(((a, b)) => (b, a))
+  expect cut_sparing_most(Surface(mesh), spared).seam.size == 4
 }
 
 test "freeing what's listed opens the component, and none of it is needless" (seed: u32) {
