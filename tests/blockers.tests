@@ -1,6 +1,6 @@
 // Tests of the edges that a `NoSeam` lists.
 
-import handles { Cut, Mesh, NoSeam, Surface }
+import handles { BadEdge, Cut, Mesh, NoSeam, Surface }
 import random
 import ./model { Pair }
 import ./shapes
@@ -68,6 +68,19 @@ test "only the refused component's edges are listed" {
   refusal = refusal_of(Surface(mesh), edges_where(mesh, _ => true)) else panic("it's refused")
   expect refusal.component == 0 and refusal.edges.size == 2
   expect refusal.edges.all(((_, b)) => b < 4)
+}
+
+test "a torus that's wholly spared is refused with a whole seam, but a bad pair comes first" {
+  surface = Surface(shapes.torus(4, 6))
+  all = edges_where(surface.mesh, _ => true)
+  listed = blockers(surface.mesh, all)
+  expect listed
+    == [(0, 1), (0, 3), (1, 2), (2, 3), (2, 7), (2, 21), (7, 8), (8, 13), (13, 17), (17, 21)]
+
+  cut = surface.cut_sparing(without(all, listed))
+  expect cut.seam.map(edge => edge.ends).sorted() == listed
+  expect cut.loops.map(ring => ring.cost) == [4.0, 6.0]
+  expect surface.cut_sparing_by(all + [(5, 5)], (_, _) => -1.0) fails BadEdge { ends: (5, 5) }
 }
 
 // This is README.md's example.

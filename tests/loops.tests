@@ -1,4 +1,5 @@
 import handles { BadCost, Cut, Feature, Mesh, Surface }
+import ../test/frames
 import ./model
 import ./shapes
 
@@ -219,6 +220,30 @@ test "their ties go to fewer edges too" (seed: u32) {
   surface = Surface(crowded_surface(seed))
   cost = each(0.0, F64.from_bits(1), F64.max_value())
   expect_same_choices(surface.cut_by((_, _) => cost), surface.cut())
+}
+
+test "a ladder gets its shortest loops, and so does a torus beside it" {
+  ladder = frames.ladder(100, 3, 6).shape()
+  cut = Surface(shapes.side_by_side([ladder.mesh, shapes.torus(4, 6)])).cut_by((a, b) => {
+    if b < ladder.mesh.vertex_count { ladder.distance(a, b) } else { 1.0 }
+  })
+
+  expect cut.loops.map(ring => (ring.component, ring.cost))
+    == List.filled(99, (0, 8.0)) + List.filled(99, (0, 16.0)) + [(1, 4.0), (1, 6.0)]
+}
+
+test "so does a ladder with a hole in it" {
+  var ladder = frames.ladder(100, 3, 6).shape()
+  hole = ladder.mesh.triangles.remove(0)
+  expect hole.map(vertex => ladder.points[vertex])
+    == [[0.0, 0.0, 1.0], [0.0, 1.0, 1.0], [0.0, 1.0, 0.0]]
+
+  surface = Surface(ladder.mesh)
+  expect surface.handle_count() == 99 and surface.border_count() == 1
+
+  cut = surface.cut_by((a, b) => ladder.distance(a, b))
+  expect cut.opened.components.map(disk => (disk.handle_count, disk.borders.size)) == [(0, 1)]
+  expect cut.loops.size == 198 and cut.loops.sum(ring => ring.cost) == 2376.0
 }
 
 // The package and the model both count handles by Euler's formula, and this doesn't use it.

@@ -76,3 +76,12 @@ test "the same mesh and costs give the same cut" (seed: u32) {
   expect first.loops == again.loops and first.seam == again.seam
   expect first.opened.mesh == again.opened.mesh and first.origins == again.origins
 }
+
+test "unused vertices keep their numbers, and an opened surface needs no more cutting" {
+  cut = Surface(Mesh { ..shapes.torus(4, 6), vertex_count: 30 }).cut()
+  expect cut.seam.size == 10 and cut.opened.mesh.vertex_count == 41
+  expect cut.origins[24..30] == [24, 25, 26, 27, 28, 29]
+
+  again = cut.opened.cut()
+  expect again.loops.is_empty() and again.seam.is_empty() and again.opened.mesh == cut.opened.mesh
+}

@@ -1,6 +1,7 @@
 // The cases that the owner gave for closing tunnels.
 
 import handles { BadCost, BadLimit, Mesh, Repair, Surface }
+import ../test/frames
 import ./model
 import ./shapes
 
@@ -122,4 +123,35 @@ test "if every edge is free, the loop with the fewest edges is closed" {
 test "a mesh with no triangles comes back unchanged" {
   mesh = Mesh { vertex_count: each(0, 3), triangles: [] }
   expect_unchanged(Surface(mesh).repair(each(0.0, F64.infinity())), mesh)
+}
+
+test "unused vertices keep their numbers, and the centres come after them" {
+  repair = Surface(Mesh { ..shapes.torus(4, 6), vertex_count: 30 }).repair(4.0)
+  expect totals(repair) == [36, 56, 0, 0]
+  for vertex in 24..30 { expect repair.origins[vertex] == vertex }
+  expect repair.tunnels.map(tunnel => tunnel.centres) == [[30, 31]]
+}
+
+test "the caps are wound like the first triangle, even if no other is" {
+  var mesh = shapes.torus(4, 6)
+  mesh.triangles[0].reverse()
+  repaired = Surface(mesh).repair(4.0).repaired
+  expect repaired.mesh.triangles.size == 48 + 8
+  for triangle in 0..56 { expect repaired.is_flipped(triangle) == (1 <= triangle < 48) }
+}
+
+test "a loop whose cost overflows is closed only under an infinite limit" {
+  surface = Surface(shapes.torus(4, 6))
+  expect_unchanged(surface.repair_by(F64.max_value(), (_, _) => F64.max_value()), surface.mesh)
+  expect costs(surface.repair_by(F64.infinity(), (_, _) => F64.max_value())) == [F64.infinity()]
+}
+
+test "a grille's bars are closed once the limit allows it, which leaves a sphere" {
+  surface = Surface(frames.grille(3).shape().mesh)
+  expect surface.mesh.vertex_count == 944 and surface.mesh.triangles.size == 1920
+  expect_unchanged(surface.repair(7.0), surface.mesh)
+
+  repair = surface.repair(8.0)
+  expect costs(repair) == List.filled(9, 8.0) and totals(repair) == [1034, 2064, 0, 0]
+  expect repair.repaired.components.size == 1
 }
