@@ -3,26 +3,26 @@
 
 pub module
 
-import ./core/blockers { find_blockers }
-import ./core/components as pieces { Border, describe_components, trace_borders }
-import ./core/costs as pricing
-import ./core/edges { Edge, are_edges_of, find_edges }
-import ./core/fans { check_fans, maps_onto }
-import ./core/graphs { Graph }
-import ./core/independence { are_independent, traced_loops_are_independent }
-import ./core/loops as rings
-import ./core/mesh as meshes
-import ./core/opening as openings { glues_back, is_open, is_paired, lists_each_cut, open_along }
-import ./core/orientation { Orientation, orient }
-import ./core/passage { find_blocked }
-import ./core/repairs { check_components, check_origins, lose_tunnels, uncaps_to }
-import ./core/seam { find_seam }
-import ./core/search { search }
-import ./core/shell { Shell }
-import ./core/sparing { mark_spared }
-import ./core/terrain { Terrain }
-import ./core/topology
-import ./core/tunnels as closings { close_tunnels }
+import ./core/common/costs as pricing
+import ./core/common/graphs { Graph }
+import ./core/cut/independence { are_independent, traced_loops_are_independent }
+import ./core/cut/loops as rings
+import ./core/cut/opening as openings { glues_back, is_open, is_paired, lists_each_cut, open_along }
+import ./core/cut/seam { find_seam }
+import ./core/cut/search { search }
+import ./core/cut/terrain { Terrain }
+import ./core/repair/checks { check_components, check_origins, lose_tunnels, uncaps_to }
+import ./core/repair/shell { Shell }
+import ./core/repair/tunnels as closings { close_tunnels }
+import ./core/sparing/blockers { find_blockers }
+import ./core/sparing/passage { find_blocked }
+import ./core/sparing/sparing { mark_spared }
+import ./core/surface/components as pieces { Border, describe_components, trace_borders }
+import ./core/surface/edges { Edge, are_edges_of, find_edges }
+import ./core/surface/fans { check_fans, maps_onto }
+import ./core/surface/mesh as meshes
+import ./core/surface/orientation { Orientation, orient }
+import ./core/surface/topology
 
 pub type Triangle = meshes.Triangle
 pub type Mesh = meshes.Mesh

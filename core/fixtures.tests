@@ -1,13 +1,13 @@
 // Shells and terrains, for the tests of the modules that work on one.
 
-import ./bundle { Circuit }
-import ./components { Border, trace_borders }
-import ./edges { Edge, find_edges }
-import ./graphs { Graph }
-import ./mesh { Mesh }
-import ./orientation { Orientation, orient }
-import ./shell { Shell }
-import ./terrain { Terrain }
+import ./common/graphs { Graph }
+import ./cut/crowded/bundle { Circuit }
+import ./cut/terrain { Terrain }
+import ./repair/shell { Shell }
+import ./surface/components { Border, trace_borders }
+import ./surface/edges { Edge, find_edges }
+import ./surface/mesh { Mesh }
+import ./surface/orientation { Orientation, orient }
 
 // What a terrain borrows. No edge is spared.
 pub type Site {

@@ -1,72 +1,0 @@
-// Finds the shortest loops with a tag, all over a surface.
-//
-// Each search goes a little past the first loop that it meets. The vertices nearest to its root
-// would find the same ones, so they're covered, and no search starts from those. How far that is
-// goes by counting vertices, since a distance could take in any number where the costs are uneven.
-
-import ./bundle { Circuit }
-import ./scout { Scout }
-import ./tags { Tag }
-import ./terrain { Terrain }
-
-// A search gives way to one that covered this many times as many vertices as it has visited. Or
-// else each pocket behind costly edges would get a large search of its own.
-const give_way_ratio = 128
-
-// `covers` has, for each vertex, how many were covered along with it.
-type Survey { covers: List<Int>, found: Map<Tag, Circuit> = Map() }
-
-// Returns loops that have different tags, shortest first, in the components that are wanted.
-pub fn survey(
-  terrain: Terrain,
-  tags: [Tag],
-  is_wanted: [Bool],
-  edit scout: Scout,
-) -> List<Circuit> {
-  var state = Survey { covers: List.filled(terrain.mesh.vertex_count, 0) }
-  for root in 0..terrain.mesh.vertex_count {
-    if state.covers[root] > 0 { continue }
-    arc = terrain.graph.arcs_from(root).first() else continue
-    if not is_wanted[terrain.component_of(arc.edge)] { continue }
-    state.explore(terrain, tags, root, edit scout)
-    state.collect(terrain, scout)
-  }
-
-  var measured = state.found.map((_, circuit) => (circuit.length(terrain), circuit))
-  measured.sort_by(entry => entry.0)
-  measured.map(entry => entry.1)
-}
-
-fn Survey.explore(edit self, terrain: Terrain, tags: [Tag], root: Int, edit scout: Scout) {
-  var bare_count = 0  // How many vertices it visits before it meets a loop.
-  scout.start(root)
-  while scout.advance(terrain.graph, tags, (_, arc) => terrain.length_of(arc.edge)) is not none {
-    count = scout.visited.size
-    if scout.meetings.is_empty() {
-      bare_count = count
-      if @covers[scout.visited[count - 1]] > give_way_ratio * count { break }
-    } else if 2 * count > 3 * bare_count {
-      break
-    }
-  }
-
-  // Covering more would miss some loops, and take longer ones around two handles in their place.
-  cover = if scout.meetings.is_empty() { bare_count } else { bare_count * 3 / 8 }
-  for vertex in scout.visited[..cover] { @covers[vertex] = max(@covers[vertex], cover) }
-}
-
-// Keeps the shortest loop with each tag. A search's loops can add up to far more edges than it
-// visited, so the farthest may be left for another.
-fn Survey.collect(edit self, terrain: Terrain, scout: Scout) {
-  var traced = 0
-  for tag, meeting in scout.meetings {
-    if traced > scout.visited.size { break }
-    circuit = scout.trace(meeting)
-    traced += circuit.arcs.size
-    if @found.get(tag) is some(known) and known.length(terrain) <= circuit.length(terrain) {
-      continue
-    }
-
-    @found[tag] = circuit
-  }
-}
