@@ -4,9 +4,9 @@
 
 import handles { Surface }
 import random
-import ./audit
-import ./frames { Frame, Section, Shape, ladder }
-import ./judge { Mismatch, check_rules }
+import ./helpers/audit
+import ./helpers/frames { Frame, Section, Shape, ladder }
+import ./helpers/judge { Mismatch, check_rules }
 
 type Pricing = unit | by_length | shaken | stretched | rough
 

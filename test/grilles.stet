@@ -1,8 +1,8 @@
 // Cuts grilles, whose loops should cost at most three times a known set.
 
 import handles { Surface }
-import ./frames { grille }
-import ./judge { check_rules, try_cut }
+import ./helpers/frames { grille }
+import ./helpers/judge { check_rules, try_cut }
 
 fn try_grille(size: Int, triangle_count: Int, most: F64) {
   var shape = grille(size).shape()

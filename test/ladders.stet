@@ -1,8 +1,8 @@
 // Cuts long ladders, whose loops should cost at most three times a known set.
 
 import handles { Surface }
-import ./frames { ladder }
-import ./judge { check_rules, try_cut }
+import ./helpers/frames { ladder }
+import ./helpers/judge { check_rules, try_cut }
 
 // Returns how long the cut by length took.
 fn try_plain(rungs: Int, triangle_count: Int, most: F64) -> Duration {

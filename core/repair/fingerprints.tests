@@ -1,6 +1,6 @@
 import random
-import ../../tests/model
-import ../../tests/shapes
+import ../../test/helpers/model
+import ../../test/helpers/shapes
 import ../fixtures { ring_through, shell_of }
 
 // Walks at random, never turning straight back, until it meets its own path. Returns that loop.

@@ -1,4 +1,4 @@
-import ../../tests/shapes
+import ../../test/helpers/shapes
 import ../fixtures { shell_of }
 
 // Searches a 5 by 7 torus from vertex 0, and returns the length and the vertices that were found.

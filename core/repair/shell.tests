@@ -1,5 +1,5 @@
-import ../../tests/model
-import ../../tests/shapes
+import ../../test/helpers/model
+import ../../test/helpers/shapes
 import ../fixtures { ring_through, shell_of }
 
 fn expect_closed(shell: Shell) {

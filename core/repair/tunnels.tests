@@ -1,6 +1,6 @@
 import random
-import ../../tests/model
-import ../../tests/shapes
+import ../../test/helpers/model
+import ../../test/helpers/shapes
 import ../fixtures { shell_of }
 
 test "choosing the roots again after every loop closes the same loops" (seed: u32) {

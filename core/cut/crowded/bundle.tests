@@ -1,4 +1,4 @@
-import ../../../tests/shapes
+import ../../../test/helpers/shapes
 import ../../fixtures { Site, circuit_through, vertices_of }
 import ../../surface/mesh { Mesh }
 import ../loops { Tracer }

@@ -1,5 +1,5 @@
-import ../../../test/frames
-import ../../../tests/shapes
+import ../../../test/helpers/frames
+import ../../../test/helpers/shapes
 import ../../fixtures { Site, circuit_through, vertices_of }
 
 test "a grille gets a tight loop around each hole, and around one bar for each" {

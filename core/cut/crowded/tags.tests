@@ -1,6 +1,6 @@
 import ../../../handles { Surface }
-import ../../../tests/model
-import ../../../tests/shapes
+import ../../../test/helpers/model
+import ../../../test/helpers/shapes
 import ../../fixtures { Site, circuit_through }
 
 test "a loop's tag is 0 just if it can be made from the bundle and the borders" (seed: u32) {

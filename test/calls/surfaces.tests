@@ -1,8 +1,8 @@
 import handles { Mesh, Surface }
 import sim
 import tasks
-import ./model
-import ./shapes
+import ../helpers/model
+import ../helpers/shapes
 
 test "components are numbered in the order of their first triangles" {
   surface = Surface(Mesh { vertex_count: 8, triangles: [[5, 6, 7], [0, 1, 2], [7, 6, 4]] })

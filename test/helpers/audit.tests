@@ -1,5 +1,5 @@
 import handles { Loop, SeamEdge }
-import ../tests/shapes
+import ./shapes
 
 // The torus's vertices are in rows of 4, so 0-1-2-3 and 4-5-6-7 go the same way around.
 fn verdict(spoil: fn(edit Cut)) -> Text? {

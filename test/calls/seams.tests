@@ -1,6 +1,6 @@
 import handles { Cut, Mesh, Surface }
-import ./model
-import ./shapes
+import ../helpers/model
+import ../helpers/shapes
 
 // Returns the vertices that have just one edge of the seam or of a border.
 fn dead_ends(mesh: Mesh, cut: Cut) -> List<Int> {

@@ -1,6 +1,6 @@
 import handles { BadCorner, Mesh, PinchedEdge, PinchedVertex, Surface }
-import ./model { FaultKind }
-import ./shapes
+import ../helpers/model { FaultKind }
+import ../helpers/shapes
 
 fn refusal(mesh: Mesh) -> Text {
   _ = Surface(mesh) catch fault { return "{fault}" }

@@ -3,8 +3,8 @@
 
 import handles { Mesh, Repair, Surface, Triangle, Tunnel }
 import random
-import ./model
-import ./shapes
+import ../helpers/model
+import ../helpers/shapes
 
 // The vertices around a centre, in the direction that its triangles are wound.
 fn rim_of(mesh: Mesh, centre: Int) -> List<Int> {

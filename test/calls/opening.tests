@@ -1,6 +1,6 @@
 import handles { Cut, Mesh, Surface }
-import ./model
-import ./shapes
+import ../helpers/model
+import ../helpers/shapes
 
 // Glues the opened mesh together, going by nothing but the seam's pairs.
 fn glued(cut: Cut) -> Mesh {

@@ -1,10 +1,10 @@
 import handles { BadCost, BadEdge, Cut, Mesh, NoSeam, Surface }
 import random
+import ../helpers/model { Pair }
+import ../helpers/shapes
 import ./loops { expect_sound_loops }
-import ./model { Pair }
 import ./opening { expect_sound_opening }
 import ./seams { expect_sound_seam }
-import ./shapes
 
 pub fn edges_where(mesh: Mesh, is_wanted: fn(Pair) -> Bool) -> List<Pair> {
   model.triangles_by_edge(mesh).keys().filter(is_wanted)

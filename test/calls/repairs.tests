@@ -1,9 +1,9 @@
 // The cases that the owner gave for closing tunnels.
 
 import handles { BadCost, BadLimit, Mesh, Repair, Surface }
-import ../test/frames
-import ./model
-import ./shapes
+import ../helpers/frames
+import ../helpers/model
+import ../helpers/shapes
 
 // The vertices, triangles, handles and borders of a repaired surface.
 fn totals(repair: Repair) -> [Int; 4] {

@@ -2,9 +2,9 @@
 // argument sets how many squares wide they are.
 
 import handles { Mesh, NoSeam, Surface }
-import ./audit
-import ./judge { Mismatch, check_rules }
-import ./meshes {
+import ./helpers/audit
+import ./helpers/judge { Mismatch, check_rules }
+import ./helpers/large_meshes {
   dust, lattice, ribbon, scattered_squares, spindle, torus, uneven_cost, with_holes, with_tunnels,
 }
 

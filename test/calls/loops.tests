@@ -1,7 +1,7 @@
 import handles { BadCost, Cut, Feature, Mesh, Surface }
-import ../test/frames
-import ./model
-import ./shapes
+import ../helpers/frames
+import ../helpers/model
+import ../helpers/shapes
 
 pub fn expect_sound_loops(mesh: Mesh, cut: Cut) {
   pieces = model.components(mesh)

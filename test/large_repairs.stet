@@ -3,7 +3,7 @@
 // others are, and 710 makes them that large too.
 
 import handles { Mesh, Surface }
-import ./meshes {
+import ./helpers/large_meshes {
   beads, dust, joined_spindles, lattice, ribbon, scattered_squares, shuffled, torus, with_tunnels,
   wormholes,
 }

@@ -2,8 +2,8 @@
 
 import handles { BadEdge, Cut, Mesh, NoSeam, Surface }
 import random
-import ./model { Pair }
-import ./shapes
+import ../helpers/model { Pair }
+import ../helpers/shapes
 import ./sparing { edges_where, expect_sound_cut, random_share, sheet_with_hole }
 
 fn refusal_of(surface: Surface, spared: [Pair]) -> NoSeam? {
