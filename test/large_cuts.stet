@@ -5,8 +5,9 @@ import handles { Mesh, NoSeam, Surface }
 import ./helpers/audit
 import ./helpers/judge { Mismatch, check_rules }
 import ./helpers/large_meshes {
-  dust, lattice, ribbon, scattered_squares, spindle, torus, uneven_cost, with_holes, with_tunnels,
+  dust, lattice, ribbon, scattered_squares, uneven_cost, with_holes, with_tunnels,
 }
+import ./helpers/shapes { spindle, torus }
 
 // `known_length` is the number of edges in a full set of loops that's plain from the mesh's shape.
 fn try_mesh(name: Str, mesh: Mesh, handle_count: Int, border_count: Int, known_length: Int) {

@@ -3,10 +3,11 @@
 // others are, and 710 makes them that large too.
 
 import handles { Mesh, Surface }
+import random
 import ./helpers/large_meshes {
-  beads, dust, joined_spindles, lattice, ribbon, scattered_squares, shuffled, torus, with_tunnels,
-  wormholes,
+  beads, dust, joined_spindles, lattice, ribbon, scattered_squares, with_tunnels, wormholes,
 }
+import ./helpers/shapes { shuffle, torus }
 
 data Mismatch { mesh: Text, rule: Text }
 
@@ -46,8 +47,11 @@ fn main() {
   width = if Env.args() is [arg] { arg.to_int() else panic("the width is a number") } else { 300 }
   squares = width * width
   scattered = scattered_squares(width).size
+  var shuffled = with_tunnels(width), rng = random.new(1)
+  _ = shuffle(edit shuffled, edit rng)
+
   try_mesh("tunnels", with_tunnels(710), 5.0, scattered_squares(710).size, nearly_even_cost)
-  try_mesh("shuffled", shuffled(with_tunnels(width)), 5.0, scattered, nearly_even_cost)
+  try_mesh("shuffled", shuffled, 5.0, scattered, nearly_even_cost)
   try_mesh("wormholes", wormholes(width), 5.0, scattered, nearly_even_cost)
   try_mesh("lattice", lattice(width), 5.0, scattered - 1, nearly_even_cost)
   try_mesh("ribbon", ribbon(squares / 3), 5.0, squares / 60, nearly_even_cost)

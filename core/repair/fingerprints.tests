@@ -1,4 +1,5 @@
 import random
+import ../../test/helpers/inputs
 import ../../test/helpers/model
 import ../../test/helpers/shapes
 import ../fixtures { ring_through, shell_of }
@@ -16,7 +17,7 @@ fn random_ring(shell: Shell, edit rng: random.Rng) -> List<Int> {
 }
 
 test "a loop's fingerprint is blank just when it would divide its component" (seed: u32) {
-  mesh = shapes.random_surface(seed)
+  mesh = inputs.random_surface(seed)
   shell = shell_of(mesh, (_, _) => 1.0)
   prints = Fingerprints(shell)
   var rng = random.new(seed)

@@ -1,3 +1,4 @@
+import ../../test/helpers/inputs
 import ../../test/helpers/model
 import ../../test/helpers/shapes
 import ../fixtures { ring_through, shell_of }
@@ -16,12 +17,12 @@ fn expect_closed(shell: Shell) {
 }
 
 test "a shell has no border, keeps the costs and gives its mesh back" (seed: u32) {
-  mesh = shapes.random_surface(seed)
-  shell = shell_of(mesh, (a, b) => shapes.random_cost(seed, a, b))
+  mesh = inputs.random_surface(seed)
+  shell = shell_of(mesh, (a, b) => inputs.random_cost(seed, a, b))
   expect_closed(shell)
   expect shell.to_mesh().mesh == mesh
   for number, side in shell.sides[..3 * mesh.triangles.size] {
-    expect side.cost == shapes.random_cost(seed, side.from, shell.end_of(number))
+    expect side.cost == inputs.random_cost(seed, side.from, shell.end_of(number))
   }
 }
 

@@ -1,11 +1,11 @@
 import random
+import ../../test/helpers/inputs
 import ../../test/helpers/model
-import ../../test/helpers/shapes
 import ../fixtures { shell_of }
 
 test "choosing the roots again after every loop closes the same loops" (seed: u32) {
   // These costs all differ, so that no tie is broken another way.
-  mesh = shapes.tangle(seed)
+  mesh = inputs.tangle(seed)
   var rng = random.new(seed)
   var shell = shell_of(mesh, (_, _) => F64(rng.below(1 << 40))), other = copy shell
   handles = model.counts(mesh).map(counts => counts.0)

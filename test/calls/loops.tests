@@ -1,5 +1,6 @@
 import handles { BadCost, Cut, Feature, Mesh, Surface }
 import ../helpers/frames
+import ../helpers/inputs
 import ../helpers/model
 import ../helpers/shapes
 
@@ -61,8 +62,8 @@ test "of borders that cost the same, the one with the lowest vertex gets no loop
 }
 
 test "each component of a random surface leaves out its own costliest border" (seed: u32) {
-  surface = Surface(shapes.random_surface(seed))
-  cut = surface.cut_by((a, b) => shapes.random_cost(seed, a, b))
+  surface = Surface(inputs.random_surface(seed))
+  cut = surface.cut_by((a, b) => inputs.random_cost(seed, a, b))
   for number, component in surface.components {
     var costs = component.borders.map(border => random_ring_cost(seed, border)).sorted()
     _ = costs.pop()
@@ -71,25 +72,25 @@ test "each component of a random surface leaves out its own costliest border" (s
 }
 
 fn random_ring_cost(seed: u32, ring: [Int]) -> F64 {
-  model.ring_cost(ring, (a, b) => shapes.random_cost(seed, a, b))
+  model.ring_cost(ring, (a, b) => inputs.random_cost(seed, a, b))
 }
 
 test "a random surface gets two independent loops for each handle" (seed: u32) {
-  mesh = shapes.random_surface(seed)
+  mesh = inputs.random_surface(seed)
   expect_sound_loops(mesh, Surface(mesh).cut())
 
-  cut = Surface(mesh).cut_by((a, b) => shapes.random_cost(seed, a, b))
+  cut = Surface(mesh).cut_by((a, b) => inputs.random_cost(seed, a, b))
   expect_sound_loops(mesh, cut)
   for ring in cut.loops { expect ring.cost == random_ring_cost(seed, ring.vertices) }
 }
 
 test "the loops are at least as cheap as any that all pass through the first vertex" (seed: u32) {
-  mesh = shapes.random_surface(seed)
-  cut = Surface(mesh).cut_by((a, b) => shapes.random_cost(seed, a, b))
+  mesh = inputs.random_surface(seed)
+  cut = Surface(mesh).cut_by((a, b) => inputs.random_cost(seed, a, b))
   for number, piece in model.components(mesh) {
     if not model.border_edges(piece).is_empty() { continue }
     root = piece.triangles[0][0]
-    bound = model.cheapest_loops_from(piece, root, (a, b) => shapes.random_cost(seed, a, b))
+    bound = model.cheapest_loops_from(piece, root, (a, b) => inputs.random_cost(seed, a, b))
     expect cut.loops.filter(ring => ring.component == number).sum(ring => ring.cost) <= bound
   }
 }
@@ -131,7 +132,7 @@ test "so do tunnels in a ribbon, whose border is near on both sides" {
 // The edges in each handle's loop, fewest first. The costs vary, as the lengths of a scan's edges
 // do.
 fn loop_sizes(mesh: Mesh, seed: u32) -> List<Int> {
-  cut = Surface(mesh).cut_by((a, b) => 16.0 + shapes.random_cost(seed, a, b))
+  cut = Surface(mesh).cut_by((a, b) => 16.0 + inputs.random_cost(seed, a, b))
   cut.loops.filter(ring => ring.around == :handle).map(ring => ring.vertices.size).sorted()
 }
 
@@ -140,7 +141,7 @@ test "tunnels scattered over a torus get loops of under 3.5 edges, on average" {
   squares = List.filled_by(36, block => block / 6 * 150 + block % 6 * 5)
   var on_tunnels = List<Int>()
   for seed in 0..50 {
-    mesh = shapes.with_random_tunnels(shapes.torus(30, 30), squares, u32(seed))
+    mesh = inputs.with_random_tunnels(shapes.torus(30, 30), squares, u32(seed))
     sizes = loop_sizes(mesh, u32(seed))
     on_tunnels.extend(sizes[..sizes.size - 2])
   }
@@ -153,7 +154,7 @@ test "so do tunnels that keep off a sheet's border, however near it they come" {
   var on_tunnels = List<Int>()
   for seed in 0..20 {
     squares = List.filled_by(30, i => (1 + (seed + i) % (rows - 2)) * 300 + 10 * i + 3)
-    mesh = shapes.with_random_tunnels(shapes.sheet(300, rows), squares, u32(seed))
+    mesh = inputs.with_random_tunnels(shapes.sheet(300, rows), squares, u32(seed))
     on_tunnels.extend(loop_sizes(mesh, u32(seed)))
   }
 
@@ -173,44 +174,44 @@ fn expect_same_choices(cut: Cut, wanted: Cut) {
 }
 
 test "ties go to fewer edges, just as if each edge cost a trifle more" (seed: u32) {
-  surface = Surface(shapes.random_surface(seed))
+  surface = Surface(inputs.random_surface(seed))
   floor = each(0.0, 7.0)  // With 7, most edges are free.
-  cut = surface.cut_by((a, b) => max(shapes.random_cost(seed, a, b) - floor, 0.0))
+  cut = surface.cut_by((a, b) => max(inputs.random_cost(seed, a, b) - floor, 0.0))
   trifle = 1.0 / 65536.0
-  wanted = surface.cut_by((a, b) => max(shapes.random_cost(seed, a, b) - floor, 0.0) + trifle)
+  wanted = surface.cut_by((a, b) => max(inputs.random_cost(seed, a, b) - floor, 0.0) + trifle)
   expect_same_choices(cut, wanted)
 }
 
 test "if all edges cost the same, it doesn't matter how little or how much" (seed: u32) {
-  surface = Surface(shapes.random_surface(seed))
+  surface = Surface(inputs.random_surface(seed))
   cost = each(0.0, -0.0, F64.from_bits(1), 0.5, F64.max_value())
   expect_same_choices(surface.cut_by((_, _) => cost), surface.cut())
 }
 
 test "the smallest and the largest costs still give sound loops" (seed: u32) {
-  mesh = shapes.random_surface(seed)
+  mesh = inputs.random_surface(seed)
   cost = each(0.0, -0.0, F64.from_bits(1), F64.max_value())
   expect_sound_loops(mesh, Surface(mesh).cut_by((_, _) => cost))
 }
 
 test "so does a mix of them" (seed: u32) {
-  mesh = shapes.random_surface(seed)
+  mesh = inputs.random_surface(seed)
   extremes = [0.0, -0.0, F64.from_bits(1), 1.0, F64.max_value()]
   cut = Surface(mesh)
-    .cut_by((a, b) => extremes[shapes.random_cost(seed, a, b).to_int_clamped(0, 9) / 2])
+    .cut_by((a, b) => extremes[inputs.random_cost(seed, a, b).to_int_clamped(0, 9) / 2])
   expect_sound_loops(mesh, cut)
 }
 
 // With this many handles, the loops often overlap enough to be gathered one by one.
 fn crowded_surface(seed: u32) -> Mesh {
-  shapes.side_by_side([shapes.tangle(seed), shapes.random_surface(seed)])
+  shapes.side_by_side([inputs.tangle(seed), inputs.random_surface(seed)])
 }
 
 test "crowded loops are sound, whatever the costs" (seed: u32) {
   mesh = crowded_surface(seed)
   extremes = [0.0, -0.0, F64.from_bits(1), 1.0, F64.max_value()]
   cut = Surface(mesh).cut_by((a, b) => {
-    if seed % 2 == 0 { extremes[(a + b) % 5] } else { shapes.random_cost(seed, a, b) }
+    if seed % 2 == 0 { extremes[(a + b) % 5] } else { inputs.random_cost(seed, a, b) }
   })
 
   expect_sound_loops(mesh, cut)
@@ -248,7 +249,7 @@ test "so does a ladder with a hole in it" {
 
 // The package and the model both count handles by Euler's formula, and this doesn't use it.
 test "every closed path can be made from the loops" (seed: u32) {
-  mesh = shapes.random_surface(seed)
+  mesh = inputs.random_surface(seed)
   loops = Surface(mesh).cut().loops.map(ring => ring.vertices)
   for piece in model.components(mesh) {
     walks = model.walks_from(piece, piece.triangles[0][0], (_, _) => 1.0)
@@ -288,13 +289,13 @@ test "a loop that meets a border goes the short way around it" {
 }
 
 test "a handle's loop never runs along more than half of a border's cost" (seed: u32) {
-  surface = Surface(shapes.random_surface(seed))
-  for ring in surface.cut_by((a, b) => shapes.random_cost(seed, a, b)).loops {
+  surface = Surface(inputs.random_surface(seed))
+  for ring in surface.cut_by((a, b) => inputs.random_cost(seed, a, b)).loops {
     if ring.around == :border { continue }
     for border in surface.components[ring.component].borders {
       common = model.ring_edges(border).filter(edge => model.ring_edges(ring.vertices).has(edge))
       whole = random_ring_cost(seed, border)
-      expect 2.0 * common.sum(((a, b)) => shapes.random_cost(seed, a, b)) <= whole
+      expect 2.0 * common.sum(((a, b)) => inputs.random_cost(seed, a, b)) <= whole
     }
   }
 }

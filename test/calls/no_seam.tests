@@ -2,6 +2,7 @@
 
 import handles { BadEdge, Cut, Mesh, NoSeam, Surface }
 import random
+import ../helpers/inputs
 import ../helpers/model { Pair }
 import ../helpers/shapes
 import ./sparing { edges_where, expect_sound_cut, random_share, sheet_with_hole }
@@ -101,7 +102,7 @@ test "trying again opens each component in turn" {
 }
 
 test "freeing what's listed opens the component, and none of it is needless" (seed: u32) {
-  mesh = if seed % 4 == 0 { shapes.tangle(seed) } else { shapes.random_surface(seed) }
+  mesh = if seed % 4 == 0 { inputs.tangle(seed) } else { inputs.random_surface(seed) }
   surface = Surface(mesh)
   var spared = random_share(edges_where(mesh, _ => true), seed), opened = -1
   while refusal_of(surface, spared) is some(refusal) {
@@ -121,11 +122,11 @@ test "freeing what's listed opens the component, and none of it is needless" (se
 }
 
 test "the costs make no difference to what's listed" (seed: u32) {
-  surface = Surface(shapes.random_surface(seed))
+  surface = Surface(inputs.random_surface(seed))
   spared = edges_where(surface.mesh, ((a, b)) => (a + b) % 4 != 0)
   _ = surface.cut_sparing_by(
     spared,
-    (a, b) => shapes.random_cost(seed, a, b),
+    (a, b) => inputs.random_cost(seed, a, b),
   ) catch NoSeam(refusal) {
     expect refusal == refusal_of(surface, spared)
     return

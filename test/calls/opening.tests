@@ -1,4 +1,5 @@
 import handles { Cut, Mesh, Surface }
+import ../helpers/inputs
 import ../helpers/model
 import ../helpers/shapes
 
@@ -38,16 +39,16 @@ pub fn expect_sound_opening(mesh: Mesh, cut: Cut) {
 }
 
 test "a random surface opens into disks, which glue back together" (seed: u32) {
-  mesh = shapes.random_surface(seed)
+  mesh = inputs.random_surface(seed)
   expect_sound_opening(mesh, Surface(mesh).cut())
-  expect_sound_opening(mesh, Surface(mesh).cut_by((a, b) => shapes.random_cost(seed, a, b)))
+  expect_sound_opening(mesh, Surface(mesh).cut_by((a, b) => inputs.random_cost(seed, a, b)))
   for cost in [0.0, F64.max_value()] {
     expect_sound_opening(mesh, Surface(mesh).cut_by((_, _) => cost))
   }
 }
 
 test "so does every surface on five vertices" {
-  for mesh in shapes.small_meshes() {
+  for mesh in inputs.small_meshes() {
     if model.is_orientable_surface(mesh) { expect_sound_opening(mesh, Surface(mesh).cut()) }
   }
 }
@@ -70,7 +71,7 @@ test "a torus opens into a square" {
 }
 
 test "the same mesh and costs give the same cut" (seed: u32) {
-  surface = Surface(shapes.random_surface(seed))
+  surface = Surface(inputs.random_surface(seed))
   first = surface.cut()
   again = Surface(surface.mesh).cut_by((_, _) => 1.0)
   expect first.loops == again.loops and first.seam == again.seam

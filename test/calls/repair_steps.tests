@@ -3,6 +3,7 @@
 
 import handles { Mesh, Repair, Surface, Triangle, Tunnel }
 import random
+import ../helpers/inputs
 import ../helpers/model
 import ../helpers/shapes
 
@@ -109,21 +110,21 @@ type Limit = u8 where it <= 24
 
 test "a repair agrees with the model when costs vary" (seed: u32, limit: Limit) {
   set_time_limit(120s)
-  expect_right_repair(shapes.random_surface(seed), F64(limit), (a, b) => {
-    shapes.random_cost(seed, a, b)
+  expect_right_repair(inputs.random_surface(seed), F64(limit), (a, b) => {
+    inputs.random_cost(seed, a, b)
   })
 }
 
 test "a repair agrees with the model when ties are everywhere" (seed: u32, limit: Limit) {
   set_time_limit(120s)
-  expect_right_repair(shapes.random_surface(seed), F64(limit / 3), (a, b) => {
-    if seed % 2 == 0 { 1.0 } else { (shapes.random_cost(seed, a, b) / 7.0).floor() }
+  expect_right_repair(inputs.random_surface(seed), F64(limit / 3), (a, b) => {
+    if seed % 2 == 0 { 1.0 } else { (inputs.random_cost(seed, a, b) / 7.0).floor() }
   })
 }
 
 test "an infinite limit closes every handle, the cheapest first" (seed: u32) {
   set_time_limit(120s)
-  expect_right_repair(shapes.tangle(seed), F64.infinity(), (a, b) => shapes.random_cost(seed, a, b))
+  expect_right_repair(inputs.tangle(seed), F64.infinity(), (a, b) => inputs.random_cost(seed, a, b))
 }
 
 // These are too large for a search to finish at its first try.
@@ -131,8 +132,8 @@ test "a repair agrees with the model around vertices with many edges, and in a r
   set_time_limit(120s)
   seed = u32(each(0..12))
   spindles = shapes.side_by_side([shapes.spindle(34), shapes.spindle(34)])
-  mesh = shapes.tangled(if seed % 2 == 0 { spindles } else { shapes.sheet(30, 2) }, seed)
-  expect_right_repair(mesh, 16.0, (a, b) => shapes.random_cost(seed, a, b))
+  mesh = inputs.tangled(if seed % 2 == 0 { spindles } else { shapes.sheet(30, 2) }, seed)
+  expect_right_repair(mesh, 16.0, (a, b) => inputs.random_cost(seed, a, b))
 }
 
 test "costs whose sums are rounded, or overflow, still give a sound repair" (seed: u32) {
@@ -140,7 +141,7 @@ test "costs whose sums are rounded, or overflow, still give a sound repair" (see
   var rng = random.new(seed)
   choices = rng.sample(sizes, rng.between(1, 4))
   limit = each(0.7, F64.max_value(), F64.infinity())
-  surface = Surface(shapes.tangle(seed))
+  surface = Surface(inputs.tangle(seed))
   repair = surface.repair_by(limit, (_, _) => choices[rng.below(choices.size)])
   expect_sound(surface, repair)
   expect repair.tunnels.all(tunnel => tunnel.cost <= limit)
@@ -148,7 +149,7 @@ test "costs whose sums are rounded, or overflow, still give a sound repair" (see
 }
 
 test "a repaired surface can be cut, or repaired again" (seed: u32) {
-  first = Surface(shapes.tangle(seed)).repair(3.0).repaired
+  first = Surface(inputs.tangle(seed)).repair(3.0).repaired
   expect first.cut().loops.count(ring => ring.around == :handle) == 2 * first.handle_count()
   expect_sound(first, first.repair(F64.infinity()))
 }
@@ -156,8 +157,8 @@ test "a repaired surface can be cut, or repaired again" (seed: u32) {
 test "some loops pass two copies of a vertex, and name it twice" {
   var count = 0
   for seed in 0..100 {
-    tunnels = Surface(shapes.tangle(u32(seed)))
-      .repair_by(F64.infinity(), (a, b) => shapes.random_cost(u32(seed), a, b)).tunnels
+    tunnels = Surface(inputs.tangle(u32(seed)))
+      .repair_by(F64.infinity(), (a, b) => inputs.random_cost(u32(seed), a, b)).tunnels
     count += tunnels.count(tunnel => Set.of(tunnel.vertices).size < tunnel.vertices.size)
   }
 

@@ -1,4 +1,5 @@
 import handles { Cut, Mesh, Surface }
+import ../helpers/inputs
 import ../helpers/model
 import ../helpers/shapes
 
@@ -31,9 +32,9 @@ pub fn expect_sound_seam(mesh: Mesh, cut: Cut) {
 }
 
 test "the seam and the borders hold every loop, and only a sphere has dead ends" (seed: u32) {
-  mesh = shapes.random_surface(seed)
+  mesh = inputs.random_surface(seed)
   expect_sound_seam(mesh, Surface(mesh).cut())
-  expect_sound_seam(mesh, Surface(mesh).cut_by((a, b) => shapes.random_cost(seed, a, b)))
+  expect_sound_seam(mesh, Surface(mesh).cut_by((a, b) => inputs.random_cost(seed, a, b)))
 }
 
 test "a disk needs no seam" { expect Surface(shapes.sheet(4, 3)).cut().seam.is_empty() }

@@ -1,5 +1,6 @@
 import handles { BadCost, BadEdge, Cut, Mesh, NoSeam, Surface }
 import random
+import ../helpers/inputs
 import ../helpers/model { Pair }
 import ../helpers/shapes
 import ./loops { expect_sound_loops }
@@ -96,11 +97,11 @@ test "naming no edge, or only border edges, gives the usual cut" {
 }
 
 test "it does on a random surface, with any costs" (seed: u32) {
-  surface = Surface(shapes.random_surface(seed))
-  wanted = surface.cut_by((a, b) => shapes.random_cost(seed, a, b))
+  surface = Surface(inputs.random_surface(seed))
+  wanted = surface.cut_by((a, b) => inputs.random_cost(seed, a, b))
   for spared in [List<Pair>(), model.border_edges(surface.mesh)] {
     expect_same_cut(surface.cut_sparing(spared), surface.cut())
-    cut = surface.cut_sparing_by(spared, (a, b) => shapes.random_cost(seed, a, b))
+    cut = surface.cut_sparing_by(spared, (a, b) => inputs.random_cost(seed, a, b))
     expect_same_cut(cut, wanted)
   }
 }
@@ -181,11 +182,11 @@ pub fn random_share(edges: [Pair], seed: u32) -> List<Pair> {
 }
 
 test "a random list is kept out of the seam, or is refused just if it has to be" (seed: u32) {
-  mesh = shapes.random_surface(seed)
+  mesh = inputs.random_surface(seed)
   spared = random_share(edges_where(mesh, _ => true), seed)
   blocked = model.components(mesh).find_where(piece => not model.can_open(piece, spared))
   cut = Surface(mesh)
-      .cut_sparing_by(spared, (a, b) => shapes.random_cost(seed, a, b)) catch NoSeam(refusal) {
+      .cut_sparing_by(spared, (a, b) => inputs.random_cost(seed, a, b)) catch NoSeam(refusal) {
     expect blocked == refusal.component
     return
   }
@@ -193,14 +194,14 @@ test "a random list is kept out of the seam, or is refused just if it has to be"
   expect blocked is none
   expect_sound_cut(mesh, spared, cut)
   for ring in cut.loops {
-    expect ring.cost == model.ring_cost(ring.vertices, (a, b) => shapes.random_cost(seed, a, b))
+    expect ring.cost == model.ring_cost(ring.vertices, (a, b) => inputs.random_cost(seed, a, b))
   }
 }
 
 // This doesn't rely on the model's idea of when there's a seam.
 test "a list is never refused if some other cut keeps off it" (seed: u32) {
-  mesh = if seed % 4 == 0 { shapes.tangle(seed) } else { shapes.random_surface(seed) }
-  known = seam_of(Surface(mesh).cut_by((a, b) => shapes.random_cost(seed, a, b)))
+  mesh = if seed % 4 == 0 { inputs.tangle(seed) } else { inputs.random_surface(seed) }
+  known = seam_of(Surface(mesh).cut_by((a, b) => inputs.random_cost(seed, a, b)))
   spared = random_share(edges_where(mesh, edge => not known.has(edge)), seed)
   extremes = [0.0, -0.0, F64.from_bits(1), 1.0, F64.max_value()]
   cut = Surface(mesh).cut_sparing_by(spared, (a, b) => extremes[(a + b) % 5])
@@ -208,14 +209,14 @@ test "a list is never refused if some other cut keeps off it" (seed: u32) {
 }
 
 test "the loops are as cheap as any through the first vertex that keep off the list" (seed: u32) {
-  mesh = shapes.random_surface(seed)
+  mesh = inputs.random_surface(seed)
   known = seam_of(Surface(mesh).cut())
   spared = random_share(edges_where(mesh, edge => not known.has(edge)), seed)
-  cut = Surface(mesh).cut_sparing_by(spared, (a, b) => shapes.random_cost(seed, a, b))
+  cut = Surface(mesh).cut_sparing_by(spared, (a, b) => inputs.random_cost(seed, a, b))
   for number, piece in model.components(mesh) {
     if not model.border_edges(piece).is_empty() { continue }
     root = piece.triangles[0][0]
-    bound = model.cheapest_loops_from(piece, root, (a, b) => shapes.random_cost(seed, a, b), spared)
+    bound = model.cheapest_loops_from(piece, root, (a, b) => inputs.random_cost(seed, a, b), spared)
     expect cut.loops.filter(ring => ring.component == number).sum(ring => ring.cost) <= bound
   }
 }

@@ -1,6 +1,7 @@
 import handles { Mesh, Surface }
 import sim
 import tasks
+import ../helpers/inputs
 import ../helpers/model
 import ../helpers/shapes
 
@@ -86,7 +87,7 @@ fn expect_agreement(mesh: Mesh) {
 }
 
 test "every mesh on five vertices is judged as the model judges it" {
-  for mesh in shapes.small_meshes() { expect_agreement(mesh) }
+  for mesh in inputs.small_meshes() { expect_agreement(mesh) }
 }
 
 type FewVertices = Int where -1 <= it <= 7
@@ -96,11 +97,11 @@ test "any triangles are judged as the model judges them" (corners: List<[FewVert
 }
 
 test "a random surface is described as the model describes it" (seed: u32) {
-  expect_agreement(shapes.random_surface(seed))
+  expect_agreement(inputs.random_surface(seed))
 }
 
 test "a damaged surface is judged as the model judges it" (seed: u32, first: u8, second: u8) {
-  var mesh = shapes.random_surface(seed)
+  var mesh = inputs.random_surface(seed)
   s = Int(first) % mesh.triangles.size
   t = Int(second) % mesh.triangles.size
   match seed % 3 {

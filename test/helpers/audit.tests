@@ -1,4 +1,5 @@
 import handles { Loop, SeamEdge }
+import ./inputs
 import ./shapes
 
 // The torus's vertices are in rows of 4, so 0-1-2-3 and 4-5-6-7 go the same way around.
@@ -14,9 +15,9 @@ fn loops_along(rings: [List<Int>]) -> List<Loop> {
 }
 
 test "a sound cut passes" (seed: u32) {
-  surface = Surface(shapes.random_surface(seed))
-  cut = surface.cut_by((a, b) => shapes.random_cost(seed, a, b))
-  expect broken_rule(surface, cut, (a, b) => shapes.random_cost(seed, a, b)) is none
+  surface = Surface(inputs.random_surface(seed))
+  cut = surface.cut_by((a, b) => inputs.random_cost(seed, a, b))
+  expect broken_rule(surface, cut, (a, b) => inputs.random_cost(seed, a, b)) is none
 }
 
 test "bad loops are caught" {

@@ -3,6 +3,7 @@
 
 import handles { Mesh, Triangle }
 import random
+import ./shapes
 
 // A point of the grid, or the cube whose lowest corner it is.
 type Corner = [Int; 3]
@@ -112,12 +113,10 @@ pub fn Shape.shake(edit self, seed: u64) {
   }
 }
 
-// Gives the vertices and the triangles random numbers.
+// Shuffles the mesh, and keeps the points and the known set in step with it.
 pub fn Shape.shuffle(edit self, seed: u64) {
-  var rng = random.new(seed), numbers = List.filled_by(@points.size, vertex => vertex)
-  rng.shuffle(edit numbers)
-  rng.shuffle(edit @mesh.triangles)
-  @mesh.triangles = @mesh.triangles.map(([a, b, c]) => [numbers[a], numbers[b], numbers[c]])
+  var rng = random.new(seed)
+  numbers = shapes.shuffle(edit @mesh, edit rng)
   @known = @known.map(((a, b)) => (numbers[a], numbers[b]))
   for vertex, point in copy @points { @points[numbers[vertex]] = point }
 }

@@ -2,20 +2,7 @@
 
 import handles { Mesh, Triangle }
 import random
-
-// A grid of squares that wraps around both ways. Square s has the triangles 2s and 2s + 1.
-pub fn torus(columns: Int, rows: Int) -> Mesh {
-  var triangles = List<Triangle>()
-  for y in 0..rows {
-    for x in 0..columns {
-      (right, above) = ((x + 1) % columns, (y + 1) % rows * columns)
-      triangles.push([y * columns + x, y * columns + right, above + right])
-      triangles.push([y * columns + x, above + right, above + x])
-    }
-  }
-
-  Mesh { vertex_count: columns * rows, triangles }
-}
+import ./shapes { add_tunnel, sheet, side_by_side, spindle, torus }
 
 // One square in each block of 5 by 5.
 pub fn scattered_squares(width: Int) -> List<Int> {
@@ -23,21 +10,10 @@ pub fn scattered_squares(width: Int) -> List<Int> {
   List.filled_by(blocks * blocks, i => i / blocks * 5 * width + i % blocks * 5)
 }
 
-// Replaces two triangles by a tube between them.
-pub fn add_tunnel(edit mesh: Mesh, mouths: [Int; 2]) {
-  near = mesh.triangles[mouths[0]]
-  far = mesh.triangles[mouths[1]].reversed()
-  for i in 0..3 {
-    wall: Triangle = [near[i], near[(i + 1) % 3], far[(i + 1) % 3]]
-    if i < 2 { mesh.triangles[mouths[i]] = wall } else { mesh.triangles.push(wall) }
-    mesh.triangles.push([near[i], far[(i + 1) % 3], far[i]])
-  }
-}
-
 pub fn with_tunnels(width: Int) -> Mesh {
   var mesh = torus(width, width)
   for square in scattered_squares(width) {
-    add_tunnel(edit mesh, [2 * square, 2 * (square + width + 3)])
+    add_tunnel(edit mesh, 2 * square, 2 * (square + width + 3))
   }
 
   mesh
@@ -45,16 +21,11 @@ pub fn with_tunnels(width: Int) -> Mesh {
 
 // Two tori, one inside the other, with many tunnels between them.
 pub fn lattice(width: Int) -> Mesh {
-  var mesh = torus(width, width)
-  (vertices, triangles) = (mesh.vertex_count, mesh.triangles.size)
-  mesh.triangles.append(mesh.triangles.map(([a, b, c]) => [
-    vertices + c,
-    vertices + b,
-    vertices + a,
-  ]))
-  mesh.vertex_count *= 2
+  outer = torus(width, width)
+  inner = Mesh { ..outer, triangles: outer.triangles.map(([a, b, c]) => [c, b, a]) }
+  var mesh = side_by_side([outer, inner])
   for square in scattered_squares(width) {
-    add_tunnel(edit mesh, [2 * square, triangles + 2 * square])
+    add_tunnel(edit mesh, 2 * square, outer.triangles.size + 2 * square)
   }
 
   mesh
@@ -68,22 +39,13 @@ pub fn with_holes(width: Int) -> Mesh {
 
 // A sheet that's 3 squares wide, with a tunnel every 20 squares along its middle.
 pub fn ribbon(length: Int) -> Mesh {
-  // Dropping a torus's last row and last column leaves a sheet.
-  var mesh = torus(length + 1, 4)
-  mesh.triangles = List.filled_by(6 * length, i => mesh.triangles[i + i / (2 * length) * 2])
+  var mesh = sheet(length, 3)
   for i in 0..length / 20 {
     square = length + 20 * i + 8
-    add_tunnel(edit mesh, [2 * square, 2 * (square + 3)])
+    add_tunnel(edit mesh, 2 * square, 2 * (square + 3))
   }
 
   mesh
-}
-
-// A sphere whose two poles each touch half of its triangles.
-pub fn spindle(count: Int) -> Mesh {
-  top = List<Triangle>.filled_by(count, i => [count, i, (i + 1) % count])
-  bottom = List<Triangle>.filled_by(count, i => [count + 1, (i + 1) % count, i])
-  Mesh { vertex_count: count + 2, triangles: top + bottom }
 }
 
 // Many tiny spheres, each of two triangles.
@@ -102,7 +64,7 @@ pub fn wormholes(width: Int) -> Mesh {
   var rng = random.new(1)
   rng.shuffle(edit mouths)
   for pair in mouths[..mouths.size / 2 * 2].chunks(2) {
-    add_tunnel(edit mesh, [2 * pair[0], 2 * pair[1]])
+    add_tunnel(edit mesh, 2 * pair[0], 2 * pair[1])
   }
 
   mesh
@@ -111,28 +73,11 @@ pub fn wormholes(width: Int) -> Mesh {
 // A row of small tori, each joined to the next by some tubes. All but one of them are tunnels, and
 // the last is a neck with up to half of the mesh on each side.
 pub fn beads(count: Int, tubes: Int) -> Mesh {
-  bead = torus(5, 5)
-  var mesh = Mesh { vertex_count: 25 * count, triangles: [] }
-  for i in 0..count {
-    mesh.triangles.append(bead.triangles.map(([a, b, c]) => [25 * i + a, 25 * i + b, 25 * i + c]))
-  }
-
+  var mesh = side_by_side(List.filled(count, torus(5, 5)))
   for i in 1..count {
     for tube in 0..tubes {
-      add_tunnel(edit mesh, [50 * (i - 1) + 4 * tube, 50 * i + 20 + 4 * tube])
+      add_tunnel(edit mesh, 50 * (i - 1) + 4 * tube, 50 * i + 20 + 4 * tube)
     }
-  }
-
-  mesh
-}
-
-// Gives a mesh's vertices and triangles random numbers.
-pub fn shuffled(take mesh: Mesh) -> Mesh {
-  var rng = random.new(1), numbers = List.filled_by(mesh.vertex_count, vertex => vertex)
-  rng.shuffle(edit numbers)
-  rng.shuffle(edit mesh.triangles)
-  for edit corners in mesh.triangles {
-    for edit vertex in corners { vertex = numbers[vertex] }
   }
 
   mesh
@@ -140,17 +85,10 @@ pub fn shuffled(take mesh: Mesh) -> Mesh {
 
 // Two spindles, with tunnels between them whose every small loop passes a pole.
 pub fn joined_spindles(count: Int, tunnels: Int) -> Mesh {
-  var mesh = spindle(count)
-  (vertices, triangles) = (mesh.vertex_count, mesh.triangles.size)
-  mesh.triangles.append(mesh.triangles.map(([a, b, c]) => [
-    vertices + a,
-    vertices + b,
-    vertices + c,
-  ]))
-  mesh.vertex_count *= 2
+  var mesh = side_by_side([spindle(count), spindle(count)])
   for i in 0..=tunnels {
     at = i * (count / (tunnels + 1))
-    add_tunnel(edit mesh, [at, triangles + at])
+    add_tunnel(edit mesh, at, 2 * count + at)
   }
 
   mesh

@@ -1,10 +1,11 @@
 import ../../../handles { Surface }
+import ../../../test/helpers/inputs
 import ../../../test/helpers/model
 import ../../../test/helpers/shapes
 import ../../fixtures { Site, circuit_through }
 
 test "a loop's tag is 0 just if it can be made from the bundle and the borders" (seed: u32) {
-  mesh = shapes.random_surface(seed)
+  mesh = inputs.random_surface(seed)
   site = Site(mesh, (_, _) => 1.0)
   terrain = site.terrain()
   loops = Surface(mesh).cut().loops.filter(ring => ring.around == :handle)
