@@ -7,6 +7,8 @@ import random
 import ./helpers/audit
 import ./helpers/frames { Frame, Section, Shape, ladder }
 import ./helpers/judge { Mismatch, check_rules }
+import ./helpers/pairs { edges_of }
+import ./helpers/shapes { patch }
 
 type Pricing = unit | by_length | shaken | stretched | rough
 
@@ -73,7 +75,7 @@ fn try_seed(seed: u64) -> F64 {
 // The edges of the triangles near a vertex, which is often the first.
 fn draw_patch(shape: Shape, edit rng: random.Rng) -> List<(Int, Int)> {
   middle = if rng.chance(0.5) { 0 } else { rng.below(shape.points.size) }
-  shape.edges_within(vertex => shape.distance(vertex, middle) < 2.0)
+  edges_of(patch(shape.mesh, vertex => shape.distance(vertex, middle) < 2.0))
 }
 
 fn main() {

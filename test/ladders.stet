@@ -3,6 +3,8 @@
 import handles { Surface }
 import ./helpers/frames { ladder }
 import ./helpers/judge { check_rules, try_cut }
+import ./helpers/pairs { edges_of }
+import ./helpers/shapes { patch }
 
 // Returns how long the cut by length took.
 fn try_plain(rungs: Int, triangle_count: Int, most: F64) -> Duration {
@@ -25,11 +27,12 @@ fn try_shaken(seed: u64) {
 fn try_spared() {
   shape = ladder(1000, 2, 10).shape()
   surface = Surface(shape.mesh)
-  spared = shape.edges_within(v => shape.points[v][0] <= 2.0 and shape.points[v][1] <= 2.0)
+  tip = patch(shape.mesh, v => shape.points[v][0] <= 2.0 and shape.points[v][1] <= 2.0)
+  spared = edges_of(tip)
   _ = try_cut("spared tip", 1998, 95_904.0, () => {
     cut = surface.cut_sparing_by(spared, (a, b) => shape.distance(a, b))
-    is_clear = spared.all(((a, b)) => cut.seam.all(edge => edge.ends != (min(a, b), max(a, b))))
-    check_rules("spared tip", [("patch", spared.size == 3 * 32), ("spared edges", is_clear)])
+    is_clear = cut.seam.all(edge => not spared.has(edge.ends))
+    check_rules("spared tip", [("patch", tip.triangles.size == 32), ("spared edges", is_clear)])
     cut
   })
 }

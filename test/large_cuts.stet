@@ -7,6 +7,7 @@ import ./helpers/judge { Mismatch, check_rules }
 import ./helpers/large_meshes {
   dust, lattice, ribbon, scattered_squares, uneven_cost, with_holes, with_tunnels,
 }
+import ./helpers/pairs { Pair, edges_where }
 import ./helpers/shapes { spindle, torus }
 
 // `known_length` is the number of edges in a full set of loops that's plain from the mesh's shape.
@@ -44,7 +45,7 @@ fn try_mesh(name: Str, mesh: Mesh, handle_count: Int, border_count: Int, known_l
 
 // Spares the edges that pass a test, which should take about as long as sparing none.
 fn try_sparing(name: Str, mesh: Mesh, known_length: Int, is_spared: fn(Int, Int) -> Bool) {
-  spared = edges_where(mesh, is_spared)
+  spared = both_ways(edges_where(mesh, ((a, b)) => is_spared(a, b)))
   surface = Surface(mesh)
   start = Clock.monotonic()
   _ = surface.cut_by(uneven_cost)
@@ -70,7 +71,7 @@ fn try_sparing(name: Str, mesh: Mesh, known_length: Int, is_spared: fn(Int, Int)
 // Spares the edges that pass a test, which leave no seam. Finding the ones in the way should take
 // about as long as a cut, and `most` is twice as many as a plain answer has.
 fn try_refusal(name: Str, mesh: Mesh, most: Int, is_spared: fn(Int, Int) -> Bool) {
-  spared = edges_where(mesh, is_spared)
+  spared = both_ways(edges_where(mesh, ((a, b)) => is_spared(a, b)))
   surface = Surface(mesh)
   start = Clock.monotonic()
   _ = surface.cut()
@@ -89,11 +90,8 @@ fn try_refusal(name: Str, mesh: Mesh, most: Int, is_spared: fn(Int, Int) -> Bool
   fail Mismatch { mesh: name, rule: "refusal" }
 }
 
-fn edges_where(mesh: Mesh, is_wanted: fn(Int, Int) -> Bool) -> List<(Int, Int)> {
-  mesh.triangles
-    .flat_map(([a, b, c]) => [(a, b)] + [(b, c), (c, a)])
-    .filter(((a, b)) => is_wanted(a, b))
-}
+// A caller who lists each triangle's sides names most edges twice.
+fn both_ways(edges: [Pair]) -> List<Pair> { edges + edges.map(((a, b)) => (b, a)) }
 
 // Whether a vertex is in the first quarter of a torus.
 fn is_in_patch(vertex: Int, width: Int) -> Bool {

@@ -1,5 +1,6 @@
 import ../../test/helpers/inputs
 import ../../test/helpers/model
+import ../../test/helpers/pairs { border_edges, ring_edges }
 import ../../test/helpers/shapes
 import ../fixtures { ring_through, shell_of }
 
@@ -45,5 +46,5 @@ test "a border keeps its vertices when a loop touches it or runs along it" {
 
   capped = shell.to_mesh().mesh
   expect model.is_orientable_surface(capped) and model.counts(capped) == [(0, 1)]
-  expect model.border_edges(capped).sorted() == model.ring_edges(hole).sorted()
+  expect border_edges(capped).sorted() == ring_edges(hole).sorted()
 }

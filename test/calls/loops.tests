@@ -2,6 +2,7 @@ import handles { BadCost, Cut, Feature, Mesh, Surface }
 import ../helpers/frames
 import ../helpers/inputs
 import ../helpers/model
+import ../helpers/pairs { border_edges, edges_of, ring_edges }
 import ../helpers/shapes
 
 pub fn expect_sound_loops(mesh: Mesh, cut: Cut) {
@@ -88,7 +89,7 @@ test "the loops are at least as cheap as any that all pass through the first ver
   mesh = inputs.random_surface(seed)
   cut = Surface(mesh).cut_by((a, b) => inputs.random_cost(seed, a, b))
   for number, piece in model.components(mesh) {
-    if not model.border_edges(piece).is_empty() { continue }
+    if not border_edges(piece).is_empty() { continue }
     root = piece.triangles[0][0]
     bound = model.cheapest_loops_from(piece, root, (a, b) => inputs.random_cost(seed, a, b))
     expect cut.loops.filter(ring => ring.component == number).sum(ring => ring.cost) <= bound
@@ -277,7 +278,7 @@ test "each edge's cost is asked for once" {
     1.0
   })
 
-  expect asked.sorted() == model.triangles_by_edge(mesh).keys().sorted()
+  expect asked.sorted() == edges_of(mesh).sorted()
 }
 
 test "a loop that meets a border goes the short way around it" {
@@ -293,7 +294,7 @@ test "a handle's loop never runs along more than half of a border's cost" (seed:
   for ring in surface.cut_by((a, b) => inputs.random_cost(seed, a, b)).loops {
     if ring.around == :border { continue }
     for border in surface.components[ring.component].borders {
-      common = model.ring_edges(border).filter(edge => model.ring_edges(ring.vertices).has(edge))
+      common = ring_edges(border).filter(edge => ring_edges(ring.vertices).has(edge))
       whole = random_ring_cost(seed, border)
       expect 2.0 * common.sum(((a, b)) => inputs.random_cost(seed, a, b)) <= whole
     }

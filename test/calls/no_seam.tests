@@ -3,9 +3,10 @@
 import handles { BadEdge, Cut, Mesh, NoSeam, Surface }
 import random
 import ../helpers/inputs
-import ../helpers/model { Pair }
+import ../helpers/model
+import ../helpers/pairs { Pair, edges_of, edges_where, triangles_by_edge }
 import ../helpers/shapes
-import ./sparing { edges_where, expect_sound_cut, random_share, sheet_with_hole }
+import ./sparing { expect_sound_cut, random_share, sheet_with_hole }
 
 fn refusal_of(surface: Surface, spared: [Pair]) -> NoSeam? {
   _ = surface.cut_sparing(spared) catch NoSeam(refusal) { return refusal }
@@ -57,7 +58,7 @@ test "a band is refused with one edge across it, however it's listed" {
 
 test "a sphere is refused with what its slit lacks" {
   mesh = shapes.tetrahedron()
-  ends = blockers(mesh, edges_where(mesh, _ => true)).flat_map(((a, b)) => [a] + [b])
+  ends = blockers(mesh, edges_of(mesh)).flat_map(((a, b)) => [a] + [b])
   expect ends.size == 4 and Set.of(ends).size == 3
 
   listed = blockers(mesh, edges_where(mesh, edge => edge != (2, 3)))
@@ -66,14 +67,14 @@ test "a sphere is refused with what its slit lacks" {
 
 test "only the refused component's edges are listed" {
   mesh = shapes.side_by_side([shapes.tetrahedron(), shapes.tetrahedron()])
-  refusal = refusal_of(Surface(mesh), edges_where(mesh, _ => true)) else panic("it's refused")
+  refusal = refusal_of(Surface(mesh), edges_of(mesh)) else panic("it's refused")
   expect refusal.component == 0 and refusal.edges.size == 2
   expect refusal.edges.all(((_, b)) => b < 4)
 }
 
 test "a torus that's wholly spared is refused with a whole seam, but a bad pair comes first" {
   surface = Surface(shapes.torus(4, 6))
-  all = edges_where(surface.mesh, _ => true)
+  all = edges_of(surface.mesh)
   listed = blockers(surface.mesh, all)
   expect listed
     == [(0, 1), (0, 3), (1, 2), (2, 3), (2, 7), (2, 21), (7, 8), (8, 13), (13, 17), (17, 21)]
@@ -97,20 +98,20 @@ fn cut_sparing_most(surface: Surface, take spared: List<(Int, Int)>) -> Cut {
 
 test "trying again opens each component in turn" {
   mesh = shapes.side_by_side([shapes.tetrahedron(), shapes.tube(3, 2)])
-  spared = edges_where(mesh, _ => true).map(((a, b)) => (b, a))
+  spared = edges_of(mesh).map(((a, b)) => (b, a))
   expect cut_sparing_most(Surface(mesh), spared).seam.size == 4
 }
 
 test "freeing what's listed opens the component, and none of it is needless" (seed: u32) {
   mesh = if seed % 4 == 0 { inputs.tangle(seed) } else { inputs.random_surface(seed) }
   surface = Surface(mesh)
-  var spared = random_share(edges_where(mesh, _ => true), seed), opened = -1
+  var spared = random_share(edges_of(mesh), seed), opened = -1
   while refusal_of(surface, spared) is some(refusal) {
     piece = model.components(mesh)[refusal.component]
     listed = refusal.edges
     expect refusal.component > replace(edit opened, refusal.component)
     expect listed.is_sorted() and Set.of(listed).size == listed.size
-    expect listed.all(edge => spared.has(edge) and model.triangles_by_edge(piece).has(edge))
+    expect listed.all(edge => spared.has(edge) and triangles_by_edge(piece).has(edge))
     expect refusal_of(surface, spared.reversed() + spared.map(((a, b)) => (b, a))) == refusal
 
     spared = without(spared, listed)

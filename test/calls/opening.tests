@@ -1,6 +1,7 @@
 import handles { Cut, Mesh, Surface }
 import ../helpers/inputs
 import ../helpers/model
+import ../helpers/pairs { border_edges, pair }
 import ../helpers/shapes
 
 // Glues the opened mesh together, going by nothing but the seam's pairs.
@@ -23,10 +24,10 @@ pub fn expect_sound_opening(mesh: Mesh, cut: Cut) {
   expect glued(cut) == mesh
 
   // The new border is the old ones and both sides of the seam, and nothing else.
-  sides = cut.seam.flat_map(edge => edge.copies.map(((a, b)) => model.pair(a, b)))
-  rim = model.border_edges(opened)
+  sides = cut.seam.flat_map(edge => edge.copies.map(((a, b)) => pair(a, b)))
+  rim = border_edges(opened)
   expect Set.of(sides).size == sides.size and sides.all(side => rim.has(side))
-  expect rim.size == sides.size + model.border_edges(mesh).size
+  expect rim.size == sides.size + border_edges(mesh).size
 
   expect cut.origins.size == opened.vertex_count
   for number, corners in opened.triangles {

@@ -5,6 +5,7 @@ import handles { Mesh, Repair, Surface, Triangle, Tunnel }
 import random
 import ../helpers/inputs
 import ../helpers/model
+import ../helpers/pairs { border_edges }
 import ../helpers/shapes
 
 // The vertices around a centre, in the direction that its triangles are wound.
@@ -80,7 +81,7 @@ fn expect_sound(surface: Surface, repair: Repair) {
   var counts = model.counts(mesh)
   for tunnel in repair.tunnels { counts[tunnel.component].0 -= 1 }
   expect model.counts(repaired) == counts
-  expect model.border_edges(repaired).sorted() == model.border_edges(mesh).sorted()
+  expect border_edges(repaired).sorted() == border_edges(mesh).sorted()
 
   edges = repair.tunnels.sum(tunnel => tunnel.vertices.size)
   expect repaired.triangles.size == mesh.triangles.size + 2 * edges

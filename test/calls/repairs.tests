@@ -3,6 +3,7 @@
 import handles { BadCost, BadLimit, Mesh, Repair, Surface }
 import ../helpers/frames
 import ../helpers/model
+import ../helpers/pairs { edges_of }
 import ../helpers/shapes
 
 // The vertices, triangles, handles and borders of a repaired surface.
@@ -111,7 +112,7 @@ test "each edge's cost is asked for once, with its lower vertex first" {
     1.0
   })
 
-  expect asked.sorted() == model.triangles_by_edge(mesh).keys().sorted()
+  expect asked.sorted() == edges_of(mesh).sorted()
 }
 
 test "if every edge is free, the loop with the fewest edges is closed" {

@@ -1,15 +1,12 @@
 import handles { BadCost, BadEdge, Cut, Mesh, NoSeam, Surface }
 import random
 import ../helpers/inputs
-import ../helpers/model { Pair }
+import ../helpers/model
+import ../helpers/pairs { Pair, border_edges, edges_of, edges_where }
 import ../helpers/shapes
 import ./loops { expect_sound_loops }
 import ./opening { expect_sound_opening }
 import ./seams { expect_sound_seam }
-
-pub fn edges_where(mesh: Mesh, is_wanted: fn(Pair) -> Bool) -> List<Pair> {
-  model.triangles_by_edge(mesh).keys().filter(is_wanted)
-}
 
 fn seam_of(cut: Cut) -> List<Pair> { cut.seam.map(edge => edge.ends).sorted() }
 
@@ -89,17 +86,17 @@ test "a sphere is slit along two edges that aren't spared" {
 }
 
 test "naming no edge, or only border edges, gives the usual cut" {
-  expect model.border_edges(sheet_with_hole()).size == 23
+  expect border_edges(sheet_with_hole()).size == 23
   mesh = each(sheet_with_hole(), Mesh { vertex_count: 0, triangles: [] })
   surface = Surface(mesh)
   expect_same_cut(surface.cut_sparing([]), surface.cut())
-  expect_same_cut(surface.cut_sparing(model.border_edges(mesh)), surface.cut())
+  expect_same_cut(surface.cut_sparing(border_edges(mesh)), surface.cut())
 }
 
 test "it does on a random surface, with any costs" (seed: u32) {
   surface = Surface(inputs.random_surface(seed))
   wanted = surface.cut_by((a, b) => inputs.random_cost(seed, a, b))
-  for spared in [List<Pair>(), model.border_edges(surface.mesh)] {
+  for spared in [List<Pair>(), border_edges(surface.mesh)] {
     expect_same_cut(surface.cut_sparing(spared), surface.cut())
     cut = surface.cut_sparing_by(spared, (a, b) => inputs.random_cost(seed, a, b))
     expect_same_cut(cut, wanted)
@@ -134,7 +131,7 @@ test "a spared edge's cost is asked for and refused like any other's" {
     1.0
   })
 
-  expect asked == model.triangles_by_edge(surface.mesh).keys()
+  expect asked == edges_of(surface.mesh)
 }
 
 test "a list that every seam would cross is refused" {
@@ -183,7 +180,7 @@ pub fn random_share(edges: [Pair], seed: u32) -> List<Pair> {
 
 test "a random list is kept out of the seam, or is refused just if it has to be" (seed: u32) {
   mesh = inputs.random_surface(seed)
-  spared = random_share(edges_where(mesh, _ => true), seed)
+  spared = random_share(edges_of(mesh), seed)
   blocked = model.components(mesh).find_where(piece => not model.can_open(piece, spared))
   cut = Surface(mesh)
       .cut_sparing_by(spared, (a, b) => inputs.random_cost(seed, a, b)) catch NoSeam(refusal) {
@@ -214,7 +211,7 @@ test "the loops are as cheap as any through the first vertex that keep off the l
   spared = random_share(edges_where(mesh, edge => not known.has(edge)), seed)
   cut = Surface(mesh).cut_sparing_by(spared, (a, b) => inputs.random_cost(seed, a, b))
   for number, piece in model.components(mesh) {
-    if not model.border_edges(piece).is_empty() { continue }
+    if not border_edges(piece).is_empty() { continue }
     root = piece.triangles[0][0]
     bound = model.cheapest_loops_from(piece, root, (a, b) => inputs.random_cost(seed, a, b), spared)
     expect cut.loops.filter(ring => ring.component == number).sum(ring => ring.cost) <= bound

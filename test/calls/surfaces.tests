@@ -3,6 +3,7 @@ import sim
 import tasks
 import ../helpers/inputs
 import ../helpers/model
+import ../helpers/pairs { border_edges, ring_edges, triangles_by_edge }
 import ../helpers/shapes
 
 test "components are numbered in the order of their first triangles" {
@@ -72,14 +73,14 @@ fn expect_agreement(mesh: Mesh) {
   expect model.is_orientable_surface(mesh)
   expect counts(mesh) == model.counts(mesh)
   for number, piece in model.components(mesh) {
-    traced = surface.components[number].borders.flat_map(border => model.ring_edges(border))
-    expect traced.sorted() == model.border_edges(piece).sorted()
+    traced = surface.components[number].borders.flat_map(border => ring_edges(border))
+    expect traced.sorted() == border_edges(piece).sorted()
     for triangle, corners in mesh.triangles {
       expect (surface.component_of(triangle) == number) == piece.triangles.has(corners)
     }
   }
 
-  for (a, b), sides in model.triangles_by_edge(mesh) {
+  for (a, b), sides in triangles_by_edge(mesh) {
     [s, t] = sides else continue
     clash = model.runs(mesh.triangles[s], a, b) == model.runs(mesh.triangles[t], a, b)
     expect clash == (surface.is_flipped(s) != surface.is_flipped(t))

@@ -2,44 +2,24 @@
 
 import graph { UnionFind }
 import handles { Cut, Mesh, Surface }
-
-// An edge, as its lower vertex and its higher one.
-type Pair = (Int, Int)
+import ./pairs { Pair, border_edges, pair, ring_edges, triangles_by_edge }
 
 // The triangles that have each edge.
 type Sides = Map<Pair, List<Int>>
 
 // Returns the name of the first rule that a cut breaks. The surface's counts are taken on trust.
 pub fn broken_rule(surface: Surface, cut: Cut, cost_of: fn(Int, Int) -> F64) -> Text? {
-  sides = find_sides(surface.mesh)
+  sides = triangles_by_edge(surface.mesh)
+  borders = border_edges(surface.mesh)
   if not are_closed(surface, sides, cut) { return "closed loops" }
   if not are_enough(surface, cut) { return "number of loops" }
   if not are_independent(surface, sides, cut) { return "independent loops" }
   if not are_priced(cut, cost_of) { return "costs" }
-  if not holds_loops(sides, cut) { return "loops in the seam" }
-  if not is_trimmed(surface, sides, cut) { return "dead ends" }
-  if not is_on_rim(sides, cut) { return "seam on the border" }
+  if not holds_loops(borders, cut) { return "loops in the seam" }
+  if not is_trimmed(surface, sides, borders, cut) { return "dead ends" }
+  if not is_on_rim(borders, cut) { return "seam on the border" }
   if glued(cut) != surface.mesh { return "gluing" }
   none
-}
-
-fn pair(a: Int, b: Int) -> Pair { (min(a, b), max(a, b)) }
-
-fn ring_edges(ring: [Int]) -> List<Pair> {
-  List.filled_by(ring.size, i => pair(ring[i], ring[(i + 1) % ring.size]))
-}
-
-fn find_sides(mesh: Mesh) -> Sides {
-  var sides = Sides()
-  for number, triangle in mesh.triangles {
-    for edge in ring_edges(triangle) { sides.get_or_insert(edge, []).push(number) }
-  }
-
-  sides
-}
-
-fn border_edges(sides: Sides) -> List<Pair> {
-  sides.filter_map((edge, triangles) => if triangles.size == 1 { edge } else { none })
 }
 
 // Whether each loop runs along its own component's edges, and visits no vertex twice.
@@ -91,14 +71,14 @@ fn are_priced(cut: Cut, cost_of: fn(Int, Int) -> F64) -> Bool {
     and cut.loops.all(ring => ring.cost == ring_edges(ring.vertices).sum(((a, b)) => cost_of(a, b)))
 }
 
-fn holds_loops(sides: Sides, cut: Cut) -> Bool {
-  open = Set.of(cut.seam.map(edge => edge.ends) + border_edges(sides))
+fn holds_loops(borders: [Pair], cut: Cut) -> Bool {
+  open = Set.of(cut.seam.map(edge => edge.ends) + borders)
   cut.loops.all(ring => ring_edges(ring.vertices).all(edge => open.has(edge)))
 }
 
 // Whether each sphere has two dead ends, and no other component has any.
-fn is_trimmed(surface: Surface, sides: Sides, cut: Cut) -> Bool {
-  open = cut.seam.map(edge => edge.ends) + border_edges(sides)
+fn is_trimmed(surface: Surface, sides: Sides, borders: [Pair], cut: Cut) -> Bool {
+  open = cut.seam.map(edge => edge.ends) + borders
   var degrees = List.filled(surface.mesh.vertex_count, 0)
   for (a, b) in open {
     degrees[a] += 1
@@ -116,12 +96,12 @@ fn is_trimmed(surface: Surface, sides: Sides, cut: Cut) -> Bool {
 }
 
 // Whether the opened mesh's border is the old borders and each copy of a seam edge, once.
-fn is_on_rim(sides: Sides, cut: Cut) -> Bool {
-  rim = Set.of(border_edges(find_sides(cut.opened.mesh)))
+fn is_on_rim(borders: [Pair], cut: Cut) -> Bool {
+  rim = Set.of(border_edges(cut.opened.mesh))
   copies = cut.seam.flat_map(edge => edge.copies.map(((a, b)) => pair(a, b)))
   Set.of(copies).size == copies.size
     and copies.all(edge => rim.has(edge))
-    and rim.size == copies.size + border_edges(sides).size
+    and rim.size == copies.size + borders.size
 }
 
 // Glues the opened mesh together, going by nothing but the seam's pairs.

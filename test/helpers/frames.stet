@@ -120,10 +120,3 @@ pub fn Shape.shuffle(edit self, seed: u64) {
   @known = @known.map(((a, b)) => (numbers[a], numbers[b]))
   for vertex, point in copy @points { @points[numbers[vertex]] = point }
 }
-
-// The edges of the triangles whose corners all pass a test.
-pub fn Shape.edges_within(self, is_inside: fn(Int) -> Bool) -> List<(Int, Int)> {
-  @mesh.triangles
-    .filter(corners => corners.all(is_inside))
-    .flat_map(([a, b, c]) => [(a, b)] + [(b, c), (c, a)])
-}

@@ -1,29 +1,7 @@
 // Slow, plain definitions to judge the package by. They use only its data types.
 
 import handles { Fault, Mesh, Triangle }
-
-// An edge, as its lower vertex and its higher one.
-pub type Pair = (Int, Int)
-
-pub fn pair(a: Int, b: Int) -> Pair { (min(a, b), max(a, b)) }
-
-// The edges of a triangle, a border or a loop.
-pub fn ring_edges(ring: [Int]) -> List<Pair> {
-  List.filled_by(ring.size, i => pair(ring[i], ring[(i + 1) % ring.size]))
-}
-
-pub fn triangles_by_edge(mesh: Mesh) -> Map<Pair, List<Int>> {
-  var found = Map<Pair, List<Int>>()
-  for number, triangle in mesh.triangles {
-    for edge in ring_edges(triangle) { found.get_or_insert(edge, []).push(number) }
-  }
-
-  found
-}
-
-pub fn border_edges(mesh: Mesh) -> List<Pair> {
-  triangles_by_edge(mesh).filter_map((edge, sides) => if sides.size == 1 { edge } else { none })
-}
+import ./pairs { Pair, border_edges, edges_of, ring_edges, triangles_by_edge }
 
 // Labels each number below `size` with the lowest one that the links connect it to.
 pub fn labels(size: Size, links: [(Int, Int)]) -> List<Int> {
@@ -218,7 +196,7 @@ pub fn ring_cost(ring: [Int], cost_of: fn(Int, Int) -> F64) -> F64 {
 // For each edge of a connected mesh, the cheapest walk that leaves the root, runs along that edge
 // and comes back. Every closed path is a sum of these.
 pub fn walks_from(mesh: Mesh, root: Int, cost_of: fn(Int, Int) -> F64) -> List<List<Int>> {
-  walks_along(triangles_by_edge(mesh).keys(), root, cost_of)
+  walks_along(edges_of(mesh), root, cost_of)
 }
 
 // The same, along just some edges. Those that don't lead to the root get no walk.
@@ -243,7 +221,7 @@ fn walks_along(edges: [Pair], root: Int, cost_of: fn(Int, Int) -> F64) -> List<L
 // The edges that a seam or a loop may run along.
 fn usable_edges(mesh: Mesh, spared: [Pair]) -> List<Pair> {
   rim = border_edges(mesh)
-  triangles_by_edge(mesh).keys().filter(edge => rim.has(edge) or not spared.has(edge))
+  edges_of(mesh).filter(edge => rim.has(edge) or not spared.has(edge))
 }
 
 // Whether a connected mesh can be opened without cutting a spared edge. A sphere needs two others
@@ -294,7 +272,7 @@ pub fn goes_around_handle(mesh: Mesh, ring: [Int]) -> Bool {
 // one does, then so does a loop that visits no vertex twice and costs no more.
 pub fn has_handle_loop_below(mesh: Mesh, bound: F64, cost_of: fn(Int, Int) -> F64) -> Bool {
   var span = Span.with_borders(mesh)
-  Set.of(triangles_by_edge(mesh).keys().map(edge => edge.0)).any(root => {
+  Set.of(edges_of(mesh).map(edge => edge.0)).any(root => {
     walks_from(mesh, root, cost_of).any(walk => {
       walk.size >= 3 and ring_cost(walk, cost_of) < bound and span.add(walk)
     })

@@ -67,6 +67,11 @@ pub fn side_by_side(meshes: [Mesh]) -> Mesh {
   all
 }
 
+// The triangles whose corners all pass a test.
+pub fn patch(mesh: Mesh, is_inside: fn(Int) -> Bool) -> Mesh {
+  Mesh { ..mesh, triangles: mesh.triangles.filter(corners => corners.all(is_inside)) }
+}
+
 // Removes two triangles, which mustn't share a vertex or be joined by an edge, and runs a tube
 // between the holes. That adds a handle. The mesh has to be wound consistently.
 pub fn add_tunnel(edit mesh: Mesh, first: Int, second: Int) {
