@@ -4,9 +4,8 @@
 
 import handles { Surface }
 import random
-import ./helpers/audit
 import ./helpers/frames { Frame, Section, Shape, ladder }
-import ./helpers/judge { Mismatch, check_rules }
+import ./helpers/judge { check_cut, check_rules }
 import ./helpers/pairs { edges_of }
 import ./helpers/shapes { patch }
 
@@ -65,10 +64,7 @@ fn try_seed(seed: u64) -> F64 {
     (_, false) => surface.cut_sparing_by(spared, (a, b) => cost_of(shape, pricing, a, b))
   }
 
-  if audit.broken_rule(surface, cut, (a, b) => cost_of(shape, pricing, a, b)) is some(rule) {
-    fail Mismatch { mesh: "seed {seed}", rule }
-  }
-
+  check_cut("seed {seed}", surface, cut, (a, b) => cost_of(shape, pricing, a, b))
   cut.loops.sum(ring => ring.cost) / shape.known.sum(((a, b)) => cost_of(shape, pricing, a, b))
 }
 

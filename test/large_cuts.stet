@@ -2,8 +2,7 @@
 // argument sets how many squares wide they are.
 
 import handles { Mesh, NoSeam, Surface }
-import ./helpers/audit
-import ./helpers/judge { Mismatch, check_rules }
+import ./helpers/judge { Mismatch, check_cut, check_rules }
 import ./helpers/large_meshes {
   dust, lattice, ribbon, scattered_squares, uneven_cost, with_holes, with_tunnels,
 }
@@ -38,9 +37,7 @@ fn try_mesh(name: Str, mesh: Mesh, handle_count: Int, border_count: Int, known_l
   ]
 
   check_rules(name, rules)
-  if audit.broken_rule(surface, cut, uneven_cost) is some(rule) {
-    fail Mismatch { mesh: name, rule }
-  }
+  check_cut(name, surface, cut, uneven_cost)
 }
 
 // Spares the edges that pass a test, which should take about as long as sparing none.
@@ -63,9 +60,7 @@ fn try_sparing(name: Str, mesh: Mesh, known_length: Int, is_spared: fn(Int, Int)
   ]
 
   check_rules(name, rules)
-  if audit.broken_rule(surface, cut, uneven_cost) is some(rule) {
-    fail Mismatch { mesh: name, rule }
-  }
+  check_cut(name, surface, cut, uneven_cost)
 }
 
 // Spares the edges that pass a test, which leave no seam. Finding the ones in the way should take

@@ -4,12 +4,11 @@
 
 import handles { Mesh, Surface }
 import random
+import ./helpers/judge { check_rules }
 import ./helpers/large_meshes {
   beads, dust, joined_spindles, lattice, ribbon, scattered_squares, with_tunnels, wormholes,
 }
 import ./helpers/shapes { shuffle, torus }
-
-data Mismatch { mesh: Text, rule: Text }
 
 // Any three edges cost less than any four.
 fn nearly_even_cost(a: Int, b: Int) -> F64 { 1.0 + F64((a * 31 + b * 17) % 101) / 512.0 }
@@ -38,9 +37,7 @@ fn try_mesh(name: Str, mesh: Mesh, limit: F64, count: Int, cost_of: fn(Int, Int)
     ("time", time < 1m),
   ]
 
-  for (rule, holds) in rules {
-    if not holds { fail Mismatch { mesh: name, rule } }
-  }
+  check_rules(name, rules)
 }
 
 fn main() {

@@ -1,36 +1,10 @@
-import handles { BadCost, Cut, Feature, Mesh, Surface }
+import handles { BadCost, Cut, Mesh, Surface }
 import ../helpers/frames
 import ../helpers/inputs
 import ../helpers/model
 import ../helpers/pairs { border_edges, edges_of, ring_edges }
 import ../helpers/shapes
-
-pub fn expect_sound_loops(mesh: Mesh, cut: Cut) {
-  pieces = model.components(mesh)
-  expect cut.loops.all(ring => 0 <= ring.component < pieces.size)
-  expect cut.loops.map(ring => (ring.component, ring.cost)).is_sorted()
-  for number, (handle_count, border_count) in model.counts(mesh) {
-    piece = pieces[number]
-    on_handles = rings_around(cut, number, :handle)
-    on_borders = rings_around(cut, number, :border)
-    expect on_handles.size == 2 * handle_count and on_borders.size == max(border_count - 1, 0)
-
-    all = on_handles + on_borders
-    expect all.all(ring => model.is_simple_loop(piece, ring))
-    expect model.rank(piece, all) == all.size
-
-    // The handles' loops would be independent even if the borders were filled in.
-    borders = Surface(mesh).components[number].borders
-    expect model.rank(piece, borders + on_handles) == all.size
-    expect on_borders.all(ring => borders.has(ring))
-  }
-}
-
-fn rings_around(cut: Cut, component: Int, feature: Feature) -> List<List<Int>> {
-  cut.loops
-    .filter(ring => ring.component == component and ring.around == feature)
-    .map(ring => ring.vertices)
-}
+import ../helpers/soundness { expect_sound_loops, rings_around }
 
 test "a torus gets one loop each way around" {
   loops = Surface(shapes.torus(5, 9)).cut().loops
@@ -197,9 +171,8 @@ test "the smallest and the largest costs still give sound loops" (seed: u32) {
 
 test "so does a mix of them" (seed: u32) {
   mesh = inputs.random_surface(seed)
-  extremes = [0.0, -0.0, F64.from_bits(1), 1.0, F64.max_value()]
   cut = Surface(mesh)
-    .cut_by((a, b) => extremes[inputs.random_cost(seed, a, b).to_int_clamped(0, 9) / 2])
+    .cut_by((a, b) => inputs.extremes[inputs.random_cost(seed, a, b).to_int_clamped(0, 9) / 2])
   expect_sound_loops(mesh, cut)
 }
 
@@ -210,9 +183,8 @@ fn crowded_surface(seed: u32) -> Mesh {
 
 test "crowded loops are sound, whatever the costs" (seed: u32) {
   mesh = crowded_surface(seed)
-  extremes = [0.0, -0.0, F64.from_bits(1), 1.0, F64.max_value()]
   cut = Surface(mesh).cut_by((a, b) => {
-    if seed % 2 == 0 { extremes[(a + b) % 5] } else { inputs.random_cost(seed, a, b) }
+    if seed % 2 == 0 { inputs.extremes[(a + b) % 5] } else { inputs.random_cost(seed, a, b) }
   })
 
   expect_sound_loops(mesh, cut)

@@ -6,7 +6,7 @@ import ../helpers/inputs
 import ../helpers/model
 import ../helpers/pairs { Pair, edges_of, edges_where, triangles_by_edge }
 import ../helpers/shapes
-import ./sparing { expect_sound_cut, random_share, sheet_with_hole }
+import ../helpers/soundness { expect_sound_cut }
 
 fn refusal_of(surface: Surface, spared: [Pair]) -> NoSeam? {
   _ = surface.cut_sparing(spared) catch NoSeam(refusal) { return refusal }
@@ -35,7 +35,7 @@ fn label(mesh: Mesh, row_size: Int, low: Int, high: Int) -> List<Pair> {
 }
 
 test "a label with a hole is refused with a way to the hole" {
-  mesh = sheet_with_hole()
+  mesh = shapes.sheet_with_hole()
   expect 1 <= blockers(mesh, label(mesh, 6, 1, 4)).size <= 2
 }
 
@@ -105,7 +105,7 @@ test "trying again opens each component in turn" {
 test "freeing what's listed opens the component, and none of it is needless" (seed: u32) {
   mesh = if seed % 4 == 0 { inputs.tangle(seed) } else { inputs.random_surface(seed) }
   surface = Surface(mesh)
-  var spared = random_share(edges_of(mesh), seed), opened = -1
+  var spared = inputs.random_share(edges_of(mesh), seed), opened = -1
   while refusal_of(surface, spared) is some(refusal) {
     piece = model.components(mesh)[refusal.component]
     listed = refusal.edges

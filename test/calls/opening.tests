@@ -1,43 +1,8 @@
-import handles { Cut, Mesh, Surface }
+import handles { Mesh, Surface }
 import ../helpers/inputs
 import ../helpers/model
-import ../helpers/pairs { border_edges, pair }
 import ../helpers/shapes
-
-// Glues the opened mesh together, going by nothing but the seam's pairs.
-fn glued(cut: Cut) -> Mesh {
-  var links = List<(Int, Int)>()
-  for edge in cut.seam {
-    [(a, b), (c, d)] = edge.copies
-    links.extend([(a, c), (b, d)])
-  }
-
-  merged = model.labels(cut.opened.mesh.vertex_count, links)
-  triangles = cut.opened.mesh.triangles.map(([a, b, c]) => [merged[a], merged[b], merged[c]])
-  Mesh { vertex_count: Set.of(merged).size, triangles }
-}
-
-pub fn expect_sound_opening(mesh: Mesh, cut: Cut) {
-  opened = cut.opened.mesh
-  expect model.is_orientable_surface(opened)
-  expect model.counts(opened) == List.filled(model.components(mesh).size, (0, 1))
-  expect glued(cut) == mesh
-
-  // The new border is the old ones and both sides of the seam, and nothing else.
-  sides = cut.seam.flat_map(edge => edge.copies.map(((a, b)) => pair(a, b)))
-  rim = border_edges(opened)
-  expect Set.of(sides).size == sides.size and sides.all(side => rim.has(side))
-  expect rim.size == sides.size + border_edges(mesh).size
-
-  expect cut.origins.size == opened.vertex_count
-  for number, corners in opened.triangles {
-    expect corners.map(vertex => cut.origins[vertex]) == mesh.triangles[number]
-  }
-
-  for edge in cut.seam {
-    expect edge.copies.all(((a, b)) => (cut.origins[a], cut.origins[b]) == edge.ends)
-  }
-}
+import ../helpers/soundness { expect_sound_opening }
 
 test "a random surface opens into disks, which glue back together" (seed: u32) {
   mesh = inputs.random_surface(seed)

@@ -1,7 +1,7 @@
 // Judges a repair by undoing it a tunnel at a time. That gives each surface that it went through,
 // whichever way it broke ties, and the model says whether it closed the right loop on each.
 
-import handles { Mesh, Repair, Surface, Triangle, Tunnel }
+import handles { Mesh, Repair, Surface, Tunnel }
 import random
 import ../helpers/inputs
 import ../helpers/model

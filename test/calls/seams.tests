@@ -1,36 +1,7 @@
-import handles { Cut, Mesh, Surface }
+import handles { Surface }
 import ../helpers/inputs
-import ../helpers/model
-import ../helpers/pairs { border_edges, ring_edges, triangles_by_edge }
 import ../helpers/shapes
-
-// Returns the vertices that have just one edge of the seam or of a border.
-fn dead_ends(mesh: Mesh, cut: Cut) -> List<Int> {
-  open = cut.seam.map(edge => edge.ends) + border_edges(mesh)
-  List
-    .filled_by(mesh.vertex_count, v => v)
-    .filter(v => open.count(((a, b)) => a == v or b == v) == 1)
-}
-
-pub fn expect_sound_seam(mesh: Mesh, cut: Cut) {
-  seam = cut.seam.map(edge => edge.ends)
-  sides = triangles_by_edge(mesh)
-  expect Set.of(seam).size == seam.size and seam.all(edge => sides[edge].size == 2)
-
-  open = seam + border_edges(mesh)
-  expect cut.loops.all(ring => ring_edges(ring.vertices).all(edge => open.has(edge)))
-
-  tips = dead_ends(mesh, cut)
-  for piece in model.components(mesh) {
-    own_edges = triangles_by_edge(piece)
-    own_tips = tips.filter(tip => piece.triangles.any(corners => corners.has(tip)))
-    if model.counts(piece) == [(0, 0)] {
-      expect own_tips.size == 2 and seam.count(edge => own_edges.has(edge)) == 2
-    } else {
-      expect own_tips.is_empty()
-    }
-  }
-}
+import ../helpers/soundness { expect_sound_seam }
 
 test "the seam and the borders hold every loop, and only a sphere has dead ends" (seed: u32) {
   mesh = inputs.random_surface(seed)

@@ -1,25 +1,15 @@
 import handles { BadCost, BadEdge, Cut, Mesh, NoSeam, Surface }
-import random
 import ../helpers/inputs
 import ../helpers/model
 import ../helpers/pairs { Pair, border_edges, edges_of, edges_where }
 import ../helpers/shapes
-import ./loops { expect_sound_loops }
-import ./opening { expect_sound_opening }
-import ./seams { expect_sound_seam }
+import ../helpers/soundness { expect_sound_cut }
 
 fn seam_of(cut: Cut) -> List<Pair> { cut.seam.map(edge => edge.ends).sorted() }
 
 // The vertices of a cut's first disk, and the edges on its border.
 fn disk_size(cut: Cut) -> (Int, Int) {
   (cut.opened.mesh.vertex_count, cut.opened.components[0].borders[0].size)
-}
-
-pub fn expect_sound_cut(mesh: Mesh, spared: [Pair], cut: Cut) {
-  expect not seam_of(cut).any(edge => spared.has(edge))
-  expect_sound_loops(mesh, cut)
-  expect_sound_seam(mesh, cut)
-  expect_sound_opening(mesh, cut)
 }
 
 fn expect_same_cut(cut: Cut, wanted: Cut) {
@@ -65,14 +55,8 @@ test "that's so however much they cost, though the spared edges are free" {
   expect cut.loops.map(ring => ring.cost) == [4.0 * cost, 6.0 * cost]
 }
 
-pub fn sheet_with_hole() -> Mesh {
-  var mesh = shapes.sheet(5, 5)
-  mesh.triangles.retain(corners => corners != [14, 15, 21])
-  mesh
-}
-
 test "a loop runs along a border whose edges are named" {
-  mesh = sheet_with_hole()
+  mesh = shapes.sheet_with_hole()
   cut = Surface(mesh).cut_sparing(edges_where(mesh, edge => edge != (12, 13) and edge != (13, 14)))
   expect seam_of(cut) == [(12, 13), (13, 14)]
   expect cut.loops.map(ring => (ring.vertices.sorted(), ring.cost)) == [([14, 15, 21], 3.0)]
@@ -86,8 +70,8 @@ test "a sphere is slit along two edges that aren't spared" {
 }
 
 test "naming no edge, or only border edges, gives the usual cut" {
-  expect border_edges(sheet_with_hole()).size == 23
-  mesh = each(sheet_with_hole(), Mesh { vertex_count: 0, triangles: [] })
+  expect border_edges(shapes.sheet_with_hole()).size == 23
+  mesh = each(shapes.sheet_with_hole(), Mesh { vertex_count: 0, triangles: [] })
   surface = Surface(mesh)
   expect_same_cut(surface.cut_sparing([]), surface.cut())
   expect_same_cut(surface.cut_sparing(border_edges(mesh)), surface.cut())
@@ -171,16 +155,9 @@ test "spared edges may wall off a place that the seam doesn't need, even the fir
   expect_sound_cut(mesh, wall, Surface(mesh).cut_sparing(wall))
 }
 
-// Picks a share of some edges, which may be anything from none to all.
-pub fn random_share(edges: [Pair], seed: u32) -> List<Pair> {
-  var rng = random.stream(seed, 0)
-  tenths = rng.between(0, 10)
-  edges.filter(_ => rng.below(10) < tenths)
-}
-
 test "a random list is kept out of the seam, or is refused just if it has to be" (seed: u32) {
   mesh = inputs.random_surface(seed)
-  spared = random_share(edges_of(mesh), seed)
+  spared = inputs.random_share(edges_of(mesh), seed)
   blocked = model.components(mesh).find_where(piece => not model.can_open(piece, spared))
   cut = Surface(mesh)
       .cut_sparing_by(spared, (a, b) => inputs.random_cost(seed, a, b)) catch NoSeam(refusal) {
@@ -199,16 +176,15 @@ test "a random list is kept out of the seam, or is refused just if it has to be"
 test "a list is never refused if some other cut keeps off it" (seed: u32) {
   mesh = if seed % 4 == 0 { inputs.tangle(seed) } else { inputs.random_surface(seed) }
   known = seam_of(Surface(mesh).cut_by((a, b) => inputs.random_cost(seed, a, b)))
-  spared = random_share(edges_where(mesh, edge => not known.has(edge)), seed)
-  extremes = [0.0, -0.0, F64.from_bits(1), 1.0, F64.max_value()]
-  cut = Surface(mesh).cut_sparing_by(spared, (a, b) => extremes[(a + b) % 5])
+  spared = inputs.random_share(edges_where(mesh, edge => not known.has(edge)), seed)
+  cut = Surface(mesh).cut_sparing_by(spared, (a, b) => inputs.extremes[(a + b) % 5])
   expect_sound_cut(mesh, spared, cut)
 }
 
 test "the loops are as cheap as any through the first vertex that keep off the list" (seed: u32) {
   mesh = inputs.random_surface(seed)
   known = seam_of(Surface(mesh).cut())
-  spared = random_share(edges_where(mesh, edge => not known.has(edge)), seed)
+  spared = inputs.random_share(edges_where(mesh, edge => not known.has(edge)), seed)
   cut = Surface(mesh).cut_sparing_by(spared, (a, b) => inputs.random_cost(seed, a, b))
   for number, piece in model.components(mesh) {
     if not border_edges(piece).is_empty() { continue }

@@ -3,6 +3,7 @@
 import handles { Mesh, Surface }
 import random
 import ./model
+import ./pairs { Pair }
 import ./shapes { add_tunnel, pillow, sheet, shuffle, side_by_side, tetrahedron, torus, tube }
 
 // Changes a mesh's numbering, order and winding, but not its shape.
@@ -107,4 +108,14 @@ pub fn small_meshes() -> List<Mesh> {
 pub fn random_cost(seed: u32, a: Int, b: Int) -> F64 {
   var rng = random.stream(seed, min(a, b) * 1000 + max(a, b))
   F64(rng.below(10))
+}
+
+// The smallest and the largest costs, and an ordinary one.
+pub const extremes = [0.0, -0.0, F64.from_bits(1), 1.0, F64.max_value()]
+
+// Picks a share of some edges, which may be anything from none to all.
+pub fn random_share(edges: [Pair], seed: u32) -> List<Pair> {
+  var rng = random.stream(seed, 0)
+  tenths = rng.between(0, 10)
+  edges.filter(_ => rng.below(10) < tenths)
 }

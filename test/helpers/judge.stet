@@ -1,6 +1,7 @@
-// Helps the scripts to judge a cut, and to say which rule it broke.
+// Helps the scripts to judge an answer, and to say which rule it broke.
 
-import handles { Cut }
+import handles { Cut, Surface }
+import ./audit { broken_rule }
 
 pub data Mismatch { mesh: Text, rule: Text }
 
@@ -8,6 +9,11 @@ pub fn check_rules(name: Str, rules: [(Str, Bool)]) {
   for (rule, holds) in rules {
     if not holds { fail Mismatch { mesh: name, rule } }
   }
+}
+
+// Checks a whole cut by the audit. `cost_of` has the costs that it was made with.
+pub fn check_cut(name: Str, surface: Surface, cut: Cut, cost_of: fn(Int, Int) -> F64) {
+  if broken_rule(surface, cut, cost_of) is some(rule) { fail Mismatch { mesh: name, rule } }
 }
 
 // Cuts a closed ladder or grille, checks what its loops cost, and returns how long it took.

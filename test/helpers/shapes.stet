@@ -21,6 +21,13 @@ pub fn sheet(columns: Int, rows: Int) -> Mesh {
   grid(columns, rows, (columns + 1) * (rows + 1), (x, y) => y * (columns + 1) + x)
 }
 
+// A 5 by 5 sheet that lacks one triangle.
+pub fn sheet_with_hole() -> Mesh {
+  var mesh = sheet(5, 5)
+  mesh.triangles.retain(corners => corners != [14, 15, 21])
+  mesh
+}
+
 pub fn tube(columns: Int, rows: Int) -> Mesh {
   grid(columns, rows, columns * (rows + 1), (x, y) => y * columns + x % columns)
 }
