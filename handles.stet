@@ -4,7 +4,6 @@
 pub module
 
 import ./core/common/costs as pricing
-import ./core/common/graphs { Graph }
 import ./core/cut/independence { are_independent, traced_loops_are_independent }
 import ./core/cut/loops as rings
 import ./core/cut/opening as openings { glues_back, is_open, is_paired, lists_each_cut, open_along }
@@ -17,11 +16,12 @@ import ./core/repair/tunnels as closings { close_tunnels }
 import ./core/sparing/blockers { find_blockers }
 import ./core/sparing/passage { find_blocked }
 import ./core/sparing/sparing { mark_spared }
-import ./core/surface/components as pieces { Border, describe_components, trace_borders }
-import ./core/surface/edges { Edge, are_edges_of, find_edges }
-import ./core/surface/fans { check_fans, maps_onto }
+import ./core/surface/anatomy { Anatomy, examine }
+import ./core/surface/components as pieces { describe_components }
+import ./core/surface/edges
+import ./core/surface/fans { maps_onto }
 import ./core/surface/mesh as meshes
-import ./core/surface/orientation { Orientation, orient }
+import ./core/surface/orientation
 import ./core/surface/topology
 
 pub type Triangle = meshes.Triangle
@@ -45,18 +45,13 @@ pub type Surface {
   pub readonly mesh: Mesh,
   // These are in the order of their first triangles. A vertex that no triangle uses is in none.
   pub readonly components: List<Component>,
-  edges: List<Edge>,
-  orientation: Orientation,
-  borders: List<Border>,
+  anatomy: Anatomy,
 }
-  claim topology.is_orientable_surface(@mesh)
-  claim are_edges_of(@edges, @mesh)
-  claim @components.size == @orientation.component_count
-  claim topology.are_components(@mesh, @orientation.components, @components.size)
-  claim pieces.are_borders_of(@borders, @mesh, @orientation.components)
-  claim every number, piece in @components { piece.borders == pieces.rings_in(@borders, number) }
-  // Reversing the triangles that `is_flipped` picks out makes the winding consistent.
-  claim topology.winds_alike(@mesh, @orientation.is_flipped)
+  claim @anatomy.describes(@mesh)
+  claim @components.size == @anatomy.orientation.component_count
+  claim every number, piece in @components {
+    piece.borders == pieces.rings_in(@anatomy.borders, number)
+  }
 
 // Examines a mesh, and refuses one that's pinched or one-sided with the place that shows it.
 pub fn Surface.new(take mesh: Mesh) -> Surface fails Fault {
@@ -66,26 +61,23 @@ pub fn Surface.new(take mesh: Mesh) -> Surface fails Fault {
     meshes.is_real(fault, old mesh) and meshes.comes_first(fault, old mesh)
   }
 
-  meshes.check_corners(mesh)
-  edges = find_edges(mesh)
-  neighbors = Graph(mesh.triangles.size, edges.size, i => (edges[i].first, try edges[i].second))
-  check_fans(mesh, edges, neighbors)
-  orientation = orient(mesh, edges, neighbors)
-  borders = trace_borders(mesh, edges, orientation)
-  components = describe_components(mesh, edges, orientation, borders)
-  Surface { mesh, components, edges, orientation, borders }
+  anatomy = examine(mesh)
+  components = describe_components(mesh, anatomy.edges, anatomy.orientation, anatomy.borders)
+  Surface { mesh, components, anatomy }
 }
 
 pub fn Surface.handle_count(self) -> Int { @components.sum(component => component.handle_count) }
 
-pub fn Surface.border_count(self) -> Int { @borders.size }
+pub fn Surface.border_count(self) -> Int { @anatomy.borders.size }
 
 // Returns the number of the component that a triangle is in.
-pub fn Surface.component_of(self, triangle: Int) -> Int { @orientation.components[triangle] }
+pub fn Surface.component_of(self, triangle: Int) -> Int {
+  @anatomy.orientation.components[triangle]
+}
 
 // Whether a triangle is wound against the first one in its component. Reversing every such triangle
 // makes the winding consistent.
-pub fn Surface.is_flipped(self, triangle: Int) -> Bool { @orientation.is_flipped[triangle] }
+pub fn Surface.is_flipped(self, triangle: Int) -> Bool { @anatomy.orientation.is_flipped[triangle] }
 
 pub data Cut {
   // Two for each handle, and one for each border but a component's costliest. They're in the order
@@ -117,7 +109,9 @@ pub spec fn Cut.opens(self, surface: Surface) -> Bool {
 pub spec fn Cut.has_loops_of(self, surface: Surface) -> Bool {
   rings.have_right_counts(@loops, surface.components)
     and are_independent(@loops, surface.mesh)
-    and every ring in @loops { ring.lies_on(surface.mesh, surface.orientation.components) }
+    and every ring in @loops {
+      ring.lies_on(surface.mesh, surface.anatomy.orientation.components)
+    }
 }
 
 // Whether the seam has none of a list's edges, either way around.
@@ -131,7 +125,7 @@ pub spec fn Surface.are_listed(self, refusal: NoSeam, spared: [(Int, Int)]) -> B
   blockers.are_in_order(refusal.edges) and every ends in refusal.edges {
     ends.0 < ends.1
       and sparing.names(spared, ends.0, ends.1)
-      and topology.lies_in(@mesh, @orientation.components, refusal.component, ends.0)
+      and topology.lies_in(@mesh, @anatomy.orientation.components, refusal.component, ends.0)
   }
 }
 
@@ -139,7 +133,7 @@ pub spec fn Surface.are_listed(self, refusal: NoSeam, spared: [(Int, Int)]) -> B
 pub fn Surface.cut(self) -> Cut {
   claim result.opens(self) and result.has_loops_of(self)
 
-  @cut_with(List.filled(@edges.size, 1.0), List.filled(@edges.size, false))
+  @cut_with(List.filled(@anatomy.edges.size, 1.0), List.filled(@anatomy.edges.size, false))
 }
 
 // Cuts the surface open, and prefers cheap edges. `cost_of` is called once for each edge, with its
@@ -147,7 +141,7 @@ pub fn Surface.cut(self) -> Cut {
 pub fn Surface.cut_by(self, cost_of: fn(Int, Int) -> F64) -> Cut fails BadCost {
   claim if succeeds { result.opens(self) and result.has_loops_of(self) }
 
-  @cut_with(pricing.collect_costs(@edges, cost_of), List.filled(@edges.size, false))
+  @cut_with(pricing.collect_costs(@anatomy.edges, cost_of), List.filled(@anatomy.edges.size, false))
 }
 
 // Cuts the surface open with a cost of 1 for each edge, and keeps the seam off the spared ones.
@@ -165,13 +159,13 @@ pub fn Surface.cut_sparing(self, spared: [(Int, Int)]) -> Cut fails BadEdge | No
     identical(result, @cut())
   }
 
-  is_spared = mark_spared(@mesh, @edges, spared)
+  is_spared = mark_spared(@mesh, @anatomy.edges, spared)
   prove if spared.all(((a, b)) => topology.is_border_edge(@mesh, a, b)) {
-    is_spared == List.filled(@edges.size, false)
+    is_spared == List.filled(@anatomy.edges.size, false)
   }
 
   @check_passage(is_spared)
-  @cut_with(List.filled(@edges.size, 1.0), is_spared)
+  @cut_with(List.filled(@anatomy.edges.size, 1.0), is_spared)
 }
 
 // The same, with your own costs. `cost_of` is called as it is by `cut_by`, for spared edges too.
@@ -185,8 +179,8 @@ pub fn Surface.cut_sparing_by(self, spared: [(Int, Int)], cost_of: fn(Int, Int) 
   claim if fails BadEdge(bad) { sparing.is_first_bad(bad.ends, spared, @mesh) }
   claim if fails NoSeam(refusal) { @are_listed(refusal, spared) }
 
-  is_spared = mark_spared(@mesh, @edges, spared)
-  costs = pricing.collect_costs(@edges, cost_of)
+  is_spared = mark_spared(@mesh, @anatomy.edges, spared)
+  costs = pricing.collect_costs(@anatomy.edges, cost_of)
   @check_passage(is_spared)
   @cut_with(costs, is_spared)
 }
@@ -196,41 +190,27 @@ fn Surface.check_passage(self, is_spared: [Bool]) {
   claim if fails NoSeam(refusal) {
     blockers.are_in_order(refusal.edges)
       and blockers.are_among(
-        refusal.edges, @edges, is_spared, @orientation.components, refusal.component,
+        refusal.edges, @anatomy.edges, is_spared, @anatomy.orientation.components,
+        refusal.component,
       )
   }
 
-  labels = @orientation.components
-  component = find_blocked(@mesh.vertex_count, @edges, is_spared, labels, @components) else return
+  labels = @anatomy.orientation.components
+  component =
+    find_blocked(@mesh.vertex_count, @anatomy.edges, is_spared, labels, @components) else return
   costs = is_spared.map(spared => if spared { 1.0 } else { 0.0 })
-  none_spared = List.filled(@edges.size, false)
-  var terrain = @terrain(costs, none_spared)
+  none_spared = List.filled(@anatomy.edges.size, false)
+  var terrain = Terrain(@mesh, @anatomy, costs, none_spared)
   terrain.border_weight = 1  // Only the seam counts here, and not how long its loops are.
   fail NoSeam { component, edges: find_blockers(terrain, is_spared, component) }
 }
 
-fn Surface.terrain(self, costs: [F64], is_spared: [Bool]) -> Terrain {
-  graph = Graph(@mesh.vertex_count, @edges.size, i => {
-    if is_spared[i] { none } else { (@edges[i].low, @edges[i].high) }
-  })
-
-  Terrain {
-    mesh: @mesh,
-    edges: @edges,
-    orientation: @orientation,
-    borders: @borders,
-    costs,
-    is_spared,
-    graph,
-  }
-}
-
 fn Surface.cut_with(self, costs: [F64], is_spared: [Bool]) -> Cut {
-  proved require is_spared.size == @edges.size
+  proved require is_spared.size == @anatomy.edges.size
   claim result.opens(self) and result.has_loops_of(self)
-  claim openings.are_chosen(result.seam, @edges, is_spared.map(spared => not spared))
+  claim openings.are_chosen(result.seam, @anatomy.edges, is_spared.map(spared => not spared))
 
-  terrain = @terrain(costs, is_spared)
+  terrain = Terrain(@mesh, @anatomy, costs, is_spared)
   plan = search(terrain)
   spec roles = plan.roles
   var loops = plan.loops + rings.border_loops(terrain)
@@ -238,7 +218,7 @@ fn Surface.cut_with(self, costs: [F64], is_spared: [Bool]) -> Cut {
   rings.check_counts(loops, @components)
   proof traced_loops_are_independent(loops, terrain, roles)
 
-  opening = open_along(@mesh, @edges, find_seam(terrain, plan.roles))
+  opening = open_along(@mesh, @anatomy.edges, find_seam(terrain, plan.roles))
   Cut {
     loops,
     seam: opening.seam,
@@ -284,7 +264,7 @@ pub fn Surface.repair(self, limit: F64) -> Repair fails BadLimit {
   claim if succeeds { result.mends(self, limit) }
 
   pricing.check_limit(limit)
-  @repair_with(limit, List.filled(@edges.size, 1.0))
+  @repair_with(limit, List.filled(@anatomy.edges.size, 1.0))
 }
 
 // The same, for loops that cost at most `limit`. `cost_of` is called as it is by `cut_by`.
@@ -294,13 +274,13 @@ pub fn Surface.repair_by(self, limit: F64, cost_of: fn(Int, Int) -> F64) -> Repa
   claim if succeeds { result.mends(self, limit) }
 
   pricing.check_limit(limit)
-  @repair_with(limit, pricing.collect_costs(@edges, cost_of))
+  @repair_with(limit, pricing.collect_costs(@anatomy.edges, cost_of))
 }
 
 fn Surface.repair_with(self, limit: F64, costs: [F64]) -> Repair {
   claim result.mends(self, limit)
 
-  var shell = Shell(@mesh, @edges, @orientation, @borders, costs)
+  var shell = Shell(@mesh, @anatomy, costs)
   tunnels = close_tunnels(edit shell, @components.map(piece => Int(piece.handle_count)), limit)
   capped = shell.to_mesh()
   repaired = Surface(capped.mesh) catch fault { panic("capping spoiled the surface: {fault}") }

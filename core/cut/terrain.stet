@@ -2,6 +2,7 @@
 
 import ../common/graphs { Graph }
 import ../common/lengths { Length }
+import ../surface/anatomy { Anatomy }
 import ../surface/components { Border, are_borders_of }
 import ../surface/edges { Edge, are_edges_of }
 import ../surface/mesh { Mesh, has_sound_corners }
@@ -23,6 +24,23 @@ pub data Terrain {
   // for more on the way from a border, which leaves a nearby tunnel to its own seeds. Much more
   // than this would lengthen the seam, by joining tunnels to each other when a border is nearer.
   border_weight: Int = 4,
+}
+
+pub fn Terrain.new(mesh: Mesh, anatomy: Anatomy, costs: [F64], is_spared: [Bool]) -> Terrain {
+  edges = anatomy.edges
+  graph = Graph(mesh.vertex_count, edges.size, i => {
+    if is_spared[i] { none } else { (edges[i].low, edges[i].high) }
+  })
+
+  Terrain {
+    mesh,
+    edges,
+    orientation: anatomy.orientation,
+    borders: anatomy.borders,
+    costs,
+    is_spared,
+    graph,
+  }
 }
 
 pub fn Terrain.component_of(self, edge: Int) -> Int { @orientation.components[@edges[edge].first] }

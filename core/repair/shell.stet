@@ -4,10 +4,11 @@
 // its first. So each edge is two sides that run in opposite directions. Cutting never renumbers a
 // side, though it may move one to a copy of its vertex.
 
-import ../surface/components { Border }
+import ../surface/anatomy { Anatomy }
+import ../surface/components
 import ../surface/edges { Edge, corner_at }
 import ../surface/mesh { Mesh, Triangle }
-import ../surface/orientation { Orientation }
+import ../surface/orientation
 
 // `twin` is the side that runs back along the same edge.
 pub data Side { from: Int, twin: Int, cost: F64 }
@@ -42,13 +43,8 @@ fn wound(corners: Triangle, is_flipped: Bool) -> Triangle {
 }
 
 // There's a cost for each edge.
-pub fn Shell.new(
-  mesh: Mesh,
-  edges: [Edge],
-  orientation: Orientation,
-  borders: [Border],
-  costs: [F64],
-) -> Shell {
+pub fn Shell.new(mesh: Mesh, anatomy: Anatomy, costs: [F64]) -> Shell {
+  Anatomy { edges, orientation, borders } = anatomy
   var shell = Shell {
     sides: [],
     vertices: List.filled_by(mesh.vertex_count, vertex => Vertex { origin: vertex, exit: none }),
