@@ -3,42 +3,44 @@
 
 pub module
 
-import ./core/common/costs as pricing
+import ./core/common/costs { check_limit, collect_costs, unit_costs }
 import ./core/cut/independence { are_independent, traced_loops_are_independent }
-import ./core/cut/loops as rings
-import ./core/cut/opening as openings { glues_back, is_open, is_paired, lists_each_cut, open_along }
+import ./core/cut/loops { border_loops, check_counts, have_right_counts, length_of }
+import ./core/cut/opening {
+  are_chosen, check_disks, glues_back, is_open, is_paired, lists_each_cut, open_along,
+}
 import ./core/cut/seam { find_seam }
 import ./core/cut/search { search }
 import ./core/cut/terrain { Terrain }
-import ./core/repair/checks { check_components, check_origins, lose_tunnels, uncaps_to }
+import ./core/repair/checks {
+  check_components, check_origins, check_tunnels, keeps_to_limit, lose_tunnels, uncaps_to,
+}
 import ./core/repair/shell { Shell }
-import ./core/repair/tunnels as closings { close_tunnels }
+import ./core/repair/tunnels { close_tunnels }
 import ./core/sparing/blockers { find_blockers }
 import ./core/sparing/passage { find_blocked }
 import ./core/sparing/sparing { mark_spared }
 import ./core/surface/anatomy { Anatomy, examine }
-import ./core/surface/components as pieces { describe_components }
-import ./core/surface/edges
+import ./core/surface/components { describe_components, rings_in }
 import ./core/surface/fans { maps_onto }
-import ./core/surface/mesh as meshes
-import ./core/surface/orientation
+import ./core/surface/mesh { comes_first, is_real }
 import ./core/surface/topology
 
-pub type Triangle = meshes.Triangle
-pub type Mesh = meshes.Mesh
-pub type Fault = meshes.Fault
-pub type BadCorner = meshes.BadCorner
-pub type PinchedEdge = meshes.PinchedEdge
-pub type PinchedVertex = meshes.PinchedVertex
-pub type Component = pieces.Component
-pub type Loop = rings.Loop
-pub type Feature = rings.Feature
-pub type SeamEdge = openings.SeamEdge
-pub type BadCost = pricing.BadCost
+pub type Triangle = mesh.Triangle
+pub type Mesh = mesh.Mesh
+pub type Fault = mesh.Fault
+pub type BadCorner = mesh.BadCorner
+pub type PinchedEdge = mesh.PinchedEdge
+pub type PinchedVertex = mesh.PinchedVertex
+pub type Component = components.Component
+pub type Loop = loops.Loop
+pub type Feature = loops.Feature
+pub type SeamEdge = opening.SeamEdge
+pub type BadCost = costs.BadCost
 pub type BadEdge = sparing.BadEdge
 pub type NoSeam = passage.NoSeam
-pub type BadLimit = pricing.BadLimit
-pub type Tunnel = closings.Tunnel
+pub type BadLimit = costs.BadLimit
+pub type Tunnel = tunnels.Tunnel
 
 // A mesh that's known to be an orientable surface.
 pub type Surface {
@@ -49,17 +51,13 @@ pub type Surface {
 }
   claim @anatomy.describes(@mesh)
   claim @components.size == @anatomy.orientation.component_count
-  claim every number, piece in @components {
-    piece.borders == pieces.rings_in(@anatomy.borders, number)
-  }
+  claim every number, piece in @components { piece.borders == rings_in(@anatomy.borders, number) }
 
 // Examines a mesh, and refuses one that's pinched or one-sided with the place that shows it.
 pub fn Surface.new(take mesh: Mesh) -> Surface fails Fault {
   claim succeeds == topology.is_orientable_surface(old mesh)
   claim if succeeds { result.mesh == old mesh }
-  claim if fails Fault(fault) {
-    meshes.is_real(fault, old mesh) and meshes.comes_first(fault, old mesh)
-  }
+  claim if fails Fault(fault) { is_real(fault, old mesh) and comes_first(fault, old mesh) }
 
   anatomy = examine(mesh)
   components = describe_components(mesh, anatomy.edges, anatomy.orientation, anatomy.borders)
@@ -107,7 +105,7 @@ pub spec fn Cut.opens(self, surface: Surface) -> Bool {
 // Each is a closed path along the edges of the component that it names, and visits no vertex twice.
 // None of a handle's can shrink away, or be made from the others.
 pub spec fn Cut.has_loops_of(self, surface: Surface) -> Bool {
-  rings.have_right_counts(@loops, surface.components)
+  have_right_counts(@loops, surface.components)
     and are_independent(@loops, surface.mesh)
     and every ring in @loops {
       ring.lies_on(surface.mesh, surface.anatomy.orientation.components)
@@ -133,7 +131,7 @@ pub spec fn Surface.are_listed(self, refusal: NoSeam, spared: [(Int, Int)]) -> B
 pub fn Surface.cut(self) -> Cut {
   claim result.opens(self) and result.has_loops_of(self)
 
-  @cut_with(List.filled(@anatomy.edges.size, 1.0), List.filled(@anatomy.edges.size, false))
+  @cut_with(unit_costs(@anatomy.edges), List.filled(@anatomy.edges.size, false))
 }
 
 // Cuts the surface open, and prefers cheap edges. `cost_of` is called once for each edge, with its
@@ -141,7 +139,7 @@ pub fn Surface.cut(self) -> Cut {
 pub fn Surface.cut_by(self, cost_of: fn(Int, Int) -> F64) -> Cut fails BadCost {
   claim if succeeds { result.opens(self) and result.has_loops_of(self) }
 
-  @cut_with(pricing.collect_costs(@anatomy.edges, cost_of), List.filled(@anatomy.edges.size, false))
+  @cut_with(collect_costs(@anatomy.edges, cost_of), List.filled(@anatomy.edges.size, false))
 }
 
 // Cuts the surface open with a cost of 1 for each edge, and keeps the seam off the spared ones.
@@ -165,7 +163,7 @@ pub fn Surface.cut_sparing(self, spared: [(Int, Int)]) -> Cut fails BadEdge | No
   }
 
   @check_passage(is_spared)
-  @cut_with(List.filled(@anatomy.edges.size, 1.0), is_spared)
+  @cut_with(unit_costs(@anatomy.edges), is_spared)
 }
 
 // The same, with your own costs. `cost_of` is called as it is by `cut_by`, for spared edges too.
@@ -180,7 +178,7 @@ pub fn Surface.cut_sparing_by(self, spared: [(Int, Int)], cost_of: fn(Int, Int) 
   claim if fails NoSeam(refusal) { @are_listed(refusal, spared) }
 
   is_spared = mark_spared(@mesh, @anatomy.edges, spared)
-  costs = pricing.collect_costs(@anatomy.edges, cost_of)
+  costs = collect_costs(@anatomy.edges, cost_of)
   @check_passage(is_spared)
   @cut_with(costs, is_spared)
 }
@@ -208,14 +206,14 @@ fn Surface.check_passage(self, is_spared: [Bool]) {
 fn Surface.cut_with(self, costs: [F64], is_spared: [Bool]) -> Cut {
   proved require is_spared.size == @anatomy.edges.size
   claim result.opens(self) and result.has_loops_of(self)
-  claim openings.are_chosen(result.seam, @anatomy.edges, is_spared.map(spared => not spared))
+  claim are_chosen(result.seam, @anatomy.edges, is_spared.map(spared => not spared))
 
   terrain = Terrain(@mesh, @anatomy, costs, is_spared)
   plan = search(terrain)
   spec roles = plan.roles
-  var loops = plan.loops + rings.border_loops(terrain)
-  loops.sort_by(ring => (ring.component, rings.length_of(ring)))
-  rings.check_counts(loops, @components)
+  var loops = plan.loops + border_loops(terrain)
+  loops.sort_by(ring => (ring.component, length_of(ring)))
+  check_counts(loops, @components)
   proof traced_loops_are_independent(loops, terrain, roles)
 
   opening = open_along(@mesh, @anatomy.edges, find_seam(terrain, plan.roles))
@@ -230,11 +228,7 @@ fn Surface.cut_with(self, costs: [F64], is_spared: [Bool]) -> Cut {
 // Examining the opened mesh gives the caller each disk's border, and also checks the cut.
 fn as_disks(take mesh: Mesh, count: Size) -> Surface {
   opened = Surface(mesh) catch fault { panic("cutting spoiled the surface: {fault}") }
-  are_disks = opened.components.all(piece => piece.handle_count == 0 and piece.borders.size == 1)
-  if not are_disks or opened.components.size != count {
-    panic("a component didn't open into one disk")
-  }
-
+  check_disks(opened.components, count)
   opened
 }
 
@@ -253,8 +247,7 @@ pub data Repair {
 pub spec fn Repair.mends(self, surface: Surface, limit: F64) -> Bool {
   uncaps_to(@repaired.mesh, @origins, surface.mesh)
     and lose_tunnels(surface.components, @repaired.components, @tunnels)
-    and (every tunnel in @tunnels { tunnel.cost <= limit })
-    and (limit.is_finite() or every piece in @repaired.components { piece.handle_count == 0 })
+    and keeps_to_limit(@tunnels, @repaired.components, limit)
 }
 
 // Closes every tunnel that a loop of at most `limit` edges goes around, the shortest first. To
@@ -263,8 +256,8 @@ pub fn Surface.repair(self, limit: F64) -> Repair fails BadLimit {
   claim succeeds == (limit >= 0.0)
   claim if succeeds { result.mends(self, limit) }
 
-  pricing.check_limit(limit)
-  @repair_with(limit, List.filled(@anatomy.edges.size, 1.0))
+  check_limit(limit)
+  @repair_with(limit, unit_costs(@anatomy.edges))
 }
 
 // The same, for loops that cost at most `limit`. `cost_of` is called as it is by `cut_by`.
@@ -273,8 +266,8 @@ pub fn Surface.repair_by(self, limit: F64, cost_of: fn(Int, Int) -> F64) -> Repa
   claim (fails BadLimit(_)) == not (limit >= 0.0)
   claim if succeeds { result.mends(self, limit) }
 
-  pricing.check_limit(limit)
-  @repair_with(limit, pricing.collect_costs(@anatomy.edges, cost_of))
+  check_limit(limit)
+  @repair_with(limit, collect_costs(@anatomy.edges, cost_of))
 }
 
 fn Surface.repair_with(self, limit: F64, costs: [F64]) -> Repair {
@@ -286,10 +279,6 @@ fn Surface.repair_with(self, limit: F64, costs: [F64]) -> Repair {
   repaired = Surface(capped.mesh) catch fault { panic("capping spoiled the surface: {fault}") }
   check_origins(repaired.mesh, capped.origins, @mesh)
   check_components(@components, repaired.components, tunnels)
-  if not tunnels.all(tunnel => tunnel.cost <= limit) { panic("a loop cost more than the limit") }
-  if not limit.is_finite() and repaired.components.any(piece => piece.handle_count > 0) {
-    panic("an infinite limit left a handle")
-  }
-
+  check_tunnels(tunnels, repaired.components, limit)
   Repair { repaired, origins: capped.origins, tunnels }
 }

@@ -11,6 +11,9 @@ BadCost is Shown {
   }
 }
 
+// The costs of a call that takes none.
+pub fn unit_costs(edges: [Edge]) -> List<F64> { List.filled(edges.size, 1.0) }
+
 pub fn collect_costs(edges: [Edge], cost_of: fn(Int, Int) -> F64) -> List<F64> {
   var costs = List<F64>()
   for edge in edges {

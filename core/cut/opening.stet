@@ -3,12 +3,13 @@
 part proofs/opening
 
 import ../common/graphs { Graph }
-import ../surface/edges { Edge, are_edges_of, corner_at, is_edge_of }
+import ../surface/components { Component }
+import ../surface/edges { Edge, are_edges_of, corner_at }
 import ../surface/fans { copy_of, maps_onto, split_fans, stays_shut }
 import ../surface/mesh { Mesh, has_sound_corners }
 import ../surface/topology {
   Chain, are_joined_around, goes_around, has_corner, has_edge, has_no_pinched_vertex,
-  is_border_edge, is_used, meet_at,
+  is_border_edge, is_used,
 }
 
 // An edge that was cut. `ends` are its vertices in the original mesh, the lower first. `copies` are
@@ -130,4 +131,13 @@ fn copy_in(mesh: Mesh, opened: Mesh, edge: Edge, triangle: Int) -> (Int, Int) {
   before = mesh.triangles[triangle]
   after = opened.triangles[triangle]
   (after[corner_at(before, edge.low)], after[corner_at(before, edge.high)])
+}
+
+// Checks that an opened mesh has a disk for each of the original's components.
+pub fn check_disks(opened: [Component], count: Size) {
+  claim opened.size == count
+  claim every piece in opened { piece.handle_count == 0 and piece.borders.size == 1 }
+
+  are_disks = opened.all(piece => piece.handle_count == 0 and piece.borders.size == 1)
+  if not are_disks or opened.size != count { panic("a component didn't open into one disk") }
 }

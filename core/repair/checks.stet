@@ -36,6 +36,21 @@ pub fn check_components(before: [Component], after: [Component], tunnels: [Tunne
   }
 }
 
+// Whether no tunnel costs more than the limit, and an infinite limit leaves no handle.
+pub spec fn keeps_to_limit(tunnels: [Tunnel], after: [Component], limit: F64) -> Bool {
+  (every tunnel in tunnels { tunnel.cost <= limit })
+    and (limit.is_finite() or every piece in after { piece.handle_count == 0 })
+}
+
+pub fn check_tunnels(tunnels: [Tunnel], after: [Component], limit: F64) {
+  claim keeps_to_limit(tunnels, after, limit)
+
+  if not tunnels.all(tunnel => tunnel.cost <= limit) { panic("a loop cost more than the limit") }
+  if not limit.is_finite() and after.any(piece => piece.handle_count > 0) {
+    panic("an infinite limit left a handle")
+  }
+}
+
 // Whether dropping the caps, which are the triangles that have a centre, and replacing each vertex
 // by its origin turns a mesh into the original. The original's vertices keep their numbers.
 pub spec fn uncaps_to(mesh: Mesh, origins: [Int?], original: Mesh) -> Bool {

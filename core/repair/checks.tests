@@ -29,3 +29,13 @@ test "a changed, lost or stray triangle is caught" {
   mesh = Mesh { vertex_count: 5, triangles }
   expect tasks.isolated(() => check_origins(mesh, origins, original)) fails tasks.StopReport { .. }
 }
+
+test "a tunnel over the limit, or a handle that an infinite limit left, is caught" {
+  sim.allow_panics(1)
+  after = [Component { handle_count: 1, borders: [] }]
+  tunnels = [Tunnel { component: 0, cost: 3.0, vertices: [3, 4, 5], centres: [9, 10] }]
+  check_tunnels(tunnels, after, 3.0)
+
+  limit = each(2.5, F64.infinity())
+  expect tasks.isolated(() => check_tunnels(tunnels, after, limit)) fails tasks.StopReport { .. }
+}
