@@ -9,8 +9,8 @@ import ./core/cut/loops { border_loops, check_counts, have_right_counts, length_
 import ./core/cut/opening {
   are_chosen, check_disks, glues_back, is_open, is_paired, lists_each_cut, open_along,
 }
+import ./core/cut/plan as search { choose_plan }
 import ./core/cut/seam { find_seam }
-import ./core/cut/search { search }
 import ./core/cut/terrain { Terrain }
 import ./core/repair/checks {
   check_components, check_origins, check_tunnels, keeps_to_limit, lose_tunnels, uncaps_to,
@@ -209,7 +209,7 @@ fn Surface.cut_with(self, costs: [F64], is_spared: [Bool]) -> Cut {
   claim are_chosen(result.seam, @anatomy.edges, is_spared.map(spared => not spared))
 
   terrain = Terrain(@mesh, @anatomy, costs, is_spared)
-  plan = search(terrain)
+  plan = choose_plan(terrain)
   spec roles = plan.roles
   var loops = plan.loops + border_loops(terrain)
   loops.sort_by(ring => (ring.component, length_of(ring)))

@@ -1,5 +1,7 @@
 // How paths are compared.
 
+import ./ratios { Ratio }
+
 // The cheaper of two paths is the shorter. If they cost the same, the one with fewer edges is, or
 // else paths would wander wherever edges are free, or too cheap to change a huge sum.
 pub data Length { cost: F64 = 0.0, steps: Int = 0 }
@@ -14,6 +16,10 @@ pub fn Length.plus(self, other: Length) -> Length {
 
 pub fn Length.times(self, factor: Int) -> Length {
   Length { cost: @cost * F64(factor), steps: @steps * factor }
+}
+
+pub fn Length.scaled(self, ratio: Ratio) -> Length {
+  Length { cost: ratio.of_cost(@cost), steps: ratio.of_count(@steps) }
 }
 
 // A key for `sort_by_int`. Floats that aren't negative are in the same order as their bits.

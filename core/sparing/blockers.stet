@@ -5,10 +5,10 @@
 // trimmed seam is then the only way to a handle or a border, or makes a loop that would be missing.
 
 import graph { UnionFind }
+import ../cut/plan { first_tree, second_tree }
 import ../cut/seam { find_seam }
-import ../cut/search { leftover_edges, seeds_for }
 import ../cut/terrain { Terrain }
-import ../cut/trees { Role, assign_roles }
+import ../cut/trees { Role }
 import ../surface/edges { Edge }
 
 pub spec fn are_in_order(pairs: [(Int, Int)]) -> Bool {
@@ -39,11 +39,8 @@ pub fn find_blockers(terrain: Terrain, is_spared: [Bool], component: Int) -> Lis
   claim are_in_order(result)
   claim are_among(result, terrain.edges, is_spared, terrain.orientation.components, component)
 
-  // As in a cut, a second tree starts from the handles that the first one finds.
-  var roles = assign_roles(terrain, seeds_for(terrain, []))
-  leftovers = leftover_edges(roles)
-  if not leftovers.is_empty() { roles = assign_roles(terrain, seeds_for(terrain, leftovers)) }
-
+  first = first_tree(terrain)
+  roles = second_tree(terrain, first) else first
   is_seam = find_seam(terrain, avoid_spared(terrain, is_spared, find_seam(terrain, roles)))
   var blockers = List<(Int, Int)>()
   for number, edge in terrain.edges {

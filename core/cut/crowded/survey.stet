@@ -4,6 +4,7 @@
 // would find the same ones, so they're covered, and no search starts from those. How far that is
 // goes by counting vertices, since a distance could take in any number where the costs are uneven.
 
+import ../../common/ratios { Ratio }
 import ../terrain { Terrain }
 import ./bundle { Circuit }
 import ./scout { Scout }
@@ -12,6 +13,12 @@ import ./tags { Tag }
 // A search gives way to one that covered this many times as many vertices as it has visited. Or
 // else each pocket behind costly edges would get a large search of its own.
 const give_way_ratio = 128
+
+// These are multiples of a search's bare count, which is how many vertices it visits before it
+// meets a loop. The first is how many it visits in all, and the second how many it covers. Covering
+// more would miss some loops, and take longer ones around two handles in their place.
+const visit_ratio = Ratio { numerator: 3, denominator: 2 }
+const cover_ratio = Ratio { numerator: 3, denominator: 8 }
 
 // `covers` has, for each vertex, how many were covered along with it.
 type Survey { covers: List<Int>, found: Map<Tag, Circuit> = Map() }
@@ -38,20 +45,19 @@ pub fn survey(
 }
 
 fn Survey.explore(edit self, terrain: Terrain, tags: [Tag], root: Int, edit scout: Scout) {
-  var bare_count = 0  // How many vertices it visits before it meets a loop.
+  var bare_count = 0
   scout.start(root)
   while scout.advance(terrain.graph, tags, (_, arc) => terrain.length_of(arc.edge)) is not none {
     count = scout.visited.size
     if scout.meetings.is_empty() {
       bare_count = count
       if @covers[scout.visited[count - 1]] > give_way_ratio * count { break }
-    } else if 2 * count > 3 * bare_count {
+    } else if count > visit_ratio.of_count(bare_count) {
       break
     }
   }
 
-  // Covering more would miss some loops, and take longer ones around two handles in their place.
-  cover = if scout.meetings.is_empty() { bare_count } else { bare_count * 3 / 8 }
+  cover = if scout.meetings.is_empty() { bare_count } else { cover_ratio.of_count(bare_count) }
   for vertex in scout.visited[..cover] { @covers[vertex] = max(@covers[vertex], cover) }
 }
 

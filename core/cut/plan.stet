@@ -1,4 +1,5 @@
-// Chooses where the tree grows from, which decides how short the loops are.
+// Chooses where the tree grows from, which decides how short the loops are. Up to three are tried,
+// and each is given as the role of every edge.
 //
 // A tree that grows from one vertex drags every loop toward that vertex, so even a tiny tunnel can
 // get loops that cross the whole mesh. But its leftover edges lie on the handles, where the growing
@@ -10,6 +11,7 @@
 // whichever tree gives it the cheapest loops.
 
 import ../common/lengths { Length }
+import ../common/ratios { Ratio }
 import ../surface/topology
 import ./crowded/gather { gather }
 import ./independence { come_from, has_leftover, other_components_may_change }
@@ -28,32 +30,62 @@ pub spec fn Plan.suits(self, terrain: Terrain) -> Bool {
     and keeps_spared(terrain, @roles)
 }
 
-pub fn search(terrain: Terrain) -> Plan {
+pub fn choose_plan(terrain: Terrain) -> Plan {
   proved require terrain.is_sound()
   claim result.suits(terrain)
 
-  first = assign_roles(terrain, seeds_for(terrain, []))
-  leftovers = leftover_edges(first)
-  if leftovers.is_empty() { return Plan { roles: first, loops: [] } }
-
-  seeds = seeds_for(terrain, leftovers)
-  second = assign_roles(terrain, seeds)
+  first = first_tree(terrain)
+  second = second_tree(terrain, first) else return Plan { roles: first, loops: [] }
   is_crowded = find_crowded(terrain, second)
-  if not is_crowded.has(true) {
-    return cheaper_of(terrain, plan_from(terrain, second), first)
-  }
+  if not is_crowded.has(true) { return cheapest_of(terrain, [first, second]) }
+  third = third_tree(terrain, first, is_crowded)
+  cheapest_of(terrain, [first, second, third])
+}
 
+// Grows from the borders, or from the first vertex of a component that has none.
+pub fn first_tree(terrain: Terrain) -> List<Role> {
+  proved require terrain.is_sound()
+  claim are_roles(result, terrain)
+
+  assign_roles(terrain, seeds_for(terrain, []))
+}
+
+// Grows from the handles that the first tree found. It's none if there are no handles.
+pub fn second_tree(terrain: Terrain, first: [Role]) -> List<Role>? {
+  proved require terrain.is_sound()
+  claim if result is some(roles) { are_roles(roles, terrain) }
+
+  leftovers = leftover_edges(first)
+  if leftovers.is_empty() { return none }
+  assign_roles(terrain, seeds_for(terrain, leftovers))
+}
+
+// Grows as the second does, but starts with loops that are gathered in the crowded components.
+fn third_tree(terrain: Terrain, first: [Role], is_crowded: [Bool]) -> List<Role> {
+  proved require terrain.is_sound()
+  claim are_roles(result, terrain)
+
+  leftovers = leftover_edges(first)
+  bundle = gather(terrain, count_wanted(terrain, leftovers, is_crowded))
+  assign_roles(terrain, seeds_for(terrain, leftovers), bundle.branches())
+}
+
+// Returns how many loops to gather in each component. A crowded one wants all of its own, and has
+// a leftover edge for each.
+fn count_wanted(terrain: Terrain, leftovers: [Int], is_crowded: [Bool]) -> List<Int> {
   var wanted = List.filled(is_crowded.size, 0)
   for edge in leftovers {
     component = terrain.component_of(edge)
     if is_crowded[component] { wanted[component] += 1 }
   }
 
-  third = assign_roles(terrain, seeds, gather(terrain, wanted).branches())
-  cheaper_of(terrain, cheaper_of(terrain, plan_from(terrain, third), second), first)
+  wanted
 }
 
-// Says of each component whether its loops are over half as long again as its seam and its borders.
+// A component is crowded if its loops are over this many times as long as its seam and its borders.
+const crowding_ratio = Ratio { numerator: 3, denominator: 2 }
+
+// Says of each component whether it's crowded.
 fn find_crowded(terrain: Terrain, roles: [Role]) -> List<Bool> {
   proved require terrain.is_sound() and are_roles(roles, terrain)
 
@@ -64,12 +96,27 @@ fn find_crowded(terrain: Terrain, roles: [Role]) -> List<Bool> {
     outline = outline.plus(terrain.length_of(edge))
   }
 
-  budgets = outlines.map(whole => Length { cost: 1.5 * whole.cost, steps: 3 * whole.steps / 2 })
-  trace_within(terrain, roles, budgets).is_over
+  trace_within(terrain, roles, outlines.map(outline => outline.scaled(crowding_ratio))).is_over
+}
+
+// Gives each component the tree whose loops are shortest there. In a tie, the earliest tree wins.
+fn cheapest_of(terrain: Terrain, take trees: List<List<Role>>) -> Plan {
+  proved require terrain.is_sound() and every roles in trees { are_roles(roles, terrain) }
+  claim result.suits(terrain)
+
+  // The latest is usually the best, so it's the one whose loops are all traced.
+  var plan = plan_from(terrain, trees.pop() else panic("there's a tree to choose"))
+  for earlier in reverse trees {
+    invariant plan.suits(terrain)
+
+    plan = adopt_unless_longer(terrain, plan, earlier)
+  }
+
+  plan
 }
 
 // Gives each component the loops of the other roles, unless they're longer than the plan's.
-fn cheaper_of(terrain: Terrain, take plan: Plan, roles: [Role]) -> Plan {
+fn adopt_unless_longer(terrain: Terrain, take plan: Plan, roles: [Role]) -> Plan {
   proved require terrain.is_sound() and plan.suits(terrain) and are_roles(roles, terrain)
   claim result.suits(terrain)
 
@@ -141,7 +188,7 @@ fn plan_from(terrain: Terrain, take roles: List<Role>) -> Plan {
 
 // Returns an end of each leftover edge, and the first vertex of each component that has neither one
 // of those nor a border.
-pub fn seeds_for(terrain: Terrain, leftovers: [Int]) -> List<Int> {
+fn seeds_for(terrain: Terrain, leftovers: [Int]) -> List<Int> {
   var seeds = leftovers.map(edge => terrain.edges[edge].low)
   var has_source = List.filled(terrain.orientation.component_count, false)
   for edge in leftovers { has_source[terrain.component_of(edge)] = true }
@@ -155,7 +202,7 @@ pub fn seeds_for(terrain: Terrain, leftovers: [Int]) -> List<Int> {
   seeds
 }
 
-pub fn leftover_edges(roles: [Role]) -> List<Int> {
+fn leftover_edges(roles: [Role]) -> List<Int> {
   claim every edge in result { roles.get(edge) == :leftover }
   claim topology.has_no_repeats(result)
 
