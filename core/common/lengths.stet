@@ -22,5 +22,11 @@ pub fn Length.scaled(self, ratio: Ratio) -> Length {
   Length { cost: ratio.of_cost(@cost), steps: ratio.of_count(@steps) }
 }
 
-// A key for `sort_by_int`. Floats that aren't negative are in the same order as their bits.
-pub fn Length.cost_key(self) -> Int { Int(@cost.abs().bits()) }
+// Gives the order that `sort_by` would, but two sorts by an Int are several times faster on a long
+// list. They're stable, so the first settles the second's ties.
+pub inline fn sort_shortest_first<T>(edit items: [T], length_of: pure fn(T) -> Length) {
+  items.sort_by_int(item => length_of(item).steps)
+
+  // Floats that aren't negative are in the same order as their bits, once -0 has lost its sign.
+  items.sort_by_int(item => Int(length_of(item).cost.abs().bits()))
+}

@@ -2,12 +2,12 @@
 
 part proofs/loops
 
-import ../common/graphs { Arc, Forest, Graph, joins, node_after }
+import ../common/graphs { Forest, Graph, joins, node_after }
 import ../common/lengths { Length }
 import ../surface/components { Border, Component }
 import ../surface/mesh { Mesh }
 import ../surface/topology {
-  following, has_edge, has_no_repeats, is_border, is_border_edge, is_closed_path, is_edge, lies_in,
+  has_no_repeats, is_border, is_border_edge, is_closed_path, is_edge, lies_in,
 }
 import ./terrain { Terrain }
 import ./trees { Role, is_leftover }
@@ -144,11 +144,11 @@ pub fn Tracer.new(terrain: Terrain, roles: [Role]) -> Tracer {
   }
 
   edges = terrain.edges
-  branches = Graph(nodes.size, edges.size, i => {
+  tree = Graph(nodes.size, edges.size, i => {
     if roles[i] == :tree { (nodes[edges[i].low], nodes[edges[i].high]) } else { none }
   })
 
-  Tracer { nodes, tree: Forest(branches), places, border_costs, roles: proof_only(roles) }
+  Tracer { nodes, tree: Forest(tree), places, border_costs, roles: proof_only(roles) }
 }
 
 pub fn Tracer.loop_through(self, terrain: Terrain, leftover: Int) -> Loop {

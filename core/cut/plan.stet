@@ -67,7 +67,7 @@ fn third_tree(terrain: Terrain, first: [Role], is_crowded: [Bool]) -> List<Role>
 
   leftovers = leftover_edges(first)
   bundle = gather(terrain, count_wanted(terrain, leftovers, is_crowded))
-  assign_roles(terrain, seeds_for(terrain, leftovers), bundle.branches())
+  assign_roles(terrain, seeds_for(terrain, leftovers), bundle.tree_edges())
 }
 
 // Returns how many loops to gather in each component. A crowded one wants all of its own, and has

@@ -11,7 +11,7 @@ part proofs/trees
 
 import graph { UnionFind }
 import ../common/graphs { Forest, Graph }
-import ../common/lengths { Length }
+import ../common/lengths { Length, sort_shortest_first }
 import ../surface/edges { Edge }
 import ./ruler { Ruler }
 import ./terrain { Terrain }
@@ -63,20 +63,21 @@ pub spec fn are_roles(roles: [Role], terrain: Terrain) -> Bool {
 // edge.
 data Reach { source: Int, distance: Length, edge: Int? }
 
-// Returns the role of each edge. The tree grows outward from the borders, from the seeds, which are
-// vertices, and from the branches, which are edges that it starts with. Every closed component
-// needs a seed.
-pub fn assign_roles(terrain: Terrain, seeds: [Int], branches: [Int] = []) -> List<Role> {
+// Returns the role of each edge. The tree starts with any `given_edges`, and grows outward from
+// them, from the borders and from the seeds, which are vertices. Every closed component needs a
+// seed. The given edges mustn't be spared, or close a ring with each other and the borders.
+pub fn assign_roles(terrain: Terrain, seeds: [Int], given_edges: [Int] = []) -> List<Role> {
   proved require terrain.is_sound()
   claim are_roles(result, terrain)
 
-  var roles = grow_tree(terrain, seeds, branches)
+  var roles = fixed_roles(terrain)
+  grow_tree(terrain, seeds, given_edges, edit roles)
   grow_cotree(terrain, price_loops(terrain, roles), edit roles)
   roles
 }
 
-// Returns the role of each edge, while the cotree has only the spared ones.
-fn grow_tree(terrain: Terrain, seeds: [Int], branches: [Int]) -> List<Role> {
+// Marks the borders, and puts the spared edges in the cotree. The rest are left over for now.
+fn fixed_roles(terrain: Terrain) -> List<Role> {
   proved require terrain.omits_spared()
   claim result.size == terrain.edges.size and keeps_spared(terrain, result)
 
@@ -85,41 +86,69 @@ fn grow_tree(terrain: Terrain, seeds: [Int], branches: [Int]) -> List<Role> {
     if is_spared { roles[number] = :cotree }
   }
 
-  // Each end of a branch is a source, so a branch is a bridge, and it counts as the cheapest.
-  var is_branch = List.filled(terrain.edges.size, false), roots = copy seeds
-  for number in branches {
-    is_branch[number] = true
-    roots.extend([terrain.edges[number].low, terrain.edges[number].high])
+  roles
+}
+
+// Grows a small tree of shortest paths from each source, and then joins those into one.
+fn grow_tree(terrain: Terrain, seeds: [Int], given_edges: [Int], edit roles: [Role]) {
+  proved require terrain.omits_spared() and keeps_spared(terrain, roles)
+  claim keeps_spared(terrain, roles)
+
+  var starts = copy seeds
+  for number in given_edges {
+    starts.extend([terrain.edges[number].low, terrain.edges[number].high])
   }
 
-  reaches = grow_shortest_paths(terrain, roots)
+  reaches = grow_shortest_paths(terrain, starts)
   for reach in reaches {
     if reach?.edge is some(edge) { roles[edge] = :tree }
   }
+
+  join_sources(terrain, reaches, given_edges, edit roles)
+}
+
+// Joins the sources' trees by the given edges first, and then by the cheapest bridges.
+fn join_sources(terrain: Terrain, reaches: [Reach?], given_edges: [Int], edit roles: [Role]) {
+  proved require keeps_spared(terrain, roles)
+  claim keeps_spared(terrain, roles)
+
+  var sources = UnionFind()
+  for number in given_edges {
+    if terrain.is_spared[number] { panic("a given edge isn't spared") }
+    (low, high) = reaches_of(terrain.edges[number], reaches)
+    if sources.union(low.source, high.source) { roles[number] = :tree }
+  }
+
+  for bridge in price_bridges(terrain, reaches) {
+    if sources.union(bridge.sources.0, bridge.sources.1) { roles[bridge.edge] = :tree }
+  }
+}
+
+// Returns a bridge for each edge whose ends have different sources, cheapest first.
+fn price_bridges(terrain: Terrain, reaches: [Reach?]) -> List<Bridge> {
+  claim every bridge in result { terrain.is_spared.get(bridge.edge) == false }
 
   var bridges = List<Bridge>()
   for number, edge in terrain.edges {
     invariant every bridge in bridges { terrain.is_spared.get(bridge.edge) == false }
 
     if terrain.is_spared[number] { continue }
-    low = reaches[edge.low] else panic("every component has a source")
-    high = reaches[edge.high] else panic("every component has a source")
+    (low, high) = reaches_of(edge, reaches)
     if low.source == high.source { continue }
     weight = max(weight_of(terrain, low.source), weight_of(terrain, high.source))
-    span = if is_branch[number] { Length {} } else { terrain.length_of(number).times(weight) }
-    length = low.distance.plus(span).plus(high.distance)
+    length = low.distance.plus(terrain.length_of(number).times(weight)).plus(high.distance)
     bridges.push(Bridge { edge: number, length, sources: (low.source, high.source) })
   }
 
-  // The cheapest bridges join the sources into one tree.
-  bridges.sort_by_int(bridge => bridge.length.steps)
-  bridges.sort_by_int(bridge => bridge.length.cost_key())
-  var sources = UnionFind()
-  for bridge in bridges {
-    if sources.union(bridge.sources.0, bridge.sources.1) { roles[bridge.edge] = :tree }
-  }
+  sort_shortest_first(edit bridges, bridge => bridge.length)
+  bridges
+}
 
-  roles
+// How the tree gets to each end of an edge that isn't spared.
+fn reaches_of(edge: Edge, reaches: [Reach?]) -> (Reach, Reach) {
+  low = reaches[edge.low] else panic("every component has a source")
+  high = reaches[edge.high] else panic("every component has a source")
+  (low, high)
 }
 
 // Returns the loop that each leftover edge would close, cheapest first. It may pass many sources
@@ -133,11 +162,11 @@ fn price_loops(terrain: Terrain, roles: [Role]) -> List<Route> {
 
   // The forest leaves out one edge of each border, so a loop may be priced the long way around it.
   edges = terrain.edges
-  branches = Graph(terrain.mesh.vertex_count, edges.size, i => {
+  tree_and_borders = Graph(terrain.mesh.vertex_count, edges.size, i => {
     if roles[i] is :tree | :border { (edges[i].low, edges[i].high) } else { none }
   })
 
-  ruler = Ruler(Forest(branches), terrain.costs)
+  ruler = Ruler(Forest(tree_and_borders), terrain.costs)
   var routes = List<Route>()
   for number, role in roles {
     invariant every done in 0..number {
@@ -151,8 +180,7 @@ fn price_loops(terrain: Terrain, roles: [Role]) -> List<Route> {
     routes.push(Route { edge: number, length })
   }
 
-  routes.sort_by_int(route => route.length.steps)
-  routes.sort_by_int(route => route.length.cost_key())
+  sort_shortest_first(edit routes, route => route.length)
   routes
 }
 

@@ -114,12 +114,12 @@ pub fn Bundle.keep_independent(edit self, terrain: Terrain) {
 }
 
 // The edges that a tree needs in order to have these loops. One may be listed more than once.
-pub fn Bundle.branches(self) -> List<Int> {
-  var branches = List<Int>()
+pub fn Bundle.tree_edges(self) -> List<Int> {
+  var edges = List<Int>()
   for number, circuit in @circuits {
     closing = @closing_edge(number)
-    branches.append(circuit.arcs.map(arc => arc.edge).filter(edge => edge != closing))
+    edges.append(circuit.arcs.map(arc => arc.edge).filter(edge => edge != closing))
   }
 
-  branches
+  edges
 }

@@ -50,7 +50,7 @@ test "the loops that add nothing to those before them are dropped" {
   expect bundle.circuits.map(vertices_of) == [next_row, column]
 }
 
-test "a tree that starts with a bundle's branches has its loops" {
+test "a tree that starts with a bundle's edges has its loops" {
   // The other edges cost more, so that no other loop ties with these.
   rings: List<List<Int>> = [[5, 6, 7, 4], [2, 6, 10, 14]]
   site = Site(shapes.torus(4, 4), (a, b) => {
@@ -58,9 +58,9 @@ test "a tree that starts with a bundle's branches has its loops" {
   })
 
   terrain = site.terrain()
-  branches = bundle_of(terrain, rings).branches()
-  roles = assign_roles(terrain, [each(0..16)], branches)
-  expect branches.size == 6 and branches.all(edge => roles[edge] == :tree)
+  given = bundle_of(terrain, rings).tree_edges()
+  roles = assign_roles(terrain, [each(0..16)], given)
+  expect given.size == 6 and given.all(edge => roles[edge] == :tree)
 
   var traced = List<List<Int>>()
   for edge, role in roles {
