@@ -193,6 +193,6 @@ The proofs say what's true of an answer or a refusal. They don't show that a cal
 - A bad cost is refused, and a good one isn't. A bad limit or pair is refused before any cost is asked for.
 - No mesh makes `Surface`, a cut or a repair panic, unless it runs out of memory. Unused vertices take memory too.
 
-The claims are in handles.stet. Their terms are defined in core/, mostly in topology.stet, independence.stet, opening.stet, sparing.stet, blockers.stet and checks.stet.
+The claims are in handles.stet. Their terms are defined in core/, mostly in topology.stet, independence.stet, opening.stet, sparing.stet, no_seam.stet and checks.stet.
 
 test/large_cuts.stet also cuts large meshes of several awkward kinds, and checks their counts, loops, seams and gluing, and that the loops have at most twice the edges of a known set. It does that with edges spared too, and checks the time of those cuts and of refusals. The bound on ladders and grilles is only tested: test/ladders.stet and test/grilles.stet cut large ones, and test/drawn_frames.stet draws their sizes, proportions and costs at random. test/large_repairs.stet repairs large meshes, and checks their tunnels, counts and time. NOTES.md has the rules that the spec left open.

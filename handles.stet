@@ -17,8 +17,7 @@ import ./core/repair/checks {
 }
 import ./core/repair/shell { Shell }
 import ./core/repair/tunnels { close_tunnels }
-import ./core/sparing/blockers { find_blockers }
-import ./core/sparing/passage { find_blocked }
+import ./core/sparing/no_seam { are_in_order, check_room }
 import ./core/sparing/sparing { mark_spared }
 import ./core/surface/anatomy { Anatomy, examine }
 import ./core/surface/components { describe_components, rings_in }
@@ -38,7 +37,7 @@ pub type Feature = loops.Feature
 pub type SeamEdge = opening.SeamEdge
 pub type BadCost = costs.BadCost
 pub type BadEdge = sparing.BadEdge
-pub type NoSeam = passage.NoSeam
+pub type NoSeam = no_seam.NoSeam
 pub type BadLimit = costs.BadLimit
 pub type Tunnel = tunnels.Tunnel
 
@@ -120,7 +119,7 @@ pub spec fn Cut.spares(self, spared: [(Int, Int)]) -> Bool {
 // Whether a refusal lists only spared edges of its component, sorted and each once, with the lower
 // vertex first.
 pub spec fn Surface.are_listed(self, refusal: NoSeam, spared: [(Int, Int)]) -> Bool {
-  blockers.are_in_order(refusal.edges) and every ends in refusal.edges {
+  are_in_order(refusal.edges) and every ends in refusal.edges {
     ends.0 < ends.1
       and sparing.names(spared, ends.0, ends.1)
       and topology.lies_in(@mesh, @anatomy.orientation.components, refusal.component, ends.0)
@@ -162,7 +161,7 @@ pub fn Surface.cut_sparing(self, spared: [(Int, Int)]) -> Cut fails BadEdge | No
     is_spared == List.filled(@anatomy.edges.size, false)
   }
 
-  @check_passage(is_spared)
+  check_room(@mesh, @anatomy, @components, is_spared)
   @cut_with(unit_costs(@anatomy.edges), is_spared)
 }
 
@@ -179,28 +178,8 @@ pub fn Surface.cut_sparing_by(self, spared: [(Int, Int)], cost_of: fn(Int, Int) 
 
   is_spared = mark_spared(@mesh, @anatomy.edges, spared)
   costs = collect_costs(@anatomy.edges, cost_of)
-  @check_passage(is_spared)
+  check_room(@mesh, @anatomy, @components, is_spared)
   @cut_with(costs, is_spared)
-}
-
-// Refuses the first component that has no seam, with some of the edges that are in the way.
-fn Surface.check_passage(self, is_spared: [Bool]) {
-  claim if fails NoSeam(refusal) {
-    blockers.are_in_order(refusal.edges)
-      and blockers.are_among(
-        refusal.edges, @anatomy.edges, is_spared, @anatomy.orientation.components,
-        refusal.component,
-      )
-  }
-
-  labels = @anatomy.orientation.components
-  component =
-    find_blocked(@mesh.vertex_count, @anatomy.edges, is_spared, labels, @components) else return
-  costs = is_spared.map(spared => if spared { 1.0 } else { 0.0 })
-  none_spared = List.filled(@anatomy.edges.size, false)
-  var terrain = Terrain(@mesh, @anatomy, costs, none_spared)
-  terrain.border_weight = 1  // Only the seam counts here, and not how long its loops are.
-  fail NoSeam { component, edges: find_blockers(terrain, is_spared, component) }
 }
 
 fn Surface.cut_with(self, costs: [F64], is_spared: [Bool]) -> Cut {

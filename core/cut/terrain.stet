@@ -20,13 +20,22 @@ pub data Terrain {
   is_spared: [Bool],
   // Joins the vertices along every edge that isn't spared.
   graph: Graph,
-  // A border is free to the seam, but a loop that runs along it may be very long. So edges count
-  // for more on the way from a border, which leaves a nearby tunnel to its own seeds. Much more
-  // than this would lengthen the seam, by joining tunnels to each other when a border is nearer.
-  border_weight: Int = 4,
+  // How many times its length an edge counts for, on the way from a border.
+  border_weight: Int,
 }
 
-pub fn Terrain.new(mesh: Mesh, anatomy: Anatomy, costs: [F64], is_spared: [Bool]) -> Terrain {
+// A border is free to the seam, but a loop that runs along it may be very long. So edges count for
+// more on the way from a border, which leaves a nearby tunnel to its own seeds. Much more than this
+// would lengthen the seam, by joining tunnels to each other when a border is nearer.
+const usual_border_weight = 4
+
+pub fn Terrain.new(
+  mesh: Mesh,
+  anatomy: Anatomy,
+  costs: [F64],
+  is_spared: [Bool],
+  border_weight: Int = usual_border_weight,
+) -> Terrain {
   edges = anatomy.edges
   graph = Graph(mesh.vertex_count, edges.size, i => {
     if is_spared[i] { none } else { (edges[i].low, edges[i].high) }
@@ -40,6 +49,7 @@ pub fn Terrain.new(mesh: Mesh, anatomy: Anatomy, costs: [F64], is_spared: [Bool]
     costs,
     is_spared,
     graph,
+    border_weight,
   }
 }
 
