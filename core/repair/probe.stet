@@ -5,11 +5,11 @@
 // it goes around a handle, then so does one of those (Thomassen, 1990).
 
 import ../common/lengths { Length }
-import ./fingerprints { Fingerprint, Fingerprints }
 import ./shell { Shell }
+import ./side_prints { SidePrint, SidePrints }
 
 // The shortest path that's known from the root to a vertex.
-data Path { vertex: Int, length: Length, print: Fingerprint, last: Step?, is_final: Bool = false }
+data Path { vertex: Int, length: Length, print: SidePrint, last: Step?, is_final: Bool = false }
 
 // A side, and the number of the path that leads to its start.
 data Step { after: Int, side: Int }
@@ -51,15 +51,15 @@ pub fn Probe.new(limit: F64) -> Probe { Probe { limit } }
 pub fn Probe.search(
   edit self,
   shell: Shell,
-  prints: Fingerprints,
+  prints: SidePrints,
   root: Int,
   budget: Int,
   is_open: fn(Int) -> Bool,
 ) -> Finding {
   @restart(shell)
-  @offer(Path { vertex: root, length: Length {}, print: Fingerprint {}, last: none })
+  @offer(Path { vertex: root, length: Length {}, print: SidePrint {}, last: none })
   work_before = @work
-  var meetings = Map<Fingerprint, Meeting>(), horizon: Length? = none
+  var meetings = Map<SidePrint, Meeting>(), horizon: Length? = none
   while @frontier.pop(is_nearer) is some(visit) {
     here = @paths[visit.path]
     if here.is_final { continue }

@@ -5,7 +5,7 @@ import ../fixtures { shell_of }
 fn found(limit: F64, budget: Int, is_open: fn(Int) -> Bool) -> (Length, List<Int>)? {
   shell = shell_of(shapes.torus(5, 7), (_, _) => 1.0)
   var probe = Probe(limit)
-  finding = probe.search(shell, Fingerprints(shell), 0, budget, is_open)
+  finding = probe.search(shell, SidePrints(shell), 0, budget, is_open)
   sides = finding.rings.last()?.sides else []
   (try finding.least(), sides.map(side => shell.sides[side].from).sorted())
 }
@@ -34,6 +34,6 @@ test "a search keeps the shortest loop with each fingerprint" {
   // The diagonals go around both ways at once, in as many steps as a column.
   shell = shell_of(shapes.torus(5, 7), (_, _) => 1.0)
   var probe = Probe(F64.infinity())
-  finding = probe.search(shell, Fingerprints(shell), 0, 1000, _ => true)
+  finding = probe.search(shell, SidePrints(shell), 0, 1000, _ => true)
   expect finding.rings.map(ring => ring.sides.size) == [7, 7, 5] and finding.horizon is none
 }

@@ -3,8 +3,8 @@
 // The roots are ranked, and a search keeps off those that come before its own. So a loop belongs to
 // the first root that it passes.
 
-import ./fingerprints { Fingerprints }
 import ./shell { Duplicate, Shell }
+import ./side_prints { SidePrints }
 
 // Each vertex's rank. A centre comes before every root, so that no search passes it, and any other
 // vertex that isn't a root comes after them all.
@@ -18,7 +18,7 @@ const most_ordinary_edges = 32
 
 // A loop around a handle has an edge that isn't blank, so it's enough to take an end of each. The
 // hubs are roots too, and come first, or every search near one would look at all of its edges.
-pub fn Roots.new(shell: Shell, prints: Fingerprints) -> Roots {
+pub fn Roots.new(shell: Shell, prints: SidePrints) -> Roots {
   var ranks = List.filled_by(shell.vertices.size, vertex => {
     if shell.is_centre(vertex) { centre_rank } else { last_rank }
   })

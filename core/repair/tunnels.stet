@@ -7,10 +7,10 @@
 // the search gave up before it got so far.
 
 import ../common/lengths { Length }
-import ./fingerprints { Fingerprints }
 import ./probe { Finding, Probe, Ring }
 import ./roots { Roots }
 import ./shell { Closing, Shell }
+import ./side_prints { SidePrints }
 
 // A loop that was closed. `vertices` are the caller's, so one is named twice if the loop passed two
 // of its copies. `centres` are vertices of the repaired mesh, in the middle of the two caps.
@@ -53,7 +53,7 @@ type Ending = finished | stale_roots
 // the next loop is long, searching from them all would take n² steps. So once a loop is closed,
 // this stops when the work has doubled, and has grown by the allowance too.
 fn Closer.close_some(edit self, edit shell: Shell, allowance: Int) -> Ending {
-  var prints = Fingerprints(shell), roots = Roots(shell, prints), leads = Heap<Lead>()
+  var prints = SidePrints(shell), roots = Roots(shell, prints), leads = Heap<Lead>()
   for root in 0..shell.vertices.size {
     if roots.has(root) { leads.push(Lead(root, Length {}), comes_first) }
   }

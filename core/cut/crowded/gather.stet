@@ -8,9 +8,9 @@ import ../../common/graphs { Arc, Graph }
 import ../../common/lengths { Length }
 import ../terrain { Terrain }
 import ./bundle { Bundle, Circuit }
+import ./edge_prints { EdgePrint, fingerprint_edges, print_of }
 import ./scout { Scout, exits }
 import ./survey { survey }
-import ./tags { Tag, tag_edges, tag_of }
 
 // A component is given up once it lacks this many times as many loops as its last round added. So
 // the number of rounds is logarithmic.
@@ -39,8 +39,8 @@ const least_lane_width = 4
 const most_tightenings = 3
 
 fn add_round(terrain: Terrain, is_wanted: [Bool], edit bundle: Bundle, edit scout: Scout) {
-  tags = tag_edges(terrain, bundle)
-  found = survey(terrain, tags, is_wanted, edit scout)
+  prints = fingerprint_edges(terrain, bundle)
+  found = survey(terrain, prints, is_wanted, edit scout)
   if found.is_empty() { return }
 
   // If there are few loops, their lanes can be wide.
@@ -50,7 +50,7 @@ fn add_round(terrain: Terrain, is_wanted: [Bool], edit bundle: Bundle, edit scou
     var circuit = rough
     for _ in 0..most_tightenings {
       lane.lay_along(circuit, terrain.graph)
-      circuit = tighten(circuit, lane, terrain, tags, bundle, edit scout) else break
+      circuit = tighten(circuit, lane, terrain, prints, bundle, edit scout) else break
     }
 
     bundle.offer(circuit)
@@ -77,7 +77,7 @@ fn Lane.lay_along(edit self, circuit: Circuit, graph: Graph) {
   }
 }
 
-// Returns a better loop with the same tag, if it finds one in the lane.
+// Returns a better loop with the same fingerprint, if it finds one in the lane.
 //
 // A loop that touches another for no need joins two pieces of the bundle. Some loop that has to
 // cross them both then won't fit, and goes the long way around. So each step onto the bundle or off
@@ -86,23 +86,23 @@ fn tighten(
   circuit: Circuit,
   lane: Lane,
   terrain: Terrain,
-  tags: [Tag],
+  prints: [EdgePrint],
   bundle: Bundle,
   edit scout: Scout,
 ) -> Circuit? {
   toll = circuit.length(terrain)
-  tag = tag_of(circuit, tags)
+  print = print_of(circuit, prints)
   known = circuit.length_by((from, arc) => tolled(terrain, bundle, toll, from, arc))
 
   // A loop is tightest on the far side from its last root, which is where it starts.
   scout.start((circuit.arcs.first_where(arc => not bundle.passes(arc.to)) else circuit.arcs[0]).to)
-  while scout.advance(terrain.graph, tags, (from, arc) => {
+  while scout.advance(terrain.graph, prints, (from, arc) => {
     if lane.has[arc.to] { tolled(terrain, bundle, toll, from, arc) } else { none }
   }) is some(distance) {
-    if distance.times(2) >= (scout.meetings.get(tag)?.length else known) { break }
+    if distance.times(2) >= (scout.meetings.get(print)?.length else known) { break }
   }
 
-  better = scout.trace(try scout.meetings.get(tag))
+  better = scout.trace(try scout.meetings.get(print))
   length = better.length_by((from, arc) => tolled(terrain, bundle, toll, from, arc))
   if length < known { better } else { none }
 }

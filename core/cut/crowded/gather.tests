@@ -15,13 +15,13 @@ test "a loop keeps off the bundle, though it would be a little cheaper to touch 
   site = Site(shapes.torus(8, 8), (a, b) => if a == 1 and b >= 9 { 0.25 } else { 1.0 })
   terrain = site.terrain()
   var bundle = Bundle(terrain), scout = Scout(64)
-  tags = tag_edges(terrain, bundle)
+  prints = fingerprint_edges(terrain, bundle)
   touching = circuit_through(terrain, [13, 14, 15, 8, 9, 1, 10, 11, 12])
   var lane = Lane { width: 4, has: List.filled(64, false) }
   lane.lay_along(touching, terrain.graph)
-  expect tighten(touching, lane, terrain, tags, bundle, edit scout) is none
+  expect tighten(touching, lane, terrain, prints, bundle, edit scout) is none
 
   bundle.offer(circuit_through(terrain, [56, 57, 1]))
-  clear = tighten(touching, lane, terrain, tags, bundle, edit scout)
+  clear = tighten(touching, lane, terrain, prints, bundle, edit scout)
   expect clear.map(circuit => vertices_of(circuit).sorted()) == [8, 9, 10, 11, 12, 13, 14, 15]
 }

@@ -1,13 +1,13 @@
-// Finds the loops near one vertex that have a tag, by Dijkstra's search. It goes a step at a time,
-// so that its caller can decide how far.
+// Finds the loops near one vertex whose fingerprints aren't blank, by Dijkstra's search. It goes a
+// step at a time, so that its caller can decide how far.
 
 import ../../common/graphs { Arc, Graph }
 import ../../common/lengths { Length }
 import ./bundle { Circuit }
-import ./tags { Tag }
+import ./edge_prints { EdgePrint }
 
 // The shortest path that a search knows to a vertex. `back` leads to the vertex before.
-data Path { search: Int, length: Length, tag: Tag, back: Arc, is_final: Bool = false }
+data Path { search: Int, length: Length, print: EdgePrint, back: Arc, is_final: Bool = false }
 
 // A loop that goes out along one path, across an arc and back along another path.
 pub data Meeting { length: Length, from: Int, arc: Arc }
@@ -20,15 +20,15 @@ fn is_nearer(a: Visit, b: Visit) -> Bool { a.length < b.length }
 pub type Scout {
   // The vertices that this search has visited, nearest first.
   pub readonly visited: List<Int> = [],
-  // The shortest loop that it has met with each tag but 0.
-  pub readonly meetings: Map<Tag, Meeting> = Map(),
+  // The shortest loop that it has met with each fingerprint that isn't blank.
+  pub readonly meetings: Map<EdgePrint, Meeting> = Map(),
   search: Int = 0,
   paths: List<Path>,
   frontier: Heap<Visit> = Heap(),
 }
 
 fn empty_path(search: Int) -> Path {
-  Path { search, length: Length {}, tag: 0, back: Arc { edge: 0, to: 0 } }
+  Path { search, length: Length {}, print: EdgePrint {}, back: Arc { edge: 0, to: 0 } }
 }
 
 pub fn Scout.new(vertex_count: Size) -> Scout {
@@ -58,7 +58,7 @@ pub fn exits(graph: Graph, vertex: Int) -> [Arc] {
 pub fn Scout.advance(
   edit self,
   graph: Graph,
-  tags: [Tag],
+  prints: [EdgePrint],
   weigh: fn(Int, Arc) -> Length?,
 ) -> Length? {
   var from = (try @frontier.pop(is_nearer)).vertex
@@ -68,15 +68,15 @@ pub fn Scout.advance(
   here = @paths[from]
   for arc in exits(graph, from) {
     length = here.length.plus(weigh(from, arc) else continue)
-    tag = here.tag ^ tags[arc.edge]
+    print = here.print.plus(prints[arc.edge])
     edit there = @paths[arc.to]
     if there.search == @search and there.is_final {
-      if tag == there.tag { continue }
+      if print == there.print { continue }
       meeting = Meeting { length: length.plus(there.length), from, arc }
-      edit shortest = @meetings.get_or_insert(tag ^ there.tag, meeting)
+      edit shortest = @meetings.get_or_insert(print.plus(there.print), meeting)
       if meeting.length < shortest.length { shortest = meeting }
     } else if there.search != @search or length < there.length {
-      there = Path { search: @search, length, tag, back: Arc { edge: arc.edge, to: from } }
+      there = Path { search: @search, length, print, back: Arc { edge: arc.edge, to: from } }
       @frontier.push(Visit { length, vertex: arc.to }, is_nearer)
     }
   }

@@ -1,4 +1,4 @@
-// Finds the shortest loops with a tag, all over a surface.
+// Finds the shortest loops whose fingerprints aren't blank, all over a surface.
 //
 // Each search goes a little past the first loop that it meets. The vertices nearest to its root
 // would find the same ones, so they're covered, and no search starts from those. How far that is
@@ -7,8 +7,8 @@
 import ../../common/ratios { Ratio }
 import ../terrain { Terrain }
 import ./bundle { Circuit }
+import ./edge_prints { EdgePrint }
 import ./scout { Scout }
-import ./tags { Tag }
 
 // A search gives way to one that covered this many times as many vertices as it has visited. Or
 // else each pocket behind costly edges would get a large search of its own.
@@ -21,12 +21,13 @@ const visit_ratio = Ratio { numerator: 3, denominator: 2 }
 const cover_ratio = Ratio { numerator: 3, denominator: 8 }
 
 // `covers` has, for each vertex, how many were covered along with it.
-type Survey { covers: List<Int>, found: Map<Tag, Circuit> = Map() }
+type Survey { covers: List<Int>, found: Map<EdgePrint, Circuit> = Map() }
 
-// Returns loops that have different tags, shortest first, in the components that are wanted.
+// Returns loops that have different fingerprints, shortest first, in the components that are
+// wanted.
 pub fn survey(
   terrain: Terrain,
-  tags: [Tag],
+  prints: [EdgePrint],
   is_wanted: [Bool],
   edit scout: Scout,
 ) -> List<Circuit> {
@@ -35,7 +36,7 @@ pub fn survey(
     if state.covers[root] > 0 { continue }
     arc = terrain.graph.arcs_from(root).first() else continue
     if not is_wanted[terrain.component_of(arc.edge)] { continue }
-    state.explore(terrain, tags, root, edit scout)
+    state.explore(terrain, prints, root, edit scout)
     state.collect(terrain, scout)
   }
 
@@ -44,10 +45,10 @@ pub fn survey(
   measured.map(entry => entry.1)
 }
 
-fn Survey.explore(edit self, terrain: Terrain, tags: [Tag], root: Int, edit scout: Scout) {
+fn Survey.explore(edit self, terrain: Terrain, prints: [EdgePrint], root: Int, edit scout: Scout) {
   var bare_count = 0
   scout.start(root)
-  while scout.advance(terrain.graph, tags, (_, arc) => terrain.length_of(arc.edge)) is not none {
+  while scout.advance(terrain.graph, prints, (_, arc) => terrain.length_of(arc.edge)) is not none {
     count = scout.visited.size
     if scout.meetings.is_empty() {
       bare_count = count
@@ -61,18 +62,18 @@ fn Survey.explore(edit self, terrain: Terrain, tags: [Tag], root: Int, edit scou
   for vertex in scout.visited[..cover] { @covers[vertex] = max(@covers[vertex], cover) }
 }
 
-// Keeps the shortest loop with each tag. A search's loops can add up to far more edges than it
-// visited, so the farthest may be left for another.
+// Keeps the shortest loop with each fingerprint. A search's loops can add up to far more edges than
+// it visited, so the farthest may be left for another.
 fn Survey.collect(edit self, terrain: Terrain, scout: Scout) {
   var traced = 0
-  for tag, meeting in scout.meetings {
+  for print, meeting in scout.meetings {
     if traced > scout.visited.size { break }
     circuit = scout.trace(meeting)
     traced += circuit.arcs.size
-    if @found.get(tag) is some(known) and known.length(terrain) <= circuit.length(terrain) {
+    if @found.get(print) is some(known) and known.length(terrain) <= circuit.length(terrain) {
       continue
     }
 
-    @found[tag] = circuit
+    @found[print] = circuit
   }
 }

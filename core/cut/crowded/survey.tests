@@ -2,7 +2,7 @@ import ../../../test/helpers/shapes
 import ../../fixtures { Site, circuit_through, vertices_of }
 import ../../surface/mesh { Mesh }
 import ./bundle { Bundle }
-import ./tags { tag_edges }
+import ./edge_prints { fingerprint_edges }
 
 // Returns the loops that a survey finds, once the bundle has some.
 fn found_on(mesh: Mesh, is_wanted: [Bool], held: [List<Int>] = []) -> List<List<Int>> {
@@ -10,7 +10,7 @@ fn found_on(mesh: Mesh, is_wanted: [Bool], held: [List<Int>] = []) -> List<List<
   terrain = site.terrain()
   var bundle = Bundle(terrain), scout = Scout(mesh.vertex_count)
   for ring in held { bundle.offer(circuit_through(terrain, ring)) }
-  survey(terrain, tag_edges(terrain, bundle), is_wanted, edit scout).map(vertices_of)
+  survey(terrain, fingerprint_edges(terrain, bundle), is_wanted, edit scout).map(vertices_of)
 }
 
 test "a survey finds the shortest loop that the bundle lacks, and none that's much longer" {

@@ -1,27 +1,22 @@
-// Tells whether a loop goes around a handle, by looking at nothing but its own edges.
+// A repair's fingerprints, which tell whether a loop goes around a handle. common/fingerprints.stet
+// says how they differ from a cut's.
 //
-// Each edge gets a fingerprint, and a loop's is the exclusive or of its edges'. They're chosen so
-// that every triangle's is blank, and so any loop that divides its component has a blank one too.
-// Any other loop's is a sum of numbers that were drawn for the handles, so it's blank only by a
-// chance of 1 in 2^128. Those numbers come from a hash of the whole shell. So they're the same on
-// every run, and yet nobody can shape a mesh or its costs to suit them.
+// Any loop that divides its component has a blank one. Any other's is a sum of numbers that were
+// drawn for the handles, so it's blank only by a chance of 1 in 2^128. Those numbers come from a
+// hash of the whole shell. So they're the same on every run, and yet nobody can shape a mesh or its
+// costs to suit them.
 
 import graph { UnionFind }
 import sha256 { Sha256 }
+import ../common/fingerprints { Fingerprint }
 import ../common/graphs { Forest, Graph }
 import ./shell { Shell, sides_of, triangle_of }
 
-pub data Fingerprint { low: u64 = 0, high: u64 = 0 }
+pub type SidePrint = Fingerprint<2>
 
-pub fn Fingerprint.plus(self, other: Fingerprint) -> Fingerprint {
-  Fingerprint { low: @low ^ other.low, high: @high ^ other.high }
-}
-
-pub fn Fingerprint.is_blank(self) -> Bool { @low == 0 and @high == 0 }
-
-pub type Fingerprints {
+pub type SidePrints {
   // A side has the same one as its twin.
-  pub readonly of_sides: List<Fingerprint>,
+  pub readonly of_sides: List<SidePrint>,
   // Scratch space for `bridge`: which flood has got to each triangle. It's small, to fit a cache.
   owners: List<u8>,
 }
@@ -33,7 +28,7 @@ data Flooded { entry: Int, earlier: Int }
 
 // This uses two trees, as a cut does. The edges that they leave over draw a number each, and those
 // spread along the tree of triangles. That's breadth-first, so that most edges stay blank.
-pub fn Fingerprints.new(shell: Shell) -> Fingerprints {
+pub fn SidePrints.new(shell: Shell) -> SidePrints {
   cotree = Forest(Graph(shell.triangle_count(), shell.sides.size, side => {
     twin = shell.sides[side].twin
     if side < twin { (triangle_of(side), triangle_of(twin)) } else { none }
@@ -44,7 +39,7 @@ pub fn Fingerprints.new(shell: Shell) -> Fingerprints {
     if step is some(arc) { is_in_cotree[arc.edge] = true }
   }
 
-  var prints = Fingerprints { of_sides: List.filled(shell.sides.size, Fingerprint {}), owners: [] }
+  var prints = SidePrints { of_sides: List.filled(shell.sides.size, SidePrint {}), owners: [] }
   var tree = UnionFind()
   seed = hash_of(shell)
   for triangle in reverse cotree.order {
@@ -75,18 +70,18 @@ fn hash_of(shell: Shell) -> Sha256 {
   hash
 }
 
-fn draw(seed: Sha256, side: Int) -> Fingerprint {
+fn draw(seed: Sha256, side: Int) -> SidePrint {
   digest = seed.digest_with(u64(side).le_bytes())
-  Fingerprint { low: digest.load_le64(0), high: digest.load_le64(8) }
+  SidePrint { words: [digest.load_le64(0), digest.load_le64(8)] }
 }
 
-pub fn Fingerprints.of_ring(self, ring: [Int]) -> Fingerprint {
-  var total = Fingerprint {}
+pub fn SidePrints.of_ring(self, ring: [Int]) -> SidePrint {
+  var total = SidePrint {}
   for side in ring { total = total.plus(@of_sides[side]) }
   total
 }
 
-fn Fingerprints.add(edit self, shell: Shell, side: Int, print: Fingerprint) {
+fn SidePrints.add(edit self, shell: Shell, side: Int, print: SidePrint) {
   @of_sides[side] = @of_sides[side].plus(print)
   @of_sides[shell.sides[side].twin] = @of_sides[side]
 }
@@ -94,9 +89,9 @@ fn Fingerprints.add(edit self, shell: Shell, side: Int, print: Fingerprint) {
 // Catches up with a shell that has just closed a ring. Each cap then has the ring's fingerprint,
 // and needs a blank one. Adding it to every edge that a path between the caps crosses blanks them
 // both, and changes no other face's. A cap counts as one face, since no loop uses its spokes.
-pub fn Fingerprints.follow_closing(edit self, shell: Shell, ring: [Int], centres: [Int; 2]) {
+pub fn SidePrints.follow_closing(edit self, shell: Shell, ring: [Int], centres: [Int; 2]) {
   first_new = @of_sides.size
-  @of_sides.grow_to(shell.sides.size, Fingerprint {})
+  @of_sides.grow_to(shell.sides.size, SidePrint {})
   for side in first_new..shell.sides.size { @of_sides[side] = @of_sides[shell.sides[side].twin] }
 
   print = @of_ring(ring)
@@ -106,7 +101,7 @@ pub fn Fingerprints.follow_closing(edit self, shell: Shell, ring: [Int], centres
 
 // Returns the sides that a path between two triangles crosses, given a side of each. Two floods
 // take turns to spread from them, until they meet.
-fn Fingerprints.bridge(edit self, shell: Shell, starts: [Int; 2]) -> List<Int> {
+fn SidePrints.bridge(edit self, shell: Shell, starts: [Int; 2]) -> List<Int> {
   @owners.grow_to(shell.triangle_count(), dry)
   var floods = starts.map(entry => List.filled(1, Flooded { entry, earlier: 0 }))
   for flood, start in starts { @owners[triangle_of(start)] = u8(flood) }

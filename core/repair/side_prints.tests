@@ -19,7 +19,7 @@ fn random_ring(shell: Shell, edit rng: random.Rng) -> List<Int> {
 test "a loop's fingerprint is blank just when it would divide its component" (seed: u32) {
   mesh = inputs.random_surface(seed)
   shell = shell_of(mesh, (_, _) => 1.0)
-  prints = Fingerprints(shell)
+  prints = SidePrints(shell)
   var rng = random.new(seed)
   for _ in 0..10 {
     ring = random_ring(shell, edit rng)
@@ -31,7 +31,7 @@ test "a loop's fingerprint is blank just when it would divide its component" (se
 test "closing a row blanks every other row, and leaves a tunnel's loops alone" {
   var mesh = shapes.torus(8, 4)
   shapes.add_tunnel(edit mesh, 16, 22)
-  var shell = shell_of(mesh, (_, _) => 1.0), prints = Fingerprints(shell)
+  var shell = shell_of(mesh, (_, _) => 1.0), prints = SidePrints(shell)
   rows = [0, 1, 2, 3].map(y => ring_through(shell, List.filled_by(8, x => 8 * y + x)))
   mouth = ring_through(shell, [8, 9, 17])
   expect rows.all(row => not prints.of_ring(row).is_blank())
