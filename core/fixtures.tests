@@ -1,7 +1,7 @@
 // Shells and terrains, for the tests of the modules that work on one.
 
 import ./common/costs { collect_costs }
-import ./cut/crowded/bundle { Circuit }
+import ./cut/crowded/bundle { EdgeLoop }
 import ./cut/terrain { Terrain }
 import ./repair/shell { Shell }
 import ./surface/anatomy { Anatomy, examine }
@@ -24,20 +24,21 @@ pub fn shell_of(mesh: Mesh, cost_of: fn(Int, Int) -> F64) -> Shell {
   Shell(mesh, site.anatomy, site.costs)
 }
 
-pub fn circuit_through(terrain: Terrain, vertices: [Int]) -> Circuit {
+// The loop around a ring of vertices.
+pub fn edge_loop_through(terrain: Terrain, vertices: [Int]) -> EdgeLoop {
   arcs = List.filled_by(vertices.size, at => {
     from = vertices[(at - 1).floor_mod(vertices.size)]
     terrain.graph.arcs_from(from).first_where(arc => arc.to == vertices[at])
       else panic("an edge joins each vertex to the next")
   })
 
-  Circuit { arcs }
+  EdgeLoop { arcs }
 }
 
-pub fn vertices_of(circuit: Circuit) -> List<Int> { circuit.arcs.map(arc => arc.to) }
+pub fn vertices_of(ring: EdgeLoop) -> List<Int> { ring.arcs.map(arc => arc.to) }
 
 // The sides that lead around a ring of vertices.
-pub fn ring_through(shell: Shell, vertices: [Int]) -> List<Int> {
+pub fn sides_through(shell: Shell, vertices: [Int]) -> List<Int> {
   List.filled_by(vertices.size, at => {
     to = vertices[(at + 1) % vertices.size]
     shell.sides_from(vertices[at]).first_where(side => shell.end_of(side) == to)

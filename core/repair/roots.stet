@@ -3,6 +3,7 @@
 // The roots are ranked, and a search keeps off those that come before its own. So a loop belongs to
 // the first root that it passes.
 
+import ../common/hubs { repair_hub_threshold }
 import ./shell { Duplicate, Shell }
 import ./side_prints { SidePrints }
 
@@ -12,9 +13,6 @@ pub type Roots { ranks: List<Int> }
 
 const centre_rank = -1
 const last_rank = Int.max_value()
-
-// A vertex with more edges than this is a hub.
-const most_ordinary_edges = 32
 
 // A loop around a handle has an edge that isn't blank, so it's enough to take an end of each. The
 // hubs are roots too, and come first, or every search near one would look at all of its edges.
@@ -27,7 +25,7 @@ pub fn Roots.new(shell: Shell, prints: SidePrints) -> Roots {
   for side in shell.sides { degrees[side.from] += 1 }
   var hubs = List<Int>()
   for vertex, degree in degrees {
-    if degree > most_ordinary_edges and not shell.is_centre(vertex) { hubs.push(vertex) }
+    if degree > repair_hub_threshold and not shell.is_centre(vertex) { hubs.push(vertex) }
   }
 
   hubs.sort_by_int(hub => -degrees[hub])

@@ -2,7 +2,7 @@ import ../../test/helpers/inputs
 import ../../test/helpers/model
 import ../../test/helpers/pairs { border_edges, ring_edges }
 import ../../test/helpers/shapes
-import ../fixtures { ring_through, shell_of }
+import ../fixtures { shell_of, sides_through }
 
 fn expect_closed(shell: Shell) {
   for number, side in shell.sides {
@@ -29,7 +29,7 @@ test "a shell has no border, keeps the costs and gives its mesh back" (seed: u32
 
 test "closing a torus's row leaves a sphere, with a fan around each centre" {
   var shell = shell_of(shapes.torus(4, 6), (_, _) => 1.0)
-  centres = shell.close(ring_through(shell, [4, 5, 6, 7])).centres
+  centres = shell.close(sides_through(shell, [4, 5, 6, 7])).centres
   expect_closed(shell)
 
   capped = shell.to_mesh()
@@ -42,7 +42,7 @@ test "a border keeps its vertices when a loop touches it or runs along it" {
   var mesh = shapes.torus(4, 6)
   hole = mesh.triangles.remove(each(0..16))
   var shell = shell_of(mesh, (_, _) => 1.0)
-  _ = shell.close(ring_through(shell, each([4, 5, 6, 7], [7, 6, 5, 4])))
+  _ = shell.close(sides_through(shell, each([4, 5, 6, 7], [7, 6, 5, 4])))
 
   capped = shell.to_mesh().mesh
   expect model.is_orientable_surface(capped) and model.counts(capped) == [(0, 1)]

@@ -7,10 +7,10 @@
 // the search gave up before it got so far.
 
 import ../common/lengths { Length }
-import ./probe { Finding, Probe, Ring }
 import ./roots { Roots }
 import ./shell { Closing, Shell }
 import ./side_prints { SidePrints }
+import ./side_search { Finding, SideLoop, SideSearch }
 
 // A loop that was closed. `vertices` are the caller's, so one is named twice if the loop passed two
 // of its copies. `centres` are vertices of the repaired mesh, in the middle of the two caps.
@@ -30,19 +30,19 @@ const first_budget = 256
 
 // In a tie, a loop is closed before any more are looked for.
 fn comes_first(a: Lead, b: Lead) -> Bool {
-  (a.least, a.finding.rings.is_empty()) < (b.least, b.finding.rings.is_empty())
+  (a.least, a.finding.loops.is_empty()) < (b.least, b.finding.loops.is_empty())
 }
 
 // Choosing the roots takes about as long as looking at every side this many times.
 const work_of_choosing = 8
 
 // `handles` has the number that are left in each component.
-type Closer { handles: List<Int>, probe: Probe, tunnels: List<Tunnel> = [] }
+type Closer { handles: List<Int>, search: SideSearch, tunnels: List<Tunnel> = [] }
 
 // Returns the tunnels by component, and then in the order of closing. `handles` has the number in
 // each component.
 pub fn close_tunnels(edit shell: Shell, take handles: List<Int>, limit: F64) -> List<Tunnel> {
-  var closer = Closer { handles, probe: Probe(limit) }
+  var closer = Closer { handles, search: SideSearch(limit) }
   while closer.close_some(edit shell, work_of_choosing * shell.sides.size) == :stale_roots {}
   closer.tunnels.sorted_by(tunnel => tunnel.component)
 }
@@ -62,9 +62,9 @@ fn Closer.close_some(edit self, edit shell: Shell, allowance: Int) -> Ending {
   while leads.pop(comes_first) is some(first) {
     var lead = first
     if @handles[shell.component_of(shell.exit_of(lead.root))] == 0 { continue }
-    if most_work is some(most) and @probe.work > most { return :stale_roots }
+    if most_work is some(most) and @search.work > most { return :stale_roots }
 
-    next = lead.finding.rings.pop()
+    next = lead.finding.loops.pop()
     if next is some(ring) and shell.is_ring(ring.sides) {
       if not prints.of_ring(ring.sides).is_blank() {
         closing = @close(edit shell, ring)
@@ -76,11 +76,11 @@ fn Closer.close_some(edit self, edit shell: Shell, allowance: Int) -> Ending {
           }
         }
 
-        most_work = most_work else (2 * @probe.work + allowance)
+        most_work = most_work else (2 * @search.work + allowance)
       }
     } else {
       if next is none { lead.budget = max(2 * lead.finding.work, first_budget) }
-      lead.finding = @probe.search(shell, prints, lead.root, lead.budget, vertex => {
+      lead.finding = @search.run(shell, prints, lead.root, lead.budget, vertex => {
         roots.admits(lead.root, vertex)
       })
     }
@@ -92,7 +92,7 @@ fn Closer.close_some(edit self, edit shell: Shell, allowance: Int) -> Ending {
   :finished
 }
 
-fn Closer.close(edit self, edit shell: Shell, ring: Ring) -> Closing {
+fn Closer.close(edit self, edit shell: Shell, ring: SideLoop) -> Closing {
   component = shell.component_of(ring.sides[0])
   vertices = ring.sides.map(side => shell.origin_of(shell.sides[side].from))
   closing = shell.close(ring.sides)

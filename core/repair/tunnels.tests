@@ -9,7 +9,7 @@ test "choosing the roots again after every loop closes the same loops" (seed: u3
   var rng = random.new(seed)
   var shell = shell_of(mesh, (_, _) => F64(rng.below(1 << 40))), other = copy shell
   handles = model.counts(mesh).map(counts => counts.0)
-  var closer = Closer { handles, probe: Probe(F64.infinity()) }, rounds = 1
+  var closer = Closer { handles, search: SideSearch(F64.infinity()) }, rounds = 1
   while closer.close_some(edit shell, -1_000_000_000) == :stale_roots { rounds += 1 }
   expect rounds == handles.sum()
 

@@ -8,27 +8,28 @@ import ../../common/graphs { Arc }
 import ../../common/lengths { Length }
 import ../terrain { Terrain }
 
-// A closed path that visits no vertex twice. It starts where its last arc ends.
-pub data Circuit { arcs: List<Arc> }
+// A closed path that visits no vertex twice. It starts where its last arc ends. Unlike a caller's
+// `Loop`, it names its edges, and a repair's `SideLoop` does the same job on a shell.
+pub data EdgeLoop { arcs: List<Arc> }
 
 // `weigh` is given each arc, and the vertex that it leaves.
-pub fn Circuit.length_by(self, weigh: fn(Int, Arc) -> Length) -> Length {
+pub fn EdgeLoop.length_by(self, weigh: fn(Int, Arc) -> Length) -> Length {
   var length = Length {}, from = @arcs[@arcs.size - 1].to
   for arc in @arcs { length = length.plus(weigh(replace(edit from, arc.to), arc)) }
   length
 }
 
-pub fn Circuit.length(self, terrain: Terrain) -> Length {
+pub fn EdgeLoop.length(self, terrain: Terrain) -> Length {
   @length_by((_, arc) => terrain.length_of(arc.edge))
 }
 
-pub fn Circuit.component(self, terrain: Terrain) -> Int { terrain.component_of(@arcs[0].edge) }
+pub fn EdgeLoop.component(self, terrain: Terrain) -> Int { terrain.component_of(@arcs[0].edge) }
 
 // Which loops have an edge. A border's edges count as shared, since none can be a loop's own.
 type Owner = nobody | only(Int) | several
 
 pub type Bundle {
-  pub readonly circuits: List<Circuit> = [],
+  pub readonly loops: List<EdgeLoop> = [],
   // How many edges each loop has to itself.
   own_counts: List<Int> = [],
   owners: List<Owner>,
@@ -67,10 +68,10 @@ pub fn Bundle.contacts(self, from: Int, arc: Arc) -> Int {
 }
 
 // Adds a loop if it fits.
-pub fn Bundle.offer(edit self, take circuit: Circuit) {
+pub fn Bundle.offer(edit self, take ring: EdgeLoop) {
   // A loop that stepped onto one piece twice would close two rings.
   var entered = Set<Int>(), borrowed = Map<Int, Int>()
-  for arc in circuit.arcs {
+  for arc in ring.arcs {
     match @owners[arc.edge] {
       :nobody => if not entered.add(@pieces.find(arc.to)) { return }
       :only(owner) => borrowed.increment(owner)
@@ -80,45 +81,45 @@ pub fn Bundle.offer(edit self, take circuit: Circuit) {
 
   if entered.is_empty() or borrowed.any((owner, count) => count == @own_counts[owner]) { return }
   for owner, count in borrowed { @own_counts[owner] -= count }
-  for arc in circuit.arcs {
-    @owners[arc.edge] = if @has(arc.edge) { :several } else { :only(@circuits.size) }
-    @connect(arc.to, circuit.arcs[0].to)
+  for arc in ring.arcs {
+    @owners[arc.edge] = if @has(arc.edge) { :several } else { :only(@loops.size) }
+    @connect(arc.to, ring.arcs[0].to)
   }
 
   @own_counts.push(entered.size)
-  @circuits.push(circuit)
+  @loops.push(ring)
 }
 
 // The edge that a loop leaves out of the tree.
 fn Bundle.closing_edge(self, number: Int) -> Int {
-  @circuits[number].arcs.first_where(arc => @owners[arc.edge] == :only(number))?.edge
+  @loops[number].arcs.first_where(arc => @owners[arc.edge] == :only(number))?.edge
     else panic("each loop has an edge to itself")
 }
 
 // Drops each loop that can shrink away, or be made from the borders and the loops before it. Those
 // are the ones that a cotree has to cross.
 pub fn Bundle.keep_independent(edit self, terrain: Terrain) {
-  var regions = UnionFind(), kept = List<Circuit>()
+  var regions = UnionFind(), kept = List<EdgeLoop>()
   for number, edge in terrain.edges {
     if not @has(number) { _ = regions.union(edge.first, edge.second else continue) }
   }
 
-  for number, circuit in reverse @circuits {
+  for number, ring in reverse @loops {
     edge = terrain.edges[@closing_edge(number)]
     second = edge.second else panic("a border edge isn't a loop's own")
-    if not regions.union(edge.first, second) { kept.push(circuit) }
+    if not regions.union(edge.first, second) { kept.push(ring) }
   }
 
   self = Bundle(terrain)
-  for circuit in reverse kept { @offer(circuit) }
+  for ring in reverse kept { @offer(ring) }
 }
 
 // The edges that a tree needs in order to have these loops. One may be listed more than once.
 pub fn Bundle.tree_edges(self) -> List<Int> {
   var edges = List<Int>()
-  for number, circuit in @circuits {
+  for number, ring in @loops {
     closing = @closing_edge(number)
-    edges.append(circuit.arcs.map(arc => arc.edge).filter(edge => edge != closing))
+    edges.append(ring.arcs.map(arc => arc.edge).filter(edge => edge != closing))
   }
 
   edges

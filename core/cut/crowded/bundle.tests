@@ -1,5 +1,5 @@
 import ../../../test/helpers/shapes
-import ../../fixtures { Site, circuit_through, vertices_of }
+import ../../fixtures { Site, edge_loop_through, vertices_of }
 import ../../surface/mesh { Mesh }
 import ../loops { Tracer }
 import ../trees { assign_roles }
@@ -11,13 +11,13 @@ const column: List<Int> = [0, 4, 8, 12]
 
 fn bundle_of(terrain: Terrain, rings: [List<Int>]) -> Bundle {
   var bundle = Bundle(terrain)
-  for ring in rings { bundle.offer(circuit_through(terrain, ring)) }
+  for ring in rings { bundle.offer(edge_loop_through(terrain, ring)) }
   bundle
 }
 
 fn fitting(mesh: Mesh, rings: [List<Int>]) -> Int {
   site = Site(mesh, (_, _) => 1.0)
-  bundle_of(site.terrain(), rings).circuits.size
+  bundle_of(site.terrain(), rings).loops.size
 }
 
 test "a loop may meet each piece once, at a vertex or along a stretch" {
@@ -45,9 +45,9 @@ test "the loops that add nothing to those before them are dropped" {
   site = Site(shapes.torus(4, 4), (_, _) => 1.0)
   terrain = site.terrain()
   var bundle = bundle_of(terrain, [[9, 10, 14], next_row, row, column])
-  expect bundle.circuits.size == 4
+  expect bundle.loops.size == 4
   bundle.keep_independent(terrain)
-  expect bundle.circuits.map(vertices_of) == [next_row, column]
+  expect bundle.loops.map(vertices_of) == [next_row, column]
 }
 
 test "a tree that starts with a bundle's edges has its loops" {

@@ -6,13 +6,13 @@ import graph { UnionFind }
 import random
 import ../../common/fingerprints { Fingerprint }
 import ../terrain { Terrain }
-import ./bundle { Bundle, Circuit }
+import ./bundle { Bundle, EdgeLoop }
 
 pub type EdgePrint = Fingerprint<1>
 
-pub fn print_of(circuit: Circuit, prints: [EdgePrint]) -> EdgePrint {
+pub fn print_of(ring: EdgeLoop, prints: [EdgePrint]) -> EdgePrint {
   var total = EdgePrint {}
-  for arc in circuit.arcs { total = total.plus(prints[arc.edge]) }
+  for arc in ring.arcs { total = total.plus(prints[arc.edge]) }
   total
 }
 

@@ -2,7 +2,7 @@ import ../../../handles { Surface }
 import ../../../test/helpers/inputs
 import ../../../test/helpers/model
 import ../../../test/helpers/shapes
-import ../../fixtures { Site, circuit_through }
+import ../../fixtures { Site, edge_loop_through }
 
 test "a loop's fingerprint is blank just if it can be made from the bundle and the borders" (
   seed: u32,
@@ -12,8 +12,8 @@ test "a loop's fingerprint is blank just if it can be made from the bundle and t
   terrain = site.terrain()
   loops = Surface(mesh).cut().loops.filter(ring => ring.around == :handle)
   var bundle = Bundle(terrain)
-  for ring in loops[..loops.size / 2] { bundle.offer(circuit_through(terrain, ring.vertices)) }
-  expect bundle.circuits.size == loops.size / 2
+  for ring in loops[..loops.size / 2] { bundle.offer(edge_loop_through(terrain, ring.vertices)) }
+  expect bundle.loops.size == loops.size / 2
 
   prints = fingerprint_edges(terrain, bundle)
   var span = model.Span(mesh)
@@ -22,7 +22,7 @@ test "a loop's fingerprint is blank just if it can be made from the bundle and t
   for piece in model.components(mesh) {
     for walk in model.walks_from(piece, piece.triangles[0][0], (_, _) => 1.0) {
       var wider = copy span
-      expect print_of(circuit_through(terrain, walk), prints).is_blank() != wider.add(walk)
+      expect print_of(edge_loop_through(terrain, walk), prints).is_blank() != wider.add(walk)
     }
   }
 }
@@ -32,7 +32,8 @@ test "loops that go the same way around have the same fingerprint" {
   terrain = site.terrain()
   prints = fingerprint_edges(terrain, Bundle(terrain))
   rings: List<List<Int>> = [[0, 1, 2], [3, 4, 5], [0, 3, 6], [0, 4, 8]]
-  [row, next_row, column, diagonal] =
-    rings.map(ring => print_of(circuit_through(terrain, ring), prints)) else panic("there are four")
+  [row, next_row, column, diagonal] = rings.map(
+    ring => print_of(edge_loop_through(terrain, ring), prints)
+  ) else panic("there are four")
   expect row == next_row and row != column and diagonal == row.plus(column)
 }

@@ -7,9 +7,9 @@
 import ../../common/graphs { Arc, Graph }
 import ../../common/lengths { Length }
 import ../terrain { Terrain }
-import ./bundle { Bundle, Circuit }
+import ./bundle { Bundle, EdgeLoop }
 import ./edge_prints { EdgePrint, fingerprint_edges, print_of }
-import ./scout { Scout, exits }
+import ./edge_search { EdgeSearch, exits }
 import ./survey { survey }
 
 // A component is given up once it lacks this many times as many loops as its last round added. So
@@ -19,12 +19,12 @@ const give_up_ratio = 2
 // `wanted` has the number of loops to look for in each component. Some may not be found, or not
 // fit.
 pub fn gather(terrain: Terrain, wanted: [Int]) -> Bundle {
-  var bundle = Bundle(terrain), scout = Scout(terrain.mesh.vertex_count)
+  var bundle = Bundle(terrain), search = EdgeSearch(terrain.mesh.vertex_count)
   var lacking = copy wanted, is_wanted = wanted.map(count => count > 0)
   while is_wanted.has(true) {
-    add_round(terrain, is_wanted, edit bundle, edit scout)
+    add_round(terrain, is_wanted, edit bundle, edit search)
     before = replace(edit lacking, copy wanted)
-    for circuit in bundle.circuits { lacking[circuit.component(terrain)] -= 1 }
+    for ring in bundle.loops { lacking[ring.component(terrain)] -= 1 }
     for component, count in lacking {
       is_wanted[component] = 0 < count <= give_up_ratio * (before[component] - count)
     }
@@ -38,22 +38,22 @@ pub fn gather(terrain: Terrain, wanted: [Int]) -> Bundle {
 const least_lane_width = 4
 const most_tightenings = 3
 
-fn add_round(terrain: Terrain, is_wanted: [Bool], edit bundle: Bundle, edit scout: Scout) {
+fn add_round(terrain: Terrain, is_wanted: [Bool], edit bundle: Bundle, edit search: EdgeSearch) {
   prints = fingerprint_edges(terrain, bundle)
-  found = survey(terrain, prints, is_wanted, edit scout)
+  found = survey(terrain, prints, is_wanted, edit search)
   if found.is_empty() { return }
 
   // If there are few loops, their lanes can be wide.
-  width = max(least_lane_width, terrain.mesh.vertex_count / found.sum(circuit => circuit.arcs.size))
+  width = max(least_lane_width, terrain.mesh.vertex_count / found.sum(ring => ring.arcs.size))
   var lane = Lane { width, has: List.filled(terrain.mesh.vertex_count, false) }
   for rough in take found {
-    var circuit = rough
+    var ring = rough
     for _ in 0..most_tightenings {
-      lane.lay_along(circuit, terrain.graph)
-      circuit = tighten(circuit, lane, terrain, prints, bundle, edit scout) else break
+      lane.lay_along(ring, terrain.graph)
+      ring = tighten(ring, lane, terrain, prints, bundle, edit search) else break
     }
 
-    bundle.offer(circuit)
+    bundle.offer(ring)
   }
 
   bundle.keep_independent(terrain)
@@ -62,13 +62,13 @@ fn add_round(terrain: Terrain, is_wanted: [Bool], edit bundle: Bundle, edit scou
 // The vertices near a loop, of which there are about `width` for each of its own.
 type Lane { width: Int, vertices: List<Int> = [], has: List<Bool> }
 
-fn Lane.lay_along(edit self, circuit: Circuit, graph: Graph) {
+fn Lane.lay_along(edit self, ring: EdgeLoop, graph: Graph) {
   for vertex in @vertices { @has[vertex] = false }
-  @vertices = circuit.arcs.map(arc => arc.to)
+  @vertices = ring.arcs.map(arc => arc.to)
   for vertex in @vertices { @has[vertex] = true }
 
   var done = 0
-  while done < @vertices.size < @width * circuit.arcs.size {
+  while done < @vertices.size < @width * ring.arcs.size {
     for arc in exits(graph, @vertices[done]) {
       if not replace(edit @has[arc.to], true) { @vertices.push(arc.to) }
     }
@@ -83,26 +83,26 @@ fn Lane.lay_along(edit self, circuit: Circuit, graph: Graph) {
 // cross them both then won't fit, and goes the long way around. So each step onto the bundle or off
 // it counts for a quarter of the loop's length.
 fn tighten(
-  circuit: Circuit,
+  ring: EdgeLoop,
   lane: Lane,
   terrain: Terrain,
   prints: [EdgePrint],
   bundle: Bundle,
-  edit scout: Scout,
-) -> Circuit? {
-  toll = circuit.length(terrain)
-  print = print_of(circuit, prints)
-  known = circuit.length_by((from, arc) => tolled(terrain, bundle, toll, from, arc))
+  edit search: EdgeSearch,
+) -> EdgeLoop? {
+  toll = ring.length(terrain)
+  print = print_of(ring, prints)
+  known = ring.length_by((from, arc) => tolled(terrain, bundle, toll, from, arc))
 
   // A loop is tightest on the far side from its last root, which is where it starts.
-  scout.start((circuit.arcs.first_where(arc => not bundle.passes(arc.to)) else circuit.arcs[0]).to)
-  while scout.advance(terrain.graph, prints, (from, arc) => {
+  search.start((ring.arcs.first_where(arc => not bundle.passes(arc.to)) else ring.arcs[0]).to)
+  while search.advance(terrain.graph, prints, (from, arc) => {
     if lane.has[arc.to] { tolled(terrain, bundle, toll, from, arc) } else { none }
   }) is some(distance) {
-    if distance.times(2) >= (scout.meetings.get(print)?.length else known) { break }
+    if distance.times(2) >= (search.meetings.get(print)?.length else known) { break }
   }
 
-  better = scout.trace(try scout.meetings.get(print))
+  better = search.trace(try search.meetings.get(print))
   length = better.length_by((from, arc) => tolled(terrain, bundle, toll, from, arc))
   if length < known { better } else { none }
 }

@@ -6,9 +6,9 @@
 
 import ../../common/ratios { Ratio }
 import ../terrain { Terrain }
-import ./bundle { Circuit }
+import ./bundle { EdgeLoop }
 import ./edge_prints { EdgePrint }
-import ./scout { Scout }
+import ./edge_search { EdgeSearch }
 
 // A search gives way to one that covered this many times as many vertices as it has visited. Or
 // else each pocket behind costly edges would get a large search of its own.
@@ -21,7 +21,7 @@ const visit_ratio = Ratio { numerator: 3, denominator: 2 }
 const cover_ratio = Ratio { numerator: 3, denominator: 8 }
 
 // `covers` has, for each vertex, how many were covered along with it.
-type Survey { covers: List<Int>, found: Map<EdgePrint, Circuit> = Map() }
+type Survey { covers: List<Int>, found: Map<EdgePrint, EdgeLoop> = Map() }
 
 // Returns loops that have different fingerprints, shortest first, in the components that are
 // wanted.
@@ -29,51 +29,57 @@ pub fn survey(
   terrain: Terrain,
   prints: [EdgePrint],
   is_wanted: [Bool],
-  edit scout: Scout,
-) -> List<Circuit> {
+  edit search: EdgeSearch,
+) -> List<EdgeLoop> {
   var state = Survey { covers: List.filled(terrain.mesh.vertex_count, 0) }
   for root in 0..terrain.mesh.vertex_count {
     if state.covers[root] > 0 { continue }
     arc = terrain.graph.arcs_from(root).first() else continue
     if not is_wanted[terrain.component_of(arc.edge)] { continue }
-    state.explore(terrain, prints, root, edit scout)
-    state.collect(terrain, scout)
+    state.explore(terrain, prints, root, edit search)
+    state.collect(terrain, search)
   }
 
-  var measured = state.found.map((_, circuit) => (circuit.length(terrain), circuit))
+  var measured = state.found.map((_, ring) => (ring.length(terrain), ring))
   measured.sort_by(entry => entry.0)
   measured.map(entry => entry.1)
 }
 
-fn Survey.explore(edit self, terrain: Terrain, prints: [EdgePrint], root: Int, edit scout: Scout) {
+fn Survey.explore(
+  edit self,
+  terrain: Terrain,
+  prints: [EdgePrint],
+  root: Int,
+  edit search: EdgeSearch,
+) {
   var bare_count = 0
-  scout.start(root)
-  while scout.advance(terrain.graph, prints, (_, arc) => terrain.length_of(arc.edge)) is not none {
-    count = scout.visited.size
-    if scout.meetings.is_empty() {
+  search.start(root)
+  while search.advance(terrain.graph, prints, (_, arc) => terrain.length_of(arc.edge)) is not none {
+    count = search.visited.size
+    if search.meetings.is_empty() {
       bare_count = count
-      if @covers[scout.visited[count - 1]] > give_way_ratio * count { break }
+      if @covers[search.visited[count - 1]] > give_way_ratio * count { break }
     } else if count > visit_ratio.of_count(bare_count) {
       break
     }
   }
 
-  cover = if scout.meetings.is_empty() { bare_count } else { cover_ratio.of_count(bare_count) }
-  for vertex in scout.visited[..cover] { @covers[vertex] = max(@covers[vertex], cover) }
+  cover = if search.meetings.is_empty() { bare_count } else { cover_ratio.of_count(bare_count) }
+  for vertex in search.visited[..cover] { @covers[vertex] = max(@covers[vertex], cover) }
 }
 
 // Keeps the shortest loop with each fingerprint. A search's loops can add up to far more edges than
 // it visited, so the farthest may be left for another.
-fn Survey.collect(edit self, terrain: Terrain, scout: Scout) {
+fn Survey.collect(edit self, terrain: Terrain, search: EdgeSearch) {
   var traced = 0
-  for print, meeting in scout.meetings {
-    if traced > scout.visited.size { break }
-    circuit = scout.trace(meeting)
-    traced += circuit.arcs.size
-    if @found.get(print) is some(known) and known.length(terrain) <= circuit.length(terrain) {
+  for print, meeting in search.meetings {
+    if traced > search.visited.size { break }
+    ring = search.trace(meeting)
+    traced += ring.arcs.size
+    if @found.get(print) is some(known) and known.length(terrain) <= ring.length(terrain) {
       continue
     }
 
-    @found[print] = circuit
+    @found[print] = ring
   }
 }

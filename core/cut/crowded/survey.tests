@@ -1,5 +1,5 @@
 import ../../../test/helpers/shapes
-import ../../fixtures { Site, circuit_through, vertices_of }
+import ../../fixtures { Site, edge_loop_through, vertices_of }
 import ../../surface/mesh { Mesh }
 import ./bundle { Bundle }
 import ./edge_prints { fingerprint_edges }
@@ -8,9 +8,9 @@ import ./edge_prints { fingerprint_edges }
 fn found_on(mesh: Mesh, is_wanted: [Bool], held: [List<Int>] = []) -> List<List<Int>> {
   site = Site(mesh, (_, _) => 1.0)
   terrain = site.terrain()
-  var bundle = Bundle(terrain), scout = Scout(mesh.vertex_count)
-  for ring in held { bundle.offer(circuit_through(terrain, ring)) }
-  survey(terrain, fingerprint_edges(terrain, bundle), is_wanted, edit scout).map(vertices_of)
+  var bundle = Bundle(terrain), search = EdgeSearch(mesh.vertex_count)
+  for ring in held { bundle.offer(edge_loop_through(terrain, ring)) }
+  survey(terrain, fingerprint_edges(terrain, bundle), is_wanted, edit search).map(vertices_of)
 }
 
 test "a survey finds the shortest loop that the bundle lacks, and none that's much longer" {

@@ -4,9 +4,9 @@ import ../fixtures { shell_of }
 // Searches a 5 by 7 torus from vertex 0, and returns the length and the vertices that were found.
 fn found(limit: F64, budget: Int, is_open: fn(Int) -> Bool) -> (Length, List<Int>)? {
   shell = shell_of(shapes.torus(5, 7), (_, _) => 1.0)
-  var probe = Probe(limit)
-  finding = probe.search(shell, SidePrints(shell), 0, budget, is_open)
-  sides = finding.rings.last()?.sides else []
+  var search = SideSearch(limit)
+  finding = search.run(shell, SidePrints(shell), 0, budget, is_open)
+  sides = finding.loops.last()?.sides else []
   (try finding.least(), sides.map(side => shell.sides[side].from).sorted())
 }
 
@@ -33,7 +33,7 @@ test "a search that runs out of budget says how long a loop has to be" {
 test "a search keeps the shortest loop with each fingerprint" {
   // The diagonals go around both ways at once, in as many steps as a column.
   shell = shell_of(shapes.torus(5, 7), (_, _) => 1.0)
-  var probe = Probe(F64.infinity())
-  finding = probe.search(shell, SidePrints(shell), 0, 1000, _ => true)
-  expect finding.rings.map(ring => ring.sides.size) == [7, 7, 5] and finding.horizon is none
+  var search = SideSearch(F64.infinity())
+  finding = search.run(shell, SidePrints(shell), 0, 1000, _ => true)
+  expect finding.loops.map(ring => ring.sides.size) == [7, 7, 5] and finding.horizon is none
 }

@@ -21,19 +21,20 @@ data Visit { length: Length, path: Int }
 
 fn is_nearer(a: Visit, b: Visit) -> Bool { a.length < b.length }
 
-// The sides of a loop that visits no vertex twice. Its length includes the way from the root.
-pub data Ring { length: Length, sides: List<Int> }
+// A loop that visits no vertex twice. A cut's `EdgeLoop` won't do here, since closing other loops
+// renumbers vertices but never sides. Its length includes the way from the root.
+pub data SideLoop { length: Length, sides: List<Int> }
 
-// `rings` has the shortest loop with each fingerprint, and the shortest of all comes last. If the
+// `loops` has the shortest loop with each fingerprint, and the shortest of all comes last. If the
 // search gave up, there may be others, but none that's shorter than `horizon`. `work` is how many
 // sides it looked at.
-pub data Finding { rings: List<Ring> = [], horizon: Length?, work: Int = 0 }
+pub data Finding { loops: List<SideLoop> = [], horizon: Length?, work: Int = 0 }
 
 // No loop from the root is shorter than this. It's none if there's no loop at all.
-pub fn Finding.least(self) -> Length? { @rings.last()?.length else @horizon }
+pub fn Finding.least(self) -> Length? { @loops.last()?.length else @horizon }
 
-// One probe makes many searches, so that each only pays for the vertices that it gets to.
-pub type Probe {
+// One value makes many searches, so that each only pays for the vertices that it gets to.
+pub type SideSearch {
   // No loop that costs more is looked for.
   limit: F64,
   // How many sides all of the searches have looked at.
@@ -44,11 +45,11 @@ pub type Probe {
   frontier: Heap<Visit> = Heap(),
 }
 
-pub fn Probe.new(limit: F64) -> Probe { Probe { limit } }
+pub fn SideSearch.new(limit: F64) -> SideSearch { SideSearch { limit } }
 
 // A search only passes vertices that are open, and gives up once it has looked at as many sides as
 // its budget.
-pub fn Probe.search(
+pub fn SideSearch.run(
   edit self,
   shell: Shell,
   prints: SidePrints,
@@ -88,22 +89,22 @@ pub fn Probe.search(
     }
   }
 
-  var rings = meetings.filter_map((_, meeting) => {
-    if horizon is some(far) and meeting.length > far { none } else { @ring_of(shell, meeting) }
+  var loops = meetings.filter_map((_, meeting) => {
+    if horizon is some(far) and meeting.length > far { none } else { @trace(shell, meeting) }
   })
 
-  rings.sort_with((a, b) => a.length > b.length)
-  Finding { rings, horizon, work: @work - work_before }
+  loops.sort_with((a, b) => a.length > b.length)
+  Finding { loops, horizon, work: @work - work_before }
 }
 
-fn Probe.restart(edit self, shell: Shell) {
+fn SideSearch.restart(edit self, shell: Shell) {
   for path in @paths { @numbers[path.vertex] = none }
   @numbers.grow_to(shell.vertices.size, none)
   @paths.clear()
 }
 
 // Keeps a path, unless one that's as short is known.
-fn Probe.offer(edit self, path: Path) {
+fn SideSearch.offer(edit self, path: Path) {
   number = @numbers[path.vertex] else @paths.size
   if number == @paths.size {
     @numbers[path.vertex] = number
@@ -118,7 +119,7 @@ fn Probe.offer(edit self, path: Path) {
 }
 
 // Leaves out any stretch from the root that the two paths share.
-fn Probe.ring_of(self, shell: Shell, meeting: Meeting) -> Ring {
+fn SideSearch.trace(self, shell: Shell, meeting: Meeting) -> SideLoop {
   var outward = List<Int>(), homeward = List<Int>(), out = meeting.out, back = meeting.back
   while out != back {
     if @paths[out].length.steps >= @paths[back].length.steps {
@@ -132,5 +133,5 @@ fn Probe.ring_of(self, shell: Shell, meeting: Meeting) -> Ring {
     }
   }
 
-  Ring { length: meeting.length, sides: outward.reversed() + [meeting.side] + homeward }
+  SideLoop { length: meeting.length, sides: outward.reversed() + [meeting.side] + homeward }
 }
