@@ -10,6 +10,7 @@
 part proofs/trees
 
 import graph { UnionFind }
+import ../common/frontiers { Frontier }
 import ../common/graphs { Forest, Graph }
 import ../common/lengths { Length, sort_shortest_first }
 import ../surface/edges { Edge }
@@ -230,10 +231,6 @@ data Route { edge: Int, length: Length }
 // The path between two sources, through an edge where their regions meet.
 data Bridge { edge: Int, length: Length, sources: (Int, Int) }
 
-data Visit { distance: Length, vertex: Int }
-
-fn is_nearer(a: Visit, b: Visit) -> Bool { a.distance < b.distance }
-
 // The borders are the first sources.
 fn weight_of(terrain: Terrain, source: Int) -> Int {
   if source < terrain.borders.size { terrain.border_weight } else { 1 }
@@ -245,13 +242,13 @@ fn grow_shortest_paths(terrain: Terrain, seeds: [Int]) -> List<Reach?> {
   proved require terrain.omits_spared()
   claim avoid_spared(result, terrain)
 
-  var reaches = List<Reach?>.filled(terrain.mesh.vertex_count, none), frontier = Heap<Visit>()
+  var reaches = List<Reach?>.filled(terrain.mesh.vertex_count, none), frontier = Frontier()
   sources = terrain.borders.map(border => border.vertices) + seeds.map(seed => List.filled(1, seed))
   for source, vertices in sources {
     for vertex in vertices {
       if reaches[vertex] is not none { continue }
       reaches[vertex] = Reach { source, distance: Length {}, edge: none }
-      frontier.push(Visit { distance: Length {}, vertex }, is_nearer)
+      frontier.push(Length {}, vertex)
     }
   }
 
@@ -262,7 +259,7 @@ fn grow_shortest_paths(terrain: Terrain, seeds: [Int]) -> List<Reach?> {
   for vertex in 0..reaches.size {
     if reaches[vertex] is not none or terrain.graph.arcs_from(vertex).is_empty() { continue }
     reaches[vertex] = Reach { source: sources.size, distance: Length {}, edge: none }
-    frontier.push(Visit { distance: Length {}, vertex }, is_nearer)
+    frontier.push(Length {}, vertex)
     spread(terrain, edit reaches, edit frontier)
   }
 
@@ -270,11 +267,11 @@ fn grow_shortest_paths(terrain: Terrain, seeds: [Int]) -> List<Reach?> {
 }
 
 // Carries the search on until its frontier is empty.
-fn spread(terrain: Terrain, edit reaches: [Reach?], edit frontier: Heap<Visit>) {
+fn spread(terrain: Terrain, edit reaches: [Reach?], edit frontier: Frontier) {
   proved require terrain.omits_spared() and avoid_spared(reaches, terrain)
   claim avoid_spared(reaches, terrain)
 
-  while frontier.pop(is_nearer) is some(visit) {
+  while frontier.pop() is some(visit) {
     here = reaches[visit.vertex] else panic("a vertex is reached before it's visited")
     if here.distance < visit.distance { continue }
     weight = weight_of(terrain, here.source)
@@ -282,7 +279,7 @@ fn spread(terrain: Terrain, edit reaches: [Reach?], edit frontier: Heap<Visit>) 
       distance = here.distance.plus(terrain.length_of(arc.edge).times(weight))
       if reaches[arc.to] is some(known) and known.distance <= distance { continue }
       reaches[arc.to] = Reach { source: here.source, distance, edge: arc.edge }
-      frontier.push(Visit { distance, vertex: arc.to }, is_nearer)
+      frontier.push(distance, arc.to)
     }
   }
 }

@@ -99,10 +99,10 @@ fn tighten(
   while search.advance(terrain.graph, prints, (from, arc) => {
     if lane.has[arc.to] { tolled(terrain, bundle, toll, from, arc) } else { none }
   }) is some(distance) {
-    if distance.times(2) >= (search.meetings.get(print)?.length else known) { break }
+    if distance.times(2) >= (search.meetings().get(print)?.length else known) { break }
   }
 
-  better = search.trace(try search.meetings.get(print))
+  better = search.trace(try search.meetings().get(print))
   length = better.length_by((from, arc) => tolled(terrain, bundle, toll, from, arc))
   if length < known { better } else { none }
 }

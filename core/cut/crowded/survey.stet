@@ -56,7 +56,7 @@ fn Survey.explore(
   search.start(root)
   while search.advance(terrain.graph, prints, (_, arc) => terrain.length_of(arc.edge)) is not none {
     count = search.visited.size
-    if search.meetings.is_empty() {
+    if search.meetings().is_empty() {
       bare_count = count
       if @covers[search.visited[count - 1]] > give_way_ratio * count { break }
     } else if count > visit_ratio.of_count(bare_count) {
@@ -64,7 +64,7 @@ fn Survey.explore(
     }
   }
 
-  cover = if search.meetings.is_empty() { bare_count } else { cover_ratio.of_count(bare_count) }
+  cover = if search.meetings().is_empty() { bare_count } else { cover_ratio.of_count(bare_count) }
   for vertex in search.visited[..cover] { @covers[vertex] = max(@covers[vertex], cover) }
 }
 
@@ -72,7 +72,7 @@ fn Survey.explore(
 // it visited, so the farthest may be left for another.
 fn Survey.collect(edit self, terrain: Terrain, search: EdgeSearch) {
   var traced = 0
-  for print, meeting in search.meetings {
+  for print, meeting in search.meetings() {
     if traced > search.visited.size { break }
     ring = search.trace(meeting)
     traced += ring.arcs.size
