@@ -17,4 +17,4 @@ pub fn Fingerprint.plus(self, other: Fingerprint<size>) -> Fingerprint<size> {
   Fingerprint { words }
 }
 
-pub fn Fingerprint.is_blank(self) -> Bool { @words == [0; size] }
+pub fn Fingerprint.is_blank(self) -> Bool { @words.all(word => word == 0) }

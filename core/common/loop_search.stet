@@ -52,12 +52,14 @@ pub type LoopSearch<size> {
 
 pub fn LoopSearch.new(limit: F64) -> LoopSearch<size> { LoopSearch { limit } }
 
+// Makes room for the vertices that are numbered below a count.
+pub fn LoopSearch.grow_to(edit self, vertex_count: Size) { @paths.grow_to(vertex_count, Path {}) }
+
 // Forgets the last search, and begins another.
-pub fn LoopSearch.start(edit self, root: Int, vertex_count: Size) {
+pub fn LoopSearch.start(edit self, root: Int) {
   @round += 1
   @meetings.clear()
   @frontier.clear()
-  @paths.grow_to(vertex_count, Path {})
   @paths[root] = Path { round: @round }
   @frontier.push(Length {}, root)
 }
@@ -86,10 +88,11 @@ pub inline fn LoopSearch.follow(
   print = here.print.plus(arc_print)
   edit there = @paths[arc.to]
   if there.round == @round and there.is_final {
-    if print == there.print { return }
+    loop_print = print.plus(there.print)
+    if loop_print.is_blank() { return }
     meeting = Meeting { length: length.plus(there.length), from: here.vertex, across: arc }
     if meeting.length.cost > @limit { return }
-    edit shortest = @meetings.get_or_insert(print.plus(there.print), meeting)
+    edit shortest = @meetings.get_or_insert(loop_print, meeting)
     if meeting.length < shortest.length { shortest = meeting }
   } else if (there.round != @round or length < there.length) and 2.0 * length.cost <= @limit {
     there = Path { round: @round, length, print, back: Arc { edge: arc.edge, to: here.vertex } }

@@ -22,8 +22,12 @@ pub fn Finding.least(self) -> Length? { @loops.last()?.length else @horizon }
 pub type SideSearch {
   // How many sides all of the searches have looked at.
   pub readonly work: Int = 0,
-  // Its arcs have the numbers of sides in place of edges'.
+  // It knows an edge by the side's number, and a vertex by its place in `met`.
   inner: LoopSearch<2>,
+  // The vertices that this search has met, and each vertex's place among them. A repair's roots are
+  // all over the mesh, so this keeps its paths in the cache. It would only slow a cut's searches.
+  met: List<Int> = [],
+  places: List<Int?> = [],
 }
 
 // No loop that costs more than the limit is looked for.
@@ -39,10 +43,10 @@ pub fn SideSearch.run(
   budget: Int,
   is_open: fn(Int) -> Bool,
 ) -> Finding {
-  @inner.start(root, shell.vertices.size)
+  @start(shell, root)
   var work = 0, horizon: Length? = none
   while horizon is none and @inner.visit_next() is some(here) {
-    for side in shell.sides_from(here.vertex) {
+    for side in shell.sides_from(@met[here.vertex]) {
       if work == budget {
         // A loop that's yet to be met has to get at least this far, and then come back.
         horizon = here.distance.times(2)
@@ -50,10 +54,10 @@ pub fn SideSearch.run(
       }
 
       work += 1
-      arc = Arc { edge: side, to: shell.end_of(side) }
-      if is_open(arc.to) {
-        @inner.follow(here, arc, Length.of_edge(shell.sides[side].cost), prints.of_sides[side])
-      }
+      end = shell.end_of(side)
+      if not is_open(end) { continue }
+      arc = Arc { edge: side, to: @place_of(end) }
+      @inner.follow(here, arc, Length.of_edge(shell.sides[side].cost), prints.of_sides[side])
     }
   }
 
@@ -64,6 +68,23 @@ pub fn SideSearch.run(
   loops.sort_with((a, b) => a.length > b.length)
   @work += work
   Finding { loops, horizon, work }
+}
+
+fn SideSearch.start(edit self, shell: Shell, root: Int) {
+  for vertex in @met { @places[vertex] = none }
+  @places.grow_to(shell.vertices.size, none)
+  @met.clear()
+  place = @place_of(root)
+  @inner.start(place)
+}
+
+// Adds a vertex to `met` if it's new.
+inline fn SideSearch.place_of(edit self, vertex: Int) -> Int {
+  if @places[vertex] is some(place) { return place }
+  @places[vertex] = @met.size
+  @met.push(vertex)
+  @inner.grow_to(@met.size)
+  @met.size - 1
 }
 
 // Returns a meeting's loop, which starts at its nearest vertex to the root.

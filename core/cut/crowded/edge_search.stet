@@ -11,17 +11,18 @@ import ./edge_prints { EdgePrint }
 pub type EdgeSearch {
   // The vertices that this search has visited, nearest first.
   pub readonly visited: List<Int> = [],
-  vertex_count: Size,
   inner: LoopSearch<1>,
 }
 
 pub fn EdgeSearch.new(vertex_count: Size) -> EdgeSearch {
-  EdgeSearch { vertex_count, inner: LoopSearch.new(F64.infinity()) }
+  var search = EdgeSearch { inner: LoopSearch.new(F64.infinity()) }
+  search.inner.grow_to(vertex_count)
+  search
 }
 
 pub fn EdgeSearch.start(edit self, root: Int) {
   @visited.clear()
-  @inner.start(root, @vertex_count)
+  @inner.start(root)
 }
 
 // The shortest loop that it has met with each fingerprint that isn't blank.
