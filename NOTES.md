@@ -27,7 +27,7 @@ None.
 
 **Costs**
 - A border edge is free to a seam, which never cuts it, but its cost counts in any loop that runs along it.
-- Of paths that cost the same, the one with fewer edges is preferred, and a cut lists its loops that way too. Any other tie is settled by a fixed choice, so the same call always gives the same answer.
+- Of paths or loops that cost the same, the one with fewer edges is preferred, so a cut lists it first and a repair closes it first. Any other tie is settled by a fixed choice, so the same call always gives the same answer.
 
 **Cuts**
 - If a component's costliest borders tie, the one with the lowest vertex gets no loop.
