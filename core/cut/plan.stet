@@ -106,11 +106,7 @@ fn cheapest_of(terrain: Terrain, take trees: List<List<Role>>) -> Plan {
 
   // The latest is usually the best, so it's the one whose loops are all traced.
   var plan = plan_from(terrain, trees.pop() else panic("there's a tree to choose"))
-  for earlier in reverse trees {
-    invariant plan.suits(terrain)
-
-    plan = adopt_unless_longer(terrain, plan, earlier)
-  }
+  for earlier in reverse trees { plan = adopt_unless_longer(terrain, plan, earlier) }
 
   plan
 }

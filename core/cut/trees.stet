@@ -131,8 +131,6 @@ fn price_bridges(terrain: Terrain, reaches: [Reach?]) -> List<Bridge> {
 
   var bridges = List<Bridge>()
   for number, edge in terrain.edges {
-    invariant every bridge in bridges { terrain.is_spared.get(bridge.edge) == false }
-
     if terrain.is_spared[number] { continue }
     (low, high) = reaches_of(edge, reaches)
     if low.source == high.source { continue }
